@@ -1,0 +1,44 @@
+// What the press wants to print, and how its workshop works. Lengths are whole millimeters.
+
+pub type PageSide = Int where 50 <= it <= 500, "Enter a whole number from 50 to 500."
+pub type PageCount = Int where 1 <= it <= 800, "Enter a whole number from 1 to 800."
+pub type Copies = Int where 1 <= it <= 10_000, "Enter a whole number from 1 to 10000."
+pub type Margin = Int where 0 <= it <= 30, "Enter a whole number from 0 to 30."
+pub type Percent = Int where 0 <= it <= 100, "Enter a whole number from 0 to 100."
+
+// The largest piece of paper that each kind of press can print.
+pub table Press | short_side: Int | long_side: Int {
+  full_sheet    | 800             | 1200
+  half_sheet    | 520             | 740
+  digital       | 330             | 480
+  risograph     | 297             | 420
+}
+
+pub data Job {
+  width: PageSide = 135,
+  // The spine is as long as the page is high, even in a book that is wider than it is tall.
+  height: PageSide = 205,
+  pages: PageCount = 82,
+  copies: Copies = 300,
+  // Extra copies of every section, for those that are ruined in printing and folding.
+  spoilage: Percent = 10,
+  // This comes off the head, the foot and the fore edge of each page after folding.
+  trim: Margin = 5,
+  // This comes off all four edges of the merchant's sheet, to square it.
+  sheet_margin: Margin = 10,
+  press: Press = :full_sheet,
+  // If this is false, the last section may be smaller than the others.
+  has_equal_sections: Bool = false,
+}
+
+// How many of each section to print, so that the run survives its spoilage.
+pub fn Job.copies_to_print(self) -> Int {
+  claim result * 100 >= @copies * (100 + @spoilage)
+  claim (result - 1) * 100 < @copies * (100 + @spoilage)
+
+  @copies + (@copies * @spoilage).ceil_div(100)
+}
+
+expect Job { copies: 300, spoilage: 10 }.copies_to_print() == 330
+expect Job { copies: 101, spoilage: 1 }.copies_to_print() == 103
+expect Job { copies: 7, spoilage: 0 }.copies_to_print() == 7
