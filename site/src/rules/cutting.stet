@@ -1,0 +1,102 @@
+// Where each piece and spread of a layout lies on its sheet, in millimeters from the top left.
+// The cutting diagram draws these rectangles as they are.
+import ./layout { Extent, Layout }
+
+pub data Rect { x: Int, y: Int, width: Int, height: Int }
+
+spec fn is_inside(inner: Rect, outer: Rect, margin: Int) -> Bool {
+  outer.x + margin <= inner.x
+    and inner.x + inner.width + margin <= outer.x + outer.width
+    and outer.y + margin <= inner.y
+    and inner.y + inner.height + margin <= outer.y + outer.height
+}
+
+spec fn are_apart(a: Rect, b: Rect, gap: Int) -> Bool {
+  a.x + a.width + gap <= b.x
+    or b.x + b.width + gap <= a.x
+    or a.y + a.height + gap <= b.y
+    or b.y + b.height + gap <= a.y
+}
+
+pub fn whole_sheet(layout: Layout) -> Rect {
+  Rect { x: 0, y: 0, width: layout.sheet.width, height: layout.sheet.height }
+}
+
+// The pieces start in a corner, so that what is left over is as large as it can be.
+pub fn pieces(layout: Layout) -> List<Rect> {
+  // Whoever cuts by the diagram gets every piece that the quote counts on, and each is whole.
+  claim result.size == layout.pieces_per_sheet()
+  claim every piece in result {
+    piece.width == layout.piece.width
+      and piece.height == layout.piece.height
+      and is_inside(piece, whole_sheet(layout), layout.job.sheet_margin)
+  }
+
+  claim every j in 0..result.size {
+    every i in 0..j { are_apart(result[i], result[j], 0) }
+  }
+
+  margin = layout.job.sheet_margin
+  (width, height) = (layout.sheet.width - 2 * margin, layout.sheet.height - 2 * margin)
+  grid(Rect { x: margin, y: margin, width, height }, layout.columns, layout.rows, layout.piece, 0)
+}
+
+// The spreads of one piece, at the size that they have once the book is trimmed.
+pub fn spreads(layout: Layout, piece: Rect) -> List<Rect> {
+  require piece.width == layout.piece.width and piece.height == layout.piece.height
+  claim 4 * result.size == layout.fold.pages
+
+  // Measured along the grain, a spread is as long as the spine. Across it, it is two pages wide.
+  claim every spread in result {
+    (along, across) = match layout.sheet.grain {
+      :horizontal => (spread.width, spread.height)
+      :vertical => (spread.height, spread.width)
+    }
+
+    along == layout.job.height and across == 2 * layout.job.width
+  }
+
+  // Trimming never cuts into a page, since each spread has a margin of its own all around it.
+  claim every spread in result { is_inside(spread, piece, layout.job.trim) }
+  claim every j in 0..result.size {
+    every i in 0..j { are_apart(result[i], result[j], 2 * layout.job.trim) }
+  }
+
+  (job, fold) = (layout.job, layout.fold)
+  match layout.spine {
+    :vertical => {
+      spread = Extent { width: 2 * job.width, height: job.height }
+      grid(piece, fold.across, fold.along, spread, job.trim)
+    }
+    :horizontal => {
+      spread = Extent { width: job.height, height: 2 * job.width }
+      grid(piece, fold.along, fold.across, spread, job.trim)
+    }
+  }
+}
+
+// Equal cells in rows, from the top left of an area, with some padding around each.
+fn grid(area: Rect, columns: Int, rows: Int, cell: Extent, padding: Int) -> List<Rect> {
+  proved require columns >= 1
+    and rows >= 1
+    and cell.width >= 0
+    and cell.height >= 0
+    and padding >= 0
+  proved require columns * (cell.width + 2 * padding) <= area.width
+  proved require rows * (cell.height + 2 * padding) <= area.height
+  claim result.size == columns * rows
+  claim every rect in result {
+    rect.width == cell.width and rect.height == cell.height and is_inside(rect, area, padding)
+  }
+
+  claim every j in 0..result.size {
+    every i in 0..j { are_apart(result[i], result[j], 2 * padding) }
+  }
+
+  List.filled_by(columns * rows, index => Rect {
+    x: area.x + padding + (index % columns) * (cell.width + 2 * padding),
+    y: area.y + padding + (index / columns) * (cell.height + 2 * padding),
+    width: cell.width,
+    height: cell.height,
+  })
+}
