@@ -1,5 +1,8 @@
 // Papers with round numbers, for tests whose answers are worked out by hand.
+import ./job { Job }
+import ./layout { Fold, lay_out }
 import ./paper { Axis, Grams, PackSize, Paper, Sheet }
+import ./quote { Quote, quote_for }
 
 pub fn sample_paper(
   grain: Axis = :horizontal,
@@ -15,4 +18,10 @@ pub fn sample_paper(
     pack_size,
     pack_price: 20_000,
   }
+}
+
+pub fn sample_quote(job: Job, main: Fold, last: Fold) -> Quote {
+  paper = sample_paper()
+  quote_for(paper, lay_out(job, paper, main), lay_out(job, paper, last))
+    else panic("the last fold is too small")
 }

@@ -1,0 +1,121 @@
+// What it takes to print a job with a given pair of layouts: the sheets, the packs and their cost.
+import ./job { Job }
+import ./layout { Layout }
+import ./paper { Paper }
+import ./sections { Sections }
+
+// Some sheets that are all cut in the same way, and the sections of the book that they supply.
+pub data Cut { layout: Layout, sections: Int, pieces: Int, sheets: Int }
+
+// Only this file can make a Quote, so every one that the page shows keeps these claims.
+pub type Quote {
+  pub readonly job: Job,
+  pub readonly paper: Paper,
+  pub readonly sections: Sections,
+  pub readonly main: Cut,
+  // This is none if the last section is folded like the others, and so shares their sheets.
+  pub readonly last: Cut?,
+  pub readonly sheets: Int,
+  pub readonly packs: Int,
+}
+  claim @sections.pages == @job.pages
+  claim is_just_enough(@main, @job, @paper) and @main.layout.fold == @sections.main
+  claim match @last {
+    some(last) => {
+      is_just_enough(last, @job, @paper)
+        and last.layout.fold == @sections.last
+        and @sections.last != @sections.main
+        and @main.sections == @sections.main_count
+        and last.sections == 1
+        and @sheets == @main.sheets + last.sheets
+    }
+    none => {
+      @sections.last == @sections.main
+        and @main.sections == @sections.main_count + 1
+        and @sheets == @main.sheets
+    }
+  }
+  claim (@packs - 1) * @paper.pack_size < @sheets <= @packs * @paper.pack_size
+
+// The cut is for this job and paper, and would be short of pieces with one sheet fewer.
+spec fn is_just_enough(cut: Cut, job: Job, paper: Paper) -> Bool {
+  per_sheet = cut.layout.pieces_per_sheet()
+  cut.layout.job == job
+    and cut.layout.sheet == paper.sheet
+    and cut.pieces == cut.sections * job.copies_to_print()
+    and (cut.sheets - 1) * per_sheet < cut.pieces <= cut.sheets * per_sheet
+}
+
+// This is none if the last layout's fold can't hold the end of the book.
+pub fn quote_for(paper: Paper, main: Layout, last: Layout) -> Quote? {
+  proved require main.job == last.job and main.sheet == paper.sheet and last.sheet == paper.sheet
+  claim if result is some(quote) {
+    quote.job == main.job
+      and quote.paper == paper
+      and quote.sections.main == main.fold
+      and quote.sections.last == last.fold
+  }
+
+  claim if last.fold == main.fold { result is not none }
+
+  job = main.job
+  divided = try sections.divide(job.pages, main.fold, last.fold)
+  are_alike = last.fold == main.fold
+  main_cut = cut_for(main, if are_alike { divided.count() } else { divided.main_count })
+  last_cut: Cut? = if are_alike { none } else { cut_for(last, 1) }
+
+  sheets = main_cut.sheets + (last_cut?.sheets else 0)
+  packs = sheets.ceil_div(paper.pack_size)
+  Quote { job, paper, sections: divided, main: main_cut, last: last_cut, sheets, packs }
+}
+
+// Sheets are cut before they are printed, so sections with the same fold can share one.
+fn cut_for(layout: Layout, count: Int) -> Cut {
+  pieces = count * layout.job.copies_to_print()
+  Cut { layout, sections: count, pieces, sheets: pieces.ceil_div(layout.pieces_per_sheet()) }
+}
+
+pub fn Quote.cuts(self) -> List<Cut> {
+  if @last is some(last) { [@main, last] } else { [@main] }
+}
+
+pub fn Quote.sheets_bought(self) -> Int { @packs * @paper.pack_size }
+
+pub fn Quote.spare_sheets(self) -> Int {
+  claim 0 <= result < @paper.pack_size
+
+  @sheets_bought() - @sheets
+}
+
+pub fn Quote.cost(self) -> Int { @packs * @paper.pack_price }
+
+// The rest of this file says the same from the printer's side, in books and not in sheets.
+
+// Whether these sheets give a piece for each section of that many books.
+spec fn can_make(quote: Quote, books: Int, main_sheets: Int, last_sheets: Int) -> Bool {
+  per_sheet = quote.main.layout.pieces_per_sheet()
+  match quote.last {
+    some(last) => {
+      main_sheets * per_sheet >= books * quote.sections.main_count
+        and last_sheets * last.layout.pieces_per_sheet() >= books
+    }
+    none => (main_sheets + last_sheets) * per_sheet >= books * (quote.sections.main_count + 1)
+  }
+}
+
+spec fn covers_spoilage(job: Job, books: Int) -> Bool {
+  100 * (books - job.copies) >= job.copies * job.spoilage
+}
+
+pub proof fn the_paper_never_runs_out(quote: Quote) {
+  spec books = quote.job.copies_to_print()
+  claim covers_spoilage(quote.job, books)
+  claim 0 <= quote.main.sheets <= quote.sheets_bought()
+  claim can_make(quote, books, quote.main.sheets, quote.sheets_bought() - quote.main.sheets)
+}
+
+// However the sheets are shared between the two cuts, the run can't be made from fewer packs.
+pub proof fn no_pack_stays_sealed(quote: Quote, books: Int, main_sheets: Int, last_sheets: Int) {
+  require covers_spoilage(quote.job, books) and can_make(quote, books, main_sheets, last_sheets)
+  claim main_sheets + last_sheets > (quote.packs - 1) * quote.paper.pack_size
+}

@@ -1,0 +1,20 @@
+import ./samples { sample_quote }
+
+test "a smaller last section is cut from sheets of its own" {
+  // 330 copies of five sections at two to a sheet, and of one section at ten to a sheet.
+  found = sample_quote(Job {}, :octavo, :folio)
+  expect found.cuts().map(cut => (cut.pieces, cut.sheets)) == [(1650, 825), (330, 33)]
+  expect (found.sheets, found.packs, found.spare_sheets(), found.cost()) == (858, 9, 42, 180_000)
+}
+
+test "sections with the same fold share their sheets" {
+  found = sample_quote(Job { pages: 32, copies: 1, spoilage: 0 }, :quarto, :quarto)
+  expect (found.sheets, found.packs, found.cuts().size) == (1, 1, 1)
+}
+
+test "a run that empties its last pack needs no other, until one more copy is wanted" {
+  exact = Job { pages: 32, copies: 200, spoilage: 0 }
+  expect sample_quote(exact, :octavo, :octavo).packs == 2
+  expect sample_quote(Job { ..exact, copies: 201 }, :octavo, :octavo).packs == 3
+  expect sample_quote(Job { ..exact, spoilage: 1 }, :octavo, :octavo).packs == 3
+}
