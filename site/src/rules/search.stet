@@ -1,0 +1,70 @@
+// Tries every fold on a paper, and picks the one to recommend.
+import ./job { Job }
+import ./layout { Fold, Refusal, is_workable, lay_out }
+import ./paper { Paper }
+import ./quote { Quote, quote_for }
+
+pub type Outcome = offered(Quote) | refused(Refusal)
+
+// A lower rank is better. Money comes first, and then the work of folding and sewing.
+fn rank(quote: Quote) -> (Int, Int, Int, Int) {
+  (quote.packs, quote.sections.count(), quote.sections.blank_pages, quote.sheets)
+}
+
+// The best way to make the book with this fold for all of its sections, or all but the last.
+pub fn try_fold(job: Job, paper: Paper, fold: Fold) -> Outcome {
+  claim (result is :offered(_)) == is_workable(job, paper, fold)
+  claim if result is :offered(quote) { is_for(quote, job, paper) and quote.sections.main == fold }
+
+  main = lay_out(job, paper, fold) catch refusal { return :refused(refusal) }
+  var best = quote_for(paper, main, main) else panic("a fold always holds what it leaves over")
+  if job.has_equal_sections or best.sections.count() == 1 { return :offered(best) }
+
+  for smaller in Fold.all {
+    invariant is_for(best, job, paper) and best.sections.main == fold
+
+    if smaller.pages >= fold.pages { continue }
+    last = lay_out(job, paper, smaller) catch _ { continue }
+    other = quote_for(paper, main, last) else continue
+    if rank(other) < rank(best) { best = other }
+  }
+
+  :offered(best)
+}
+
+// The quote is for this job and paper, and the workshop can make all of its sections.
+pub spec fn is_for(quote: Quote, job: Job, paper: Paper) -> Bool {
+  (main, last) = (quote.sections.main, quote.sections.last)
+  quote.job == job
+    and quote.paper == paper
+    and is_workable(job, paper, main)
+    and is_workable(job, paper, last)
+    and (last == main or not job.has_equal_sections)
+}
+
+// This is none only if no fold works on the paper.
+pub fn recommend(job: Job, paper: Paper) -> Quote? {
+  claim if result is some(quote) { is_for(quote, job, paper) }
+  claim every fold in Fold.all { is_no_dearer(result, try_fold(job, paper, fold)) }
+
+  var best: Quote? = none
+  for tried, fold in Fold.all {
+    invariant if best is some(quote) { is_for(quote, job, paper) }
+    invariant every earlier in Fold.all[..tried] {
+      is_no_dearer(best, try_fold(job, paper, earlier))
+    }
+
+    :offered(other) = try_fold(job, paper, fold) else continue
+    if best is some(quote) and rank(quote) <= rank(other) { continue }
+    best = other
+  }
+
+  best
+}
+
+spec fn is_no_dearer(best: Quote?, outcome: Outcome) -> Bool {
+  match outcome {
+    :offered(other) => best is some(quote) and quote.packs <= other.packs
+    :refused(_) => true
+  }
+}
