@@ -1,0 +1,24 @@
+import ./catalog { Stock }
+import ./job { Job }
+import ./samples { sample_quote }
+import ./search
+
+test "blank pages add to the spine and the weight" {
+  // These have 42 and 48 leaves, each 0.1 mm thick and of 2.214 g.
+  (tight, padded) = (sample_quote(Job {}, :octavo, :folio), sample_quote(Job {}, :octavo, :octavo))
+  expect (spine(tight), book_grams(tight)) == (42, 93)
+  expect (spine(padded), book_grams(padded)) == (48, 106)
+}
+
+test "waste is all the cut paper that isn't in a finished book" {
+  // 858 sheets are 726.7 m², of which 300 books take 348.7 and 30 spoiled ones take 34.9.
+  found = sample_quote(Job {}, :octavo, :folio)
+  expect usage(found) == Usage { books: 48, spoilage: 5, offcuts: 47 }
+  expect (waste(found), cost_per_copy(found)) == (52, 600)
+}
+
+test "the books never hold more paper than was cut" (job: Job, stock: Stock) {
+  found = search.recommend(job, stock.paper) else return
+  shares = usage(found)
+  expect shares.books >= 0 and shares.spoilage >= 0 and shares.offcuts >= 0
+}

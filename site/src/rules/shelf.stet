@@ -1,0 +1,74 @@
+// The catalog as the books that it would make, and how they are narrowed down and put in order.
+import ./catalog { Stock }
+import ./job { Job }
+import ./layout { Fold }
+import ./measures
+import ./paper { Shade }
+import ./quote { Quote }
+import ./search
+
+pub data Book { key stock: Stock, quote: Quote, has_chosen_fold: Bool }
+
+// A fold that someone chose is used while it works for the job, and otherwise the recommended one.
+pub fn book_on(stock: Stock, job: Job, chosen: Fold?) -> Book? {
+  claim (result is none) == (search.recommend(job, stock.paper) is none)
+  claim if result is some(book) {
+    book.stock == stock and search.is_for(book.quote, job, stock.paper)
+  }
+
+  recommended = try search.recommend(job, stock.paper)
+  if chosen is some(fold) and search.try_fold(job, stock.paper, fold) is :offered(quote) {
+    return Book { stock, quote, has_chosen_fold: fold != recommended.sections.main }
+  }
+
+  Book { stock, quote: recommended, has_chosen_fold: false }
+}
+
+pub fn books_for(job: Job, folds: Map<Stock, Fold>) -> List<Book> {
+  Stock.all.filter_map(stock => book_on(stock, job, folds.get(stock)))
+}
+
+// With no shades, any will do. The limits on the spine are in tenths of a millimeter.
+pub data Filter {
+  shades: List<Shade> = [],
+  least_opacity: Int? = none,
+  thinnest: Int? = none,
+  thickest: Int? = none,
+}
+
+pub fn Filter.toggle(edit self, shade: Shade) {
+  if @shades.has(shade) { @shades.retain(other => other != shade) } else { @shades.push(shade) }
+}
+
+pub fn Filter.allows(self, book: Book) -> Bool {
+  (paper, spine) = (book.quote.paper, measures.spine(book.quote))
+  if @least_opacity is some(least) and paper.opacity < least { return false }
+  if @thinnest is some(least) and spine < least { return false }
+  if @thickest is some(most) and spine > most { return false }
+  @shades.is_empty() or @shades.has(paper.shade)
+}
+
+pub type Order = cheapest | least_waste | fewest_blanks | thinnest | thickest | most_opaque
+
+fn Order.score(self, quote: Quote) -> Int {
+  match self {
+    :cheapest => quote.cost()
+    :least_waste => measures.waste(quote)
+    :fewest_blanks => quote.sections.blank_pages
+    :thinnest => measures.spine(quote)
+    :thickest => -measures.spine(quote)
+    :most_opaque => -quote.paper.opacity
+  }
+}
+
+// Of two books that tie, the cheaper comes first.
+pub fn browse(books: [Book], filter: Filter, order: Order) -> List<Book> {
+  claim is_permutation(result, books.filter(book => filter.allows(book)))
+  claim every i in 1..result.size {
+    order.score(result[i - 1].quote) <= order.score(result[i].quote)
+  }
+
+  var shown = books.filter(book => filter.allows(book))
+  shown.sort_by(book => (order.score(book.quote), book.quote.cost()))
+  shown
+}

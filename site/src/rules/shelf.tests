@@ -1,0 +1,26 @@
+fn stocks(filter: Filter, order: Order = :cheapest) -> List<Stock> {
+  browse(books_for(Job {}, Map()), filter, order).map(book => book.stock)
+}
+
+test "a book has to pass every part of the filter" {
+  expect stocks(Filter {}).size == Stock.all.size
+  expect stocks(Filter { shades: [:gray] }) == [:roneo, :neblina, :camanchaca]
+  expect stocks(Filter { shades: [:gray, :cream], least_opacity: 96 })
+    == [:neblina, :camanchaca, :ulmo]
+}
+
+test "a spine that is shown at the limit is within it" {
+  // Neblina's 42 leaves come to 5.292 mm, which is shown as 5.3.
+  expect stocks(Filter { thinnest: 53, thickest: 53 }) == [:neblina]
+}
+
+test "books that tie are ordered by cost" {
+  expect stocks(Filter { least_opacity: 98 }, order: :most_opaque)
+    == [:alpaca, :camanchaca, :opalina, :trapo]
+}
+
+test "a chosen fold gives way when the job rules it out" {
+  expect book_on(:ahuesado, Job {}, :octavo)?.quote.sections.main == Fold.octavo
+  small_press = book_on(:ahuesado, Job { press: :digital }, :octavo)
+  expect small_press?.quote.sections.main == Fold.folio and small_press?.has_chosen_fold == false
+}
