@@ -72,3 +72,10 @@ pub fn browse(books: [Book], filter: Filter, order: Order) -> List<Book> {
   shown.sort_by(book => (order.score(book.quote), book.quote.cost()))
   shown
 }
+
+// A length that every spine fits in, for drawings and sliders. It is a whole number of millimeters,
+// counted in tenths, and is at least 5 mm so that a pamphlet still looks thin.
+pub fn spine_scale(books: [Book]) -> Int {
+  thickest = books.map(book => measures.spine(book.quote)).max() else 0
+  max(50, thickest.ceil_div(10) * 10)
+}

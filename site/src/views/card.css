@@ -1,0 +1,26 @@
+.paper-card {
+  position: relative;
+  display: grid;
+  grid-template: auto 1fr / minmax(0, 1fr);
+  margin: 0;
+  overflow: hidden;
+  border-radius: var(--radius);
+  background: var(--card);
+  box-shadow: 0 0 0 1px var(--border), 0 2px 6px #3a281412;
+}
+
+.caption { display: flex; flex-direction: column; padding: 0.8rem 0.9rem }
+header, footer { display: flex; flex-wrap: wrap; justify-content: space-between; gap: 0 0.5rem }
+header { align-items: baseline }
+footer { align-items: center }
+h3 { margin: 0; font-size: 1.3rem }
+p { margin: 0 }
+.qualities { margin-bottom: auto; font-size: 0.8rem }
+
+dl { display: flex; justify-content: space-between; gap: 0.5rem; margin: 0.7rem 0; padding: 0.55rem 0; border-block: 1px solid var(--border) }
+dl div { display: grid; align-content: space-between }
+dt { color: var(--muted-foreground); font-size: 0.72rem; font-weight: 400 }
+dd { margin: 0; font-weight: 600; white-space: nowrap }
+
+footer p { display: grid }
+.cost { font: 600 1.25rem / 1.2 var(--font-heading) }

@@ -1,0 +1,103 @@
+// The fields that describe the book and the workshop. Every valid entry takes effect at once.
+import messages
+import ../rules/job { Job, Press }
+
+table Say                      | text: Literal? {
+  book                         | `The book`
+  width                        | `Page width`
+  height                       | `Page height`
+  pages                        | `Pages`
+  copies                       | `Copies`
+  equal_sections               | `Keep all sections equal`
+  workshop                     | `The workshop`
+  spoilage                     | `Spoilage`
+  trim                         | `Page trim`
+  sheet_margin                 | `Sheet trim`
+  trim_hint                    | `Each page is trimmed at its head, foot and fore edge, and each sheet on all four sides.`
+  press                        | `Press`
+  full_sheet                   | `Large offset`
+  half_sheet                   | `Small offset`
+  digital                      | `Digital`
+  risograph                    | `Risograph`
+  range(least: Int, most: Int) | `Use a whole number from {least} to {most}.`
+}
+
+Say is translated
+
+pub view BookFields(edit job: Job) {
+  <section>
+    <h2 class="eyebrow">{say(:book)}</h2>
+    <div class="fields">
+      <Field label={say(:width)} unit="mm" range={(50, 500)}>
+        <input aria-label={say(:width)} inputmode="numeric" required value={edit @job.width}/>
+      </Field>
+      <Field label={say(:height)} unit="mm" range={(50, 500)}>
+        <input aria-label={say(:height)} inputmode="numeric" required value={edit @job.height}/>
+      </Field>
+      <Field label={say(:pages)} range={(1, 800)}>
+        <input aria-label={say(:pages)} inputmode="numeric" required value={edit @job.pages}/>
+      </Field>
+      <Field label={say(:copies)} range={(1, 10_000)}>
+        <input aria-label={say(:copies)} inputmode="numeric" required value={edit @job.copies}/>
+      </Field>
+    </div>
+    <label>
+      <input type="checkbox" role="switch" checked={edit @job.has_equal_sections}/>
+      {say(:equal_sections)}
+    </label>
+  </section>
+}
+
+pub view WorkshopFields(edit job: Job) {
+  <section>
+    <h2 class="eyebrow">{say(:workshop)}</h2>
+    <div class="fields three">
+      <Field label={say(:spoilage)} unit="%" range={(0, 100)}>
+        <input aria-label={say(:spoilage)} inputmode="numeric" required value={edit @job.spoilage}/>
+      </Field>
+      <Field label={say(:trim)} unit="mm" range={(0, 30)}>
+        <input aria-label={say(:trim)} inputmode="numeric" required value={edit @job.trim}/>
+      </Field>
+      <Field label={say(:sheet_margin)} unit="mm" range={(0, 30)}>
+        <input
+          aria-label={say(:sheet_margin)}
+          inputmode="numeric"
+          required
+          value={edit @job.sheet_margin}
+        />
+      </Field>
+    </div>
+    <small class="muted">{say(:trim_hint)}</small>
+    <label>
+      {say(:press)}
+      <select value={edit @job.press}>
+        for press in Press.all {
+          <option value={press.name}>
+            "{press_name(press)}, {press.short_side} × {press.long_side} mm"
+          </option>
+        }
+      </select>
+    </label>
+  </section>
+}
+
+fn press_name(press: Press) -> Text {
+  match press {
+    :full_sheet => say(:full_sheet)
+    :half_sheet => say(:half_sheet)
+    :digital => say(:digital)
+    :risograph => say(:risograph)
+  }
+}
+
+// The Job's types decide what is accepted. The style sheet shows the range while an entry isn't.
+view Field(label: Str, unit: Str = "", range: (Int, Int), children: view()) {
+  <label class="field">
+    {label}
+    <span class="input">
+      children()
+      if not unit.is_empty() { <span class="muted">{unit}</span> }
+    </span>
+    <small class="danger">{say(:range(range.0, range.1))}</small>
+  </label>
+}
