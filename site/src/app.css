@@ -8,7 +8,6 @@ aside { position: sticky; top: 0; align-self: start; display: grid; gap: 1.6rem;
 
 main { display: grid; grid-template-columns: minmax(0, 1fr); gap: 1rem; align-content: start }
 main h2 { margin: 0; font-size: 1.55rem }
-.cards { display: grid; grid-template-columns: repeat(auto-fill, minmax(17rem, 1fr)); gap: 1.25rem; margin: 0; padding: 0; list-style: none }
 
 @media (max-width: 52rem) {
   .desk { grid-template-columns: minmax(0, 1fr); padding: 1rem }

@@ -1,10 +1,10 @@
 // A paper catalog that shows each stock as the book that it would make.
 import messages
 import ./rules/job { Job }
-import ./rules/shelf
-import ./views/book_picture { BookPicture }
-import ./views/card { Card }
+import ./rules/shelf { Filter }
+import ./views/filters { Filters }
 import ./views/job_form { BookFields, WorkshopFields }
+import ./views/results { Results }
 import ./views/words
 
 table Say     | text: Literal? {
@@ -16,9 +16,9 @@ table Say     | text: Literal? {
 Say is translated
 
 var job = Job {}
+var filter = Filter {}
 
 live books = shelf.books_for(@job, Map())
-live thickest = shelf.spine_scale(@books)
 
 view Page() {
   <div class="desk">
@@ -28,15 +28,12 @@ view Page() {
     </header>
     <aside>
       <BookFields job={edit @job}/>
+      <Filters filter={edit @filter} spine_scale={shelf.spine_scale(@books)}/>
       <WorkshopFields job={edit @job}/>
     </aside>
     <main>
       <h2>{words.job_summary(@job)}</h2>
-      <ul class="cards">
-        for book in shelf.browse(@books, shelf.Filter {}, :cheapest) {
-          <Card book={book}><BookPicture book={book} thickest={@thickest}/></Card>
-        }
-      </ul>
+      <Results books={@books} filter={edit @filter}/>
       <small class="muted">{say(:small_print)}</small>
     </main>
   </div>

@@ -1,0 +1,76 @@
+import test_tabs { css, open_tab }
+
+with test_tabs
+
+test "shades add to each other, and a second press takes one away" {
+  tab = open_tab("/")
+  tab.click("Gray")
+  expect tab.texts(css("h3")) == ["Roneo", "Neblina", "Camanchaca"]
+  tab.click("Cream")
+  expect tab.texts(css(".count")) == ["7 of 21 papers"]
+  tab.click("Gray")
+  expect tab.texts(css("h3")) == ["Pluma", "Papaya", "Pluma Doble", "Miel de Ulmo"]
+}
+
+test "opacity and spine narrow the papers together, until they are cleared" {
+  tab = open_tab("/")
+  tab.type("Opacity", "97")
+  expect tab.texts(css(".spine")) == ["5.0 mm", "7.1 mm", "8.4 mm", "7.2 mm", "12.2 mm", "10.3 mm"]
+  tab.type("Thinnest spine", "72")
+  expect tab.texts(css("output")) == ["at least 97%", "at least 7.2 mm"]
+  tab.type("Thickest spine", "103")
+  expect tab.texts(css("output")) == ["at least 97%", "7.2 mm to 10.3 mm"]
+  expect tab.texts(css("h3")) == ["Miel de Ulmo", "Opalina", "Trapo"]
+
+  tab.click("Clear filters")
+  expect tab.texts(css("output")) == ["any", "any"] and tab.count(css("h3")) == 21
+  expect (tab.value("Thinnest spine"), tab.value("Thickest spine")) == ("0", "130")
+}
+
+test "a longer book keeps the limit that was set, and gains no other" {
+  tab = open_tab("/")
+  tab.type("Thinnest spine", "50")
+  tab.type("Pages", "400")
+  expect tab.texts(css("output")) == ["any", "at least 5.0 mm"] and tab.count(css("h3")) == 21
+  expect (tab.value("Thinnest spine"), tab.value("Thickest spine")) == ("50", "580")
+}
+
+test "a limit that a shorter book can't reach is still shown, and can be lifted" {
+  tab = open_tab("/")
+  tab.type("Thinnest spine", "100")
+  tab.type("Pages", "16")
+  expect tab.is_visible("at least 10.0 mm")
+    and tab.is_visible("No paper passes all of your filters.")
+  tab.click("Show every paper")
+  expect tab.count(css("h3")) == 21
+}
+
+test "the papers can be put in each order" {
+  tab = open_tab("/")
+  tab.click("Cream")
+  tab.type("Order", "Least waste first")
+
+  // Both Plumas waste 35%, so the cheaper comes first.
+  expect tab.texts(css("h3")) == ["Miel de Ulmo", "Pluma", "Pluma Doble", "Papaya"]
+  tab.type("Order", "Fewest blank pages first")
+  expect tab.texts(css("h3")) == ["Papaya", "Pluma Doble", "Miel de Ulmo", "Pluma"]
+  tab.type("Order", "Thinnest first")
+  expect tab.texts(css(".spine")) == ["5.0 mm", "6.2 mm", "7.6 mm", "8.4 mm"]
+  tab.type("Order", "Thickest first")
+  expect tab.texts(css(".spine")) == ["8.4 mm", "7.6 mm", "6.2 mm", "5.0 mm"]
+  tab.click("Gray")
+  tab.type("Order", "Most opaque first")
+  expect tab.texts(css("h3"))[..3] == ["Camanchaca", "Miel de Ulmo", "Neblina"]
+}
+
+test "papers whose sheets are too small are named, and not offered" {
+  // The spine is 450 mm with its trim, and Junco has 440 mm along its grain.
+  tab = open_tab("/")
+  tab.type("Page width", "230")
+  tab.type("Page height", "440")
+  expect tab.texts(css(".unusable")) == ["No fold of this page fits with the grain on Junco."]
+  expect tab.texts(css(".count")) == ["20 of 21 papers"]
+
+  tab.type("Press", "Risograph, 297 × 420 mm")
+  expect tab.has_text(css(".empty"), "No paper can make this book") and tab.count(css("h3")) == 0
+}

@@ -1,0 +1,54 @@
+// The books that pass the filters, and a word about the papers that aren't among them.
+import locale
+import messages
+import ../rules/catalog { Stock }
+import ../rules/shelf { Book, Filter, Order }
+import ./book_picture { BookPicture }
+import ./card { Card }
+import ./filters { OrderSelect }
+
+table Say                       | text: Literal? {
+  count(shown: Int, total: Int) | `{shown} of {total} papers`
+  none_fit                      | `No paper can make this book with the grain along its spine. Try a smaller page, less trim or a larger press.`
+  none_match                    | `No paper passes all of your filters.`
+  show_all                      | `Show every paper`
+  unusable(papers: Text)        | `No fold of this page fits with the grain on {papers}.`
+}
+
+Say is translated
+
+pub view Results(books: [Book], edit filter: Filter) {
+  var order = Order.cheapest
+  live shown = shelf.browse(books, @filter, @order)
+  live spine_scale = shelf.spine_scale(books)
+
+  <div class="toolbar">
+    <p class="count muted" role="status">{say(:count(@shown.size, Stock.all.size))}</p>
+    <OrderSelect order={edit @order}/>
+  </div>
+  if books.is_empty() {
+    <div class="empty"><p>{say(:none_fit)}</p></div>
+  } else if @shown.is_empty() {
+    <div class="empty">
+      <p>{say(:none_match)}</p>
+      <button on.click={@filter = Filter {}}>{say(:show_all)}</button>
+    </div>
+  } else {
+    <ul class="cards">
+      for book in @shown {
+        <Card book={book}><BookPicture book={book} thickest={@spine_scale}/></Card>
+      }
+    </ul>
+  }
+  <Unusable books={books}/>
+}
+
+view Unusable(books: [Book]) {
+  left_out = Stock.all.filter(stock => not books.any(book => book.stock == stock))
+
+  if books.is_empty() or left_out.is_empty() { return }
+
+  <p class="unusable alert">
+    {say(:unusable(locale.list(left_out.map(stock => Text(stock.title)))))}
+  </p>
+}
