@@ -3,6 +3,7 @@
 import ./layout { Extent, Layout }
 
 pub data Rect { x: Int, y: Int, width: Int, height: Int }
+pub data Line { x1: Int, y1: Int, x2: Int, y2: Int }
 
 spec fn is_inside(inner: Rect, outer: Rect, margin: Int) -> Bool {
   outer.x + margin <= inner.x
@@ -73,6 +74,43 @@ pub fn spreads(layout: Layout, piece: Rect) -> List<Rect> {
       grid(piece, fold.along, fold.across, spread, job.trim)
     }
   }
+}
+
+// The last fold, down the middle of a spread.
+pub fn spine_of(layout: Layout, spread: Rect) -> Line {
+  claim if layout.sheet.grain == :vertical {
+    result.x1 == result.x2
+  } else {
+    result.y1 == result.y2
+  }
+
+  Rect { x, y, width, height } = spread
+  match layout.spine {
+    :vertical => Line { x1: x + width / 2, y1: y, x2: x + width / 2, y2: y + height }
+    :horizontal => Line { x1: x, y1: y + height / 2, x2: x + width, y2: y + height / 2 }
+  }
+}
+
+// The other folds of a piece, which run between its spreads and are opened by trimming.
+pub fn creases(layout: Layout, piece: Rect) -> List<Line> {
+  Rect { x, y, width, height } = piece
+  (columns, rows) = match layout.spine {
+    :vertical => (layout.fold.across, layout.fold.along)
+    :horizontal => (layout.fold.along, layout.fold.across)
+  }
+
+  var lines = List<Line>()
+  for column in 1..columns {
+    at = x + column * width / columns
+    lines.push(Line { x1: at, y1: y, x2: at, y2: y + height })
+  }
+
+  for row in 1..rows {
+    at = y + row * height / rows
+    lines.push(Line { x1: x, y1: at, x2: x + width, y2: at })
+  }
+
+  lines
 }
 
 // Equal cells in rows, from the top left of an area, with some padding around each.

@@ -22,3 +22,14 @@ test "spreads stand upright on a short-grain sheet" {
     Rect { x: 15, y: 230, width: 270, height: 205 },
   ]
 }
+
+test "a piece is creased between its spreads, and each spread down its middle" {
+  short = lay_out(Job {}, sample_paper(grain: :vertical), :duodecimo)
+  piece = pieces(short)[0]
+  expect creases(short, piece) == [
+    Line { x1: 290, y1: 10, x2: 290, y2: 655 },
+    Line { x1: 10, y1: 225, x2: 570, y2: 225 },
+    Line { x1: 10, y1: 440, x2: 570, y2: 440 },
+  ]
+  expect spine_of(short, spreads(short, piece)[0]) == Line { x1: 150, y1: 15, x2: 150, y2: 220 }
+}

@@ -4,7 +4,7 @@ output { color: var(--muted-foreground); font-weight: 400 }
 input { width: 100% }
 select { width: auto }
 
-.shades { display: grid; grid-template-columns: repeat(5, 1fr); gap: 0.4rem }
+.shades { display: grid; grid-template-columns: repeat(5, 1fr); gap: 0.6rem }
 .shades button { display: grid; grid-template-columns: 100%; gap: 0.3rem; font-size: 0.78rem; text-align: center }
 .shades .swatch { width: 100%; height: 2.3rem; border-radius: 2px 0.8rem 2px 2px }
 .shades [aria-pressed="true"] { color: var(--primary-text); font-weight: 600 }

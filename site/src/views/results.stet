@@ -1,13 +1,18 @@
 // The books that pass the filters, and a word about the papers that aren't among them.
 import locale
 import messages
+import widgets/tabs
 import ../rules/catalog { Stock }
 import ../rules/shelf { Book, Filter, Order }
 import ./book_picture { BookPicture }
 import ./card { Card }
+import ./diagram { Legend, SheetPicture }
 import ./filters { OrderSelect }
 
 table Say                       | text: Literal? {
+  views                         | `Views`
+  books                         | `Books`
+  diagrams                      | `Cutting`
   count(shown: Int, total: Int) | `{shown} of {total} papers`
   none_fit                      | `No paper can make this book with the grain along its spine. Try a smaller page, less trim or a larger press.`
   none_match                    | `No paper passes all of your filters.`
@@ -17,29 +22,53 @@ table Say                       | text: Literal? {
 
 Say is translated
 
+table Tab  | label: Say {
+  books    | :books
+  diagrams | :diagrams
+}
+
 pub view Results(books: [Book], edit filter: Filter) {
+  var tab = Tab.books
   var order = Order.cheapest
   live shown = shelf.browse(books, @filter, @order)
   live spine_scale = shelf.spine_scale(books)
 
   <div class="toolbar">
+    <tabs.Tabs
+      id="views"
+      aria-label={say(:views)}
+      items={Tab.all}
+      selected={@tab}
+      on.select={@tab = value}
+    >
+      view label(item) { {say(item.label)} }
+    </tabs.Tabs>
     <p class="count muted" role="status">{say(:count(@shown.size, Stock.all.size))}</p>
     <OrderSelect order={edit @order}/>
   </div>
-  if books.is_empty() {
-    <div class="empty"><p>{say(:none_fit)}</p></div>
-  } else if @shown.is_empty() {
-    <div class="empty">
-      <p>{say(:none_match)}</p>
-      <button on.click={@filter = Filter {}}>{say(:show_all)}</button>
-    </div>
-  } else {
-    <ul class="cards">
-      for book in @shown {
-        <Card book={book}><BookPicture book={book} thickest={@spine_scale}/></Card>
-      }
-    </ul>
-  }
+  <tabs.Panel id="views" class="panel">
+    if books.is_empty() {
+      <div class="empty"><p>{say(:none_fit)}</p></div>
+    } else if @shown.is_empty() {
+      <div class="empty">
+        <p>{say(:none_match)}</p>
+        <button on.click={@filter = Filter {}}>{say(:show_all)}</button>
+      </div>
+    } else {
+      if @tab == :diagrams { <Legend/> }
+      <ul class="cards">
+        for book in @shown {
+          <Card book={book}>
+            if @tab == :diagrams {
+              <SheetPicture quote={book.quote}/>
+            } else {
+              <BookPicture book={book} thickest={@spine_scale}/>
+            }
+          </Card>
+        }
+      </ul>
+    }
+  </tabs.Panel>
   <Unusable books={books}/>
 }
 

@@ -2,15 +2,17 @@
 import locale
 import messages
 import ../rules/job { Job }
-import ../rules/paper { Shade }
+import ../rules/paper { Shade, Sheet }
 import ../rules/sections { Sections }
 
-table Say | text: Literal? {
-  white   | `White`
-  natural | `Natural`
-  ivory   | `Ivory`
-  cream   | `Cream`
-  gray    | `Gray`
+table Say                 | text: Literal? {
+  white                   | `White`
+  natural                 | `Natural`
+  ivory                   | `Ivory`
+  cream                   | `Cream`
+  gray                    | `Gray`
+  long_grain(size: Text)  | `{size} cm, long grain`
+  short_grain(size: Text) | `{size} cm, short grain`
   job(copies: Int, pages: Int, width: Int, height: Int) | `{copies, plural, one {# copy} other {# copies}} of {pages, plural, one {# page} other {# pages}}, {width} × {height} mm`
 }
 
@@ -28,6 +30,12 @@ pub fn shade_name(shade: Shade) -> Text {
     :cream => say(:cream)
     :gray => say(:gray)
   }
+}
+
+// Merchants give a sheet's size in centimeters, with the short side first.
+pub fn sheet_name(sheet: Sheet) -> Text {
+  size = [sheet.height, sheet.width].map(side => locale.number(F64(side) / 10.0)).join(" × ")
+  say(if sheet.grain == :horizontal { :long_grain(size) } else { :short_grain(size) })
 }
 
 pub fn job_summary(job: Job) -> Text { say(:job(job.copies, job.pages, job.width, job.height)) }
