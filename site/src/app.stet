@@ -1,7 +1,9 @@
 // A paper catalog that shows each stock as the book that it would make.
 import messages
+import ./rules/catalog { Stock }
 import ./rules/job { Job }
 import ./rules/shelf { Filter }
+import ./views/details { Details }
 import ./views/filters { Filters }
 import ./views/job_form { BookFields, WorkshopFields }
 import ./views/results { Results }
@@ -10,6 +12,7 @@ import ./views/words
 table Say     | text: Literal? {
   title       | `Paper for a Small Book`
   tagline     | `Every paper, shown as the book it would make.`
+  hint        | `Each is cut with its grain along the spine, so the book opens flat. Choose one to see its folds and sums.`
   small_print | `The merchants, papers and prices are made up. Costs are in Chilean pesos with IVA, for the inside paper only, and spines are measured without a cover.`
 }
 
@@ -17,8 +20,10 @@ Say is translated
 
 var job = Job {}
 var filter = Filter {}
+var opened: Stock? = none
 
 live books = shelf.books_for(@job, Map())
+live spine_scale = shelf.spine_scale(@books)
 
 view Page() {
   <div class="desk">
@@ -28,13 +33,16 @@ view Page() {
     </header>
     <aside>
       <BookFields job={edit @job}/>
-      <Filters filter={edit @filter} spine_scale={shelf.spine_scale(@books)}/>
+      <Filters filter={edit @filter} spine_scale={@spine_scale}/>
       <WorkshopFields job={edit @job}/>
     </aside>
     <main>
-      <h2>{words.job_summary(@job)}</h2>
-      <Results books={@books} filter={edit @filter}/>
+      <hgroup><h2>{words.job_summary(@job)}</h2><p>{say(:hint)}</p></hgroup>
+      <Results books={@books} filter={edit @filter} on.open={@opened = value}/>
       <small class="muted">{say(:small_print)}</small>
     </main>
+    if @books.first_where(book => book.stock == @opened) is some(book) {
+      <Details book={book} spine_scale={@spine_scale} on.close={@opened = none}/>
+    }
   </div>
 }

@@ -1,4 +1,5 @@
 // The finished book's thickness and weight, and how much paper is lost in making it.
+import ./job { Copies, Job }
 import ./quote { Quote }
 
 fn divide_rounding(amount: Int, divisor: Int) -> Int { (2 * amount + divisor) / (2 * divisor) }
@@ -32,3 +33,18 @@ pub fn usage(quote: Quote) -> Usage {
 }
 
 pub fn waste(quote: Quote) -> Int { 100 - usage(quote).books }
+
+// The longest run, up to the largest that can be entered, that the same packs and folds cover.
+pub fn most_copies(quote: Quote) -> Copies {
+  var copies = quote.job.copies
+  while Copies.of(copies + 1) is some(more) and sheets_for(quote, more) <= quote.sheets_bought() {
+    copies = more
+  }
+
+  copies
+}
+
+fn sheets_for(quote: Quote, copies: Copies) -> Int {
+  printed = Job { ..quote.job, copies }.copies_to_print()
+  quote.cuts().sum(cut => (cut.sections * printed).ceil_div(cut.layout.pieces_per_sheet()))
+}

@@ -1,5 +1,4 @@
 import ./catalog { Stock }
-import ./job { Job }
 import ./samples { sample_quote }
 import ./search
 
@@ -21,4 +20,12 @@ test "the books never hold more paper than was cut" (job: Job, stock: Stock) {
   found = search.recommend(job, stock.paper) else return
   shares = usage(found)
   expect shares.books >= 0 and shares.spoilage >= 0 and shares.offcuts >= 0
+}
+
+test "the longest run takes the same packs, and one more copy takes another" (copies: Copies) {
+  found = sample_quote(Job { copies }, :octavo, :folio)
+  most = most_copies(found)
+  expect sample_quote(Job { copies: most }, :octavo, :folio).packs == found.packs
+  one_more = Copies.of(most + 1) else return
+  expect sample_quote(Job { copies: one_more }, :octavo, :folio).packs > found.packs
 }

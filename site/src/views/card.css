@@ -9,6 +9,13 @@
   box-shadow: 0 0 0 1px var(--border), 0 2px 6px #3a281412;
 }
 
+.paper-card:hover { box-shadow: 0 0 0 1px var(--primary-text), 0 8px 20px #3a281428 }
+
+/* The paper's name is the button, and it reaches over the whole card. */
+.opener { position: static; font: inherit }
+.opener::after { content: ""; position: absolute; inset: 0; cursor: pointer }
+.paper-card:hover .opener { color: var(--primary-text) }
+
 .caption { display: flex; flex-direction: column; padding: 0.8rem 0.9rem }
 header, footer { display: flex; flex-wrap: wrap; justify-content: space-between; gap: 0 0.5rem }
 header { align-items: baseline }

@@ -6,7 +6,6 @@ import ../rules/shelf { Book }
 import ./words
 
 table Say                      | text: Literal? {
-  qualities(shade: Text, grams: Int, opacity: Int) | `{shade} · {grams} g/m² · {opacity}% opaque`
   sections                     | `Sections`
   blanks                       | `Blank pages`
   sheets                       | `Sheets`
@@ -16,19 +15,17 @@ table Say                      | text: Literal? {
 
 Say is translated
 
-pub view Card(book: Book, children: view()) {
+pub view Card(book: Book, children: view(), on.open) {
   (stock, quote, paper) = (book.stock, book.quote, book.quote.paper)
 
   <li class="paper-card" data-stock={stock.name}>
     children()
     <div class="caption">
       <header>
-        <h3>{stock.title}</h3>
+        <h3><button class="plain opener" on.click={on.open()}>{stock.title}</button></h3>
         <small class="muted">{stock.merchant.title}</small>
       </header>
-      <p class="qualities muted">
-        {say(:qualities(words.shade_name(paper.shade), paper.grams, paper.opacity))}
-      </p>
+      <p class="qualities muted">{words.qualities(paper)}</p>
       <dl>
         <div><dt>{say(:sections)}</dt><dd>{words.makeup(quote.sections)}</dd></div>
         <div><dt>{say(:blanks)}</dt><dd>{quote.sections.blank_pages}</dd></div>

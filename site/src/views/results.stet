@@ -27,7 +27,7 @@ table Tab  | label: Say {
   diagrams | :diagrams
 }
 
-pub view Results(books: [Book], edit filter: Filter) {
+pub view Results(books: [Book], edit filter: Filter, on.open: Stock) {
   var tab = Tab.books
   var order = Order.cheapest
   live shown = shelf.browse(books, @filter, @order)
@@ -58,7 +58,7 @@ pub view Results(books: [Book], edit filter: Filter) {
       if @tab == :diagrams { <Legend/> }
       <ul class="cards">
         for book in @shown {
-          <Card book={book}>
+          <Card book={book} on.open={on.open(book.stock)}>
             if @tab == :diagrams {
               <SheetPicture quote={book.quote}/>
             } else {

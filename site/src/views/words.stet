@@ -2,7 +2,7 @@
 import locale
 import messages
 import ../rules/job { Job }
-import ../rules/paper { Shade, Sheet }
+import ../rules/paper { Paper, Shade, Sheet }
 import ../rules/sections { Sections }
 
 table Say                 | text: Literal? {
@@ -13,6 +13,7 @@ table Say                 | text: Literal? {
   gray                    | `Gray`
   long_grain(size: Text)  | `{size} cm, long grain`
   short_grain(size: Text) | `{size} cm, short grain`
+  qualities(shade: Text, grams: Int, opacity: Int) | `{shade} · {grams} g/m² · {opacity}% opaque`
   job(copies: Int, pages: Int, width: Int, height: Int) | `{copies, plural, one {# copy} other {# copies}} of {pages, plural, one {# page} other {# pages}}, {width} × {height} mm`
 }
 
@@ -30,6 +31,10 @@ pub fn shade_name(shade: Shade) -> Text {
     :cream => say(:cream)
     :gray => say(:gray)
   }
+}
+
+pub fn qualities(paper: Paper) -> Text {
+  say(:qualities(shade_name(paper.shade), paper.grams, paper.opacity))
 }
 
 // Merchants give a sheet's size in centimeters, with the short side first.

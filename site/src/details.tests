@@ -1,0 +1,48 @@
+import test_tabs { css, open_tab }
+
+with test_tabs
+
+test "a paper's details work from the pages to the packs" {
+  tab = open_tab("/")
+  tab.click("Alerce")
+  expect tab.texts(css("dialog section :is(p, strong, .shares li)")) == [
+    "6 sections hold 84 pages, with 2 left blank at the end.",
+    "63% in books",
+    "7% spoilage",
+    "30% trim and offcuts",
+    "Print 330 of each section: 300 for the run and 30 for spoilage.",
+    "16 pages, on a piece of 430 × 560 mm",
+    "5 × 330 = 1,650 pieces. At 2 to a sheet, that is 825 sheets.",
+    "4 pages, on a piece of 215 × 280 mm",
+    "1 × 330 = 330 pieces. At 8 to a sheet, that is 42 sheets.",
+    "For 867 sheets, buy 7 packs of 125 at CLP 33,500. That leaves 8 sheets over.",
+    "The same packs would cover 302 copies.",
+    "CLP 234,500",
+  ]
+  expect tab.texts(css(".total span")) == ["CLP 782 a copy"] and tab.is_visible("The waste: 37%")
+  expect tab.is_visible("150 µm a leaf · 116 g a book")
+}
+
+test "the details draw each section, blank page, piece and pack" {
+  tab = open_tab("/")
+  tab.click("Alerce")
+  expect (tab.count(css(".gathering")), tab.count(css(".gathering i"))) == (6, 84)
+  expect (tab.count(css(".blank")), tab.count(css(".gathering:last-child .blank"))) == (2, 2)
+  expect tab.count(css(".cuts figure:first-child .piece")) == 2
+  expect tab.count(css(".cuts figure:last-child .piece")) == 8
+  expect tab.attribute(css(".usage .offcuts"), "style") == "width: 30%;"
+
+  // The last pack gives 117 of its 125 sheets.
+  expect tab.count(css(".pack")) == 7
+  expect tab.attribute(css(".pack:last-child i"), "style") == "width: 93%;"
+}
+
+test "the details close by their button or by Escape" {
+  tab = open_tab("/")
+  tab.click("Alerce")
+  tab.click("Close")
+  tab.click("Trapo")
+  expect tab.texts(css("dialog h2")) == ["Trapo"]
+  tab.press("escape")
+  expect tab.count(css("dialog")) == 0
+}

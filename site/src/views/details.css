@@ -1,0 +1,20 @@
+.details { width: min(68rem, 100vw - 1rem); max-width: none }
+
+.heading { display: flex; flex-wrap: wrap; align-items: start; justify-content: space-between; gap: 0.6rem 1rem; position: relative; padding-right: 2.75rem }
+.heading h2 { margin: 0; font-size: 2rem; line-height: 1.1 }
+.heading p { margin: 0.2rem 0 0 }
+.close { position: absolute; top: 0; right: 0 }
+
+.sides { display: grid; grid-template-columns: minmax(0, 5fr) minmax(0, 9fr); gap: 1.25rem 2rem }
+.side { display: grid; gap: 1.25rem; align-content: start }
+figure { margin: 0 }
+figure :global(.cloth) { border-radius: var(--radius) }
+figcaption { display: grid; margin-top: 0.4rem; color: inherit; font-size: 0.85rem }
+
+@media screen and (max-width: 46rem) {
+  .sides { grid-template-columns: minmax(0, 1fr) }
+}
+
+@media print {
+  .actions, .close { display: none }
+}

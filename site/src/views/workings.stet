@@ -1,0 +1,118 @@
+// A quote step by step, from the book's pages to the packs, so that it can be checked by hand.
+import messages
+import ../rules/measures
+import ../rules/quote { Cut, Quote }
+import ../rules/sections { Sections }
+import ./diagram { Diagram, Legend }
+import ./words
+
+table Say                                    | text: Literal? {
+  sections                                   | `The sections`
+  blanks(sections: Int, pages: Int, blanks: Int) | `{sections, plural, one {# section holds} other {# sections hold}} {pages} pages, {blanks, plural, =0 {with none left blank} other {with # left blank at the end}}.`
+  cutting                                    | `The cutting`
+  printed(printed: Int, copies: Int, spoiled: Int) | `Print {printed, number} of each section: {copies, number} for the run and {spoiled, number} for spoilage.`
+  piece(pages: Int, width: Int, height: Int) | `{pages} pages, on a piece of {width} × {height} mm`
+  cut(sections: Int, printed: Int, pieces: Int, per_sheet: Int, sheets: Int) | `{sections} × {printed, number} = {pieces, plural, one {# piece} other {# pieces}}. At {per_sheet} to a sheet, that is {sheets, plural, one {# sheet} other {# sheets}}.`
+  waste(percent: Int)                        | `The waste: {percent}%`
+  in_books(percent: Int)                     | `{percent}% in books`
+  spoiled(percent: Int)                      | `{percent}% spoilage`
+  offcuts(percent: Int)                      | `{percent}% trim and offcuts`
+  packs                                      | `The packs`
+  buying(sheets: Int, packs: Int, size: Int, price: Text, spare: Int) | `For {sheets, plural, one {# sheet} other {# sheets}}, buy {packs, plural, one {# pack} other {# packs}} of {size} at {price}. That leaves {spare, plural, =0 {no sheet} one {# sheet} other {# sheets}} over.`
+  stretch(copies: Int)                       | `The same packs would cover {copies, number} copies.`
+  per_copy(price: Text)                      | `{price} a copy`
+}
+
+Say is translated
+
+// Above this, the packs are too many to draw one by one.
+const most_packs_drawn = 60
+
+pub view SectionWorkings(sections: Sections) {
+  <section>
+    <h3 class="eyebrow">{say(:sections)}</h3>
+    <p>{say(:blanks(sections.count(), 2 * sections.leaves(), sections.blank_pages))}</p>
+    <PageMap sections={sections}/>
+  </section>
+}
+
+// Every page of the book, in its section.
+pub view PageMap(sections: Sections) {
+  <div class="page-map" aria-hidden="true">
+    for position, size in sections.sizes() key position {
+      <div class="gathering">
+        for page in 1..=size {
+          <i class.blank={position * sections.main.pages + page > sections.pages}></i>
+        }
+      </div>
+    }
+  </div>
+}
+
+pub view CutWorkings(quote: Quote) {
+  (printed, copies) = (quote.job.copies_to_print(), quote.job.copies)
+
+  <section>
+    <h3 class="eyebrow">{say(:cutting)}</h3>
+    <p>{say(:printed(printed, copies, printed - copies))}</p>
+    <div class="cuts">
+      for cut in quote.cuts() key cut.layout.fold { <CutFigure cut={cut}/> }
+    </div>
+    <Legend/>
+  </section>
+}
+
+view CutFigure(cut: Cut) {
+  Cut { layout, sections, pieces, sheets } = cut
+  (printed, per_sheet) = (layout.job.copies_to_print(), layout.pieces_per_sheet())
+
+  <figure>
+    <div class="cloth"><Diagram layout={layout}/></div>
+    <figcaption>
+      <strong>{say(:piece(layout.fold.pages, layout.piece.width, layout.piece.height))}</strong>
+      <p>{say(:cut(sections, printed, pieces, per_sheet, sheets))}</p>
+    </figcaption>
+  </figure>
+}
+
+pub view WasteWorkings(quote: Quote) {
+  usage = measures.usage(quote)
+
+  <section>
+    <h3 class="eyebrow">{say(:waste(measures.waste(quote)))}</h3>
+    <div class="usage">
+      <i class="in-books" style.width="{usage.books}%"></i>
+      <i class="spoiled" style.width="{usage.spoilage}%"></i>
+      <i class="offcuts" style.width="{usage.offcuts}%"></i>
+    </div>
+    <ul class="shares">
+      <li><i class="in-books"></i>{say(:in_books(usage.books))}</li>
+      <li><i class="spoiled"></i>{say(:spoiled(usage.spoilage))}</li>
+      <li><i class="offcuts"></i>{say(:offcuts(usage.offcuts))}</li>
+    </ul>
+  </section>
+}
+
+pub view PackWorkings(quote: Quote) {
+  (size, price) = (quote.paper.pack_size, words.pesos(quote.paper.pack_price))
+  most_copies = measures.most_copies(quote)
+
+  <section>
+    <h3 class="eyebrow">{say(:packs)}</h3>
+    <p>{say(:buying(quote.sheets, quote.packs, size, price, quote.spare_sheets()))}</p>
+    if quote.packs <= most_packs_drawn {
+      <div class="pack-row">
+        for pack in 0..quote.packs {
+          <div class="pack">
+            <i style.width="{100 * min(size, quote.sheets - pack * size) / size}%"></i>
+          </div>
+        }
+      </div>
+    }
+    if most_copies > quote.job.copies { <p>{say(:stretch(most_copies))}</p> }
+    <div class="total">
+      <strong>{words.pesos(quote.cost())}</strong>
+      <span class="muted">{say(:per_copy(words.pesos(measures.cost_per_copy(quote))))}</span>
+    </div>
+  </section>
+}
