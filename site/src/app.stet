@@ -1,7 +1,8 @@
 // A paper catalog that shows each stock as the book that it would make.
 import messages
+import widgets/toasts
 import ./rules/catalog { Stock }
-import ./rules/job { Job }
+import ./rules/plan { Plan }
 import ./rules/shelf { Filter }
 import ./views/details { Details }
 import ./views/filters { Filters }
@@ -18,11 +19,11 @@ table Say     | text: Literal? {
 
 Say is translated
 
-var job = Job {}
+var plan = Plan {}
 var filter = Filter {}
 var opened: Stock? = none
 
-live books = shelf.books_for(@job, Map())
+live books = shelf.books_for(@plan.job, @plan.folds)
 live spine_scale = shelf.spine_scale(@books)
 
 view Page() {
@@ -32,17 +33,23 @@ view Page() {
       <p>{say(:tagline)}</p>
     </header>
     <aside>
-      <BookFields job={edit @job}/>
+      <BookFields job={edit @plan.job}/>
       <Filters filter={edit @filter} spine_scale={@spine_scale}/>
-      <WorkshopFields job={edit @job}/>
+      <WorkshopFields job={edit @plan.job}/>
     </aside>
     <main>
-      <hgroup><h2>{words.job_summary(@job)}</h2><p>{say(:hint)}</p></hgroup>
+      <hgroup><h2>{words.job_summary(@plan.job)}</h2><p>{say(:hint)}</p></hgroup>
       <Results books={@books} filter={edit @filter} on.open={@opened = value}/>
       <small class="muted">{say(:small_print)}</small>
     </main>
     if @books.first_where(book => book.stock == @opened) is some(book) {
-      <Details book={book} spine_scale={@spine_scale} on.close={@opened = none}/>
+      <Details
+        book={book}
+        spine_scale={@spine_scale}
+        on.choose={@plan.choose_fold(book.stock, value)}
+        on.close={@opened = none}
+      />
     }
+    <toasts.ToastList/>
   </div>
 }

@@ -46,3 +46,56 @@ test "the details close by their button or by Escape" {
   tab.press("escape")
   expect tab.count(css("dialog")) == 0
 }
+
+test "each fold has its quote, or the reason that it can't be used" {
+  tab = open_tab("/")
+  tab.type("Press", "Small offset, 520 × 740 mm")
+  tab.click("Ascensor")
+  expect tab.texts(css(".fold small")) == [
+    "770 sheets, 2 blank pages",
+    "1,137 sheets, 2 blank pages",
+    "770 sheets, 2 blank pages",
+    "1,687 sheets, 2 blank pages",
+    "Too large for your press",
+    "Fits only against the grain",
+  ]
+  expect tab.texts(css(".fold .price"))
+    == ["CLP 159,600", "CLP 199,500", "CLP 159,600", "CLP 279,300"]
+  expect tab.count(css(".fold:disabled")) == 2
+  expect tab.count(css("[data-pages='12'][aria-pressed=true] .best")) == 1
+
+  tab.click("Close")
+  tab.click("Alpaca")
+  expect tab.texts(css("[data-pages='8'] small")) == ["Too many folds for a paper this heavy"]
+  tab.click("Close")
+  tab.click("Junco")
+  expect tab.texts(css("[data-pages='32'] small")) == ["Larger than this sheet"]
+}
+
+test "a chosen fold changes the card and the order that is copied" {
+  tab = open_tab("/")
+  tab.click("Ahuesado")
+  tab.click(css("[data-pages='16']"))
+  tab.click("Copy the order")
+  expect tab.copied() == """
+    Papelera Cerro Arriba, Valparaíso
+    Ahuesado, 80 g/m², 77 × 110 cm, long grain
+    4 packs of 250 sheets: CLP\u{a0}154,000
+    """
+  tab.click("Close")
+  expect tab.texts(css("[data-stock=ahuesado] :is(.chosen, dd, .cost)"))
+    == ["Your fold", "5 × 16 + 4", "2", "858", "52%", "CLP 154,000"]
+
+  tab.type("Press", "Digital, 330 × 480 mm")
+  expect tab.texts(css("[data-stock=ahuesado] :is(.chosen, .cost)")) == ["CLP 115,500"]
+}
+
+test "going back to the best buy lets the paper follow the job again" {
+  tab = open_tab("/")
+  tab.click("Ahuesado")
+  tab.click(css("[data-pages='16']"))
+  tab.click(css("[data-pages='4']"))
+  tab.click("Close")
+  tab.type("Copies", "50")
+  expect tab.texts(css("[data-stock=ahuesado] dd"))[0] == "2 × 32 + 24"
+}

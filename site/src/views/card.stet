@@ -8,6 +8,7 @@ import ./words
 table Say                      | text: Literal? {
   sections                     | `Sections`
   blanks                       | `Blank pages`
+  your_fold                    | `Your fold`
   sheets                       | `Sheets`
   waste                        | `Waste`
   packs(count: Int, size: Int) | `{count, plural, one {# pack} other {# packs}} of {size}`
@@ -20,6 +21,7 @@ pub view Card(book: Book, children: view(), on.open) {
 
   <li class="paper-card" data-stock={stock.name}>
     children()
+    if book.has_chosen_fold { <span class="chosen">{say(:your_fold)}</span> }
     <div class="caption">
       <header>
         <h3><button class="plain opener" on.click={on.open()}>{stock.title}</button></h3>

@@ -1,4 +1,5 @@
-.details { width: min(68rem, 100vw - 1rem); max-width: none }
+/* It hangs from the top, so that the folds stay under the pointer when its height changes. */
+.details { width: min(68rem, 100vw - 1rem); max-width: none; margin-top: 1rem }
 
 .heading { display: flex; flex-wrap: wrap; align-items: start; justify-content: space-between; gap: 0.6rem 1rem; position: relative; padding-right: 2.75rem }
 .heading h2 { margin: 0; font-size: 2rem; line-height: 1.1 }

@@ -2,21 +2,26 @@
 import icons { Icon }
 import messages
 import widgets/dialog
+import ../rules/layout { Fold }
 import ../rules/measures
 import ../rules/shelf { Book }
 import ./book_picture { BookPicture }
+import ./copy_button { CopyButton }
+import ./fold_chooser { FoldChooser }
 import ./words
 import ./workings { CutWorkings, PackWorkings, SectionWorkings, WasteWorkings }
 
 table Say                        | text: Literal? {
   close                          | `Close`
   print                          | `Print`
+  copy_order                     | `Copy the order`
+  packs(count: Int, size: Int)   | `{count, plural, one {# pack} other {# packs}} of {size} sheets`
   heft(microns: Int, grams: Int) | `{microns} µm a leaf · {grams, number} g a book`
 }
 
 Say is translated
 
-pub view Details(book: Book, spine_scale: Int, on.close) {
+pub view Details(book: Book, spine_scale: Int, on.choose: Fold, on.close) {
   (stock, quote, paper) = (book.stock, book.quote, book.quote.paper)
 
   <dialog.Dialog class="details" aria-label={stock.title} on.close={on.close()}>
@@ -29,11 +34,13 @@ pub view Details(book: Book, spine_scale: Int, on.close) {
       </div>
       <div class="row actions">
         <button on.click={Window.print()}><Icon name={icons.printer}/>{say(:print)}</button>
+        <CopyButton class="primary" label={say(:copy_order)} text={order_text(book)}/>
       </div>
       <button class="icon ghost close" autofocus aria-label={say(:close)} on.click={on.close()}>
         <Icon name={icons.x}/>
       </button>
     </div>
+    <FoldChooser current={quote} on.choose={on.choose(value)}/>
     <div class="sides shade-{paper.shade.name}">
       <div class="side">
         <figure>
@@ -53,4 +60,13 @@ pub view Details(book: Book, spine_scale: Int, on.close) {
       </div>
     </div>
   </dialog.Dialog>
+}
+
+fn order_text(book: Book) -> Text {
+  (stock, quote, paper) = (book.stock, book.quote, book.quote.paper)
+  [
+    "{stock.merchant.title}, {stock.merchant.city}",
+    "{stock.title}, {paper.grams} g/m², {words.sheet_name(paper.sheet)}",
+    "{say(:packs(quote.packs, paper.pack_size))}: {words.pesos(quote.cost())}",
+  ].join("\n")
 }

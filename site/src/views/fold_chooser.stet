@@ -1,0 +1,53 @@
+// Every fold that was tried on a paper, with what it would cost or why it can't be used.
+import messages
+import ../rules/layout { Fold, Refusal }
+import ../rules/quote { Quote }
+import ../rules/search
+import ./words
+
+table Say                         | text: Literal? {
+  folds                           | `Folds tried`
+  fold(pages: Int)                | `{pages}-page sections`
+  recommended                     | `Best buy`
+  needs(sheets: Int, blanks: Int) | `{sheets, plural, one {# sheet} other {# sheets}}, {blanks, plural, one {# blank page} other {# blank pages}}`
+  too_large                       | `Larger than this sheet`
+  against_grain                   | `Fits only against the grain`
+  too_large_for_press             | `Too large for your press`
+  too_heavy                       | `Too many folds for a paper this heavy`
+}
+
+Say is translated
+
+pub view FoldChooser(current: Quote, on.choose: Fold) {
+  recommended = search.recommend(current.job, current.paper)?.sections.main
+
+  <div class="folds" role="group" aria-label={say(:folds)}>
+    for fold in Fold.all {
+      outcome = search.try_fold(current.job, current.paper, fold)
+      <button
+        class="plain fold"
+        data-pages={fold.pages}
+        disabled={outcome is :refused(_)}
+        aria-pressed={fold == current.sections.main}
+        on.click={on.choose(fold)}
+      >
+        <strong>{say(:fold(fold.pages))}</strong>
+        match outcome {
+          :offered(quote) => {
+            <span class="price">{words.pesos(quote.cost())}</span>
+            <small>{say(:needs(quote.sheets, quote.sections.blank_pages))}</small>
+          }
+          :refused(refusal) => <small>{say(explain(refusal))}</small>
+        }
+        if recommended == fold { <span class="best">{say(:recommended)}</span> }
+      </button>
+    }
+  </div>
+}
+
+table explain(refusal: Refusal) -> Say {
+  :too_large           => :too_large
+  :against_grain       => :against_grain
+  :too_large_for_press => :too_large_for_press
+  :too_heavy           => :too_heavy
+}
