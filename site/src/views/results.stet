@@ -8,11 +8,13 @@ import ./book_picture { BookPicture }
 import ./card { Card }
 import ./diagram { Legend, SheetPicture }
 import ./filters { OrderSelect }
+import ./ledger { Ledger }
 
 table Say                       | text: Literal? {
   views                         | `Views`
   books                         | `Books`
   diagrams                      | `Cutting`
+  ledger                        | `Table`
   count(shown: Int, total: Int) | `{shown} of {total} papers`
   none_fit                      | `No paper can make this book with the grain along its spine. Try a smaller page, less trim or a larger press.`
   none_match                    | `No paper passes all of your filters.`
@@ -25,6 +27,7 @@ Say is translated
 table Tab  | label: Say {
   books    | :books
   diagrams | :diagrams
+  ledger   | :ledger
 }
 
 pub view Results(books: [Book], edit filter: Filter, on.open: Stock) {
@@ -44,7 +47,7 @@ pub view Results(books: [Book], edit filter: Filter, on.open: Stock) {
       view label(item) { {say(item.label)} }
     </tabs.Tabs>
     <p class="count muted" role="status">{say(:count(@shown.size, Stock.all.size))}</p>
-    <OrderSelect order={edit @order}/>
+    if @tab is :books | :diagrams { <OrderSelect order={edit @order}/> }
   </div>
   <tabs.Panel id="views" class="panel">
     if books.is_empty() {
@@ -54,6 +57,8 @@ pub view Results(books: [Book], edit filter: Filter, on.open: Stock) {
         <p>{say(:none_match)}</p>
         <button on.click={@filter = Filter {}}>{say(:show_all)}</button>
       </div>
+    } else if @tab == :ledger {
+      <Ledger books={@shown} on.open={on.open(value)}/>
     } else {
       if @tab == :diagrams { <Legend/> }
       <ul class="cards">
