@@ -39,7 +39,13 @@ view Page() {
     </aside>
     <main>
       <hgroup><h2>{words.job_summary(@plan.job)}</h2><p>{say(:hint)}</p></hgroup>
-      <Results books={@books} filter={edit @filter} on.open={@opened = value}/>
+      <Results
+        books={@books}
+        filter={edit @filter}
+        shortlist={@plan.shortlist}
+        on.open={@opened = value}
+        on.toggle={@plan.toggle_shortlisted(value)}
+      />
       <small class="muted">{say(:small_print)}</small>
     </main>
     if @books.first_where(book => book.stock == @opened) is some(book) {

@@ -15,3 +15,38 @@ test "the table has the filtered papers' figures, sorts them and opens their det
   tab.click("Roneo")
   expect tab.texts(css("dialog h2")) == ["Roneo"]
 }
+
+test "ticked papers stand side by side whatever the filters, with what each costs above the cheapest" {
+  tab = open_tab("/")
+  for paper in ["Alerce", "Pluma", "Ascensor"] { tab.click("Compare {paper}") }
+  tab.click("Gray")
+  tab.click("Compare (3)")
+  expect tab.texts(css("h3")) == ["Pluma", "Ascensor", "Alerce"]
+  expect tab.texts(css(".verdict"))
+    == ["The cheapest of these", "CLP 32,000 more", "CLP 106,900 more"]
+  expect tab.count(css("[data-stock=pluma] .blank")) == 6
+  expect tab.count(css("[data-stock=ascensor] .piece")) == 3
+
+  tab.click("Compare Pluma")
+  expect tab.texts(css(".verdict")) == ["The cheapest of these", "CLP 74,900 more"]
+  tab.click("Books")
+  tab.click("Clear filters")
+  expect tab.is_checked("Compare Alerce") and not tab.is_checked("Compare Pluma")
+}
+
+test "an empty comparison says how to fill it" {
+  tab = open_tab("/")
+  tab.click("Compare Pluma")
+  tab.click("Compare Pluma")
+  tab.click("Compare (0)")
+  expect tab.has_text(css(".empty"), "Tick “Compare” on a few papers")
+}
+
+test "a ticked paper leaves the comparison while the page is too large for it" {
+  tab = open_tab("/")
+  tab.click("Compare Junco")
+  tab.type("Page height", "440")
+  expect tab.is_visible("Compare (0)")
+  tab.type("Page height", "200")
+  expect tab.is_visible("Compare (1)")
+}

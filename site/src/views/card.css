@@ -31,5 +31,6 @@ dl div { display: grid; align-content: space-between }
 dt { color: var(--muted-foreground); font-size: 0.72rem; font-weight: 400 }
 dd { margin: 0; font-weight: 600; white-space: nowrap }
 
+footer label { position: relative; margin: -0.6rem; padding: 0.6rem; font-size: 0.85rem }
 footer p { display: grid }
 .cost { font: 600 1.25rem / 1.2 var(--font-heading) }

@@ -11,12 +11,14 @@ table Say                      | text: Literal? {
   your_fold                    | `Your fold`
   sheets                       | `Sheets`
   waste                        | `Waste`
+  compare                      | `Compare`
+  compare_paper(paper: Text)   | `Compare {paper}`
   packs(count: Int, size: Int) | `{count, plural, one {# pack} other {# packs}} of {size}`
 }
 
 Say is translated
 
-pub view Card(book: Book, children: view(), on.open) {
+pub view Card(book: Book, is_shortlisted: Bool, children: view(), on.open, on.toggle) {
   (stock, quote, paper) = (book.stock, book.quote, book.quote.paper)
 
   <li class="paper-card" data-stock={stock.name}>
@@ -39,6 +41,15 @@ pub view Card(book: Book, children: view(), on.open) {
           <strong class="cost">{words.pesos(quote.cost())}</strong>
           <small class="packs muted">{say(:packs(quote.packs, paper.pack_size))}</small>
         </p>
+        <label>
+          <input
+            type="checkbox"
+            aria-label={say(:compare_paper(stock.title))}
+            checked={is_shortlisted}
+            on.change={on.toggle()}
+          />
+          {say(:compare)}
+        </label>
       </footer>
     </div>
   </li>

@@ -1,5 +1,5 @@
 .toolbar { display: flex; flex-wrap: wrap; align-items: center; gap: 0.6rem 1rem }
-.count { margin: 0 0 0 auto }
+.count { margin: 0 }
 .panel { display: grid; grid-template-columns: minmax(0, 1fr); gap: 1rem; margin: 0; padding: 0 }
 .unusable { margin: 0 }
 

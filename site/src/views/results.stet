@@ -6,6 +6,7 @@ import ../rules/catalog { Stock }
 import ../rules/shelf { Book, Filter, Order }
 import ./book_picture { BookPicture }
 import ./card { Card }
+import ./comparison { Comparison }
 import ./diagram { Legend, SheetPicture }
 import ./filters { OrderSelect }
 import ./ledger { Ledger }
@@ -15,6 +16,7 @@ table Say                       | text: Literal? {
   books                         | `Books`
   diagrams                      | `Cutting`
   ledger                        | `Table`
+  comparison(count: Int)        | `Compare ({count})`
   count(shown: Int, total: Int) | `{shown} of {total} papers`
   none_fit                      | `No paper can make this book with the grain along its spine. Try a smaller page, less trim or a larger press.`
   none_match                    | `No paper passes all of your filters.`
@@ -24,16 +26,28 @@ table Say                       | text: Literal? {
 
 Say is translated
 
-table Tab  | label: Say {
-  books    | :books
-  diagrams | :diagrams
-  ledger   | :ledger
+type Tab = books | diagrams | ledger | comparison
+
+fn tab_name(tab: Tab, compared: Int) -> Text {
+  match tab {
+    :books => say(:books)
+    :diagrams => say(:diagrams)
+    :ledger => say(:ledger)
+    :comparison => say(:comparison(compared))
+  }
 }
 
-pub view Results(books: [Book], edit filter: Filter, on.open: Stock) {
+pub view Results(
+  books: [Book],
+  shortlist: [Stock],
+  edit filter: Filter,
+  on.open: Stock,
+  on.toggle: Stock,
+) {
   var tab = Tab.books
   var order = Order.cheapest
   live shown = shelf.browse(books, @filter, @order)
+  live compared = shelf.browse(books, Filter {}, @order).filter(book => shortlist.has(book.stock))
   live spine_scale = shelf.spine_scale(books)
 
   <div class="toolbar">
@@ -44,14 +58,26 @@ pub view Results(books: [Book], edit filter: Filter, on.open: Stock) {
       selected={@tab}
       on.select={@tab = value}
     >
-      view label(item) { {say(item.label)} }
+      view label(item) { {tab_name(item, @compared.size)} }
     </tabs.Tabs>
-    <p class="count muted" role="status">{say(:count(@shown.size, Stock.all.size))}</p>
-    if @tab is :books | :diagrams { <OrderSelect order={edit @order}/> }
+    <div class="row end">
+      if @tab != :comparison {
+        <p class="count muted" role="status">{say(:count(@shown.size, Stock.all.size))}</p>
+      }
+      if @tab != :ledger { <OrderSelect order={edit @order}/> }
+    </div>
   </div>
+  <Unusable books={books}/>
   <tabs.Panel id="views" class="panel">
     if books.is_empty() {
       <div class="empty"><p>{say(:none_fit)}</p></div>
+    } else if @tab == :comparison {
+      <Comparison
+        books={@compared}
+        spine_scale={@spine_scale}
+        on.open={on.open(value)}
+        on.toggle={on.toggle(value)}
+      />
     } else if @shown.is_empty() {
       <div class="empty">
         <p>{say(:none_match)}</p>
@@ -63,7 +89,12 @@ pub view Results(books: [Book], edit filter: Filter, on.open: Stock) {
       if @tab == :diagrams { <Legend/> }
       <ul class="cards">
         for book in @shown {
-          <Card book={book} on.open={on.open(book.stock)}>
+          <Card
+            book={book}
+            is_shortlisted={shortlist.has(book.stock)}
+            on.open={on.open(book.stock)}
+            on.toggle={on.toggle(book.stock)}
+          >
             if @tab == :diagrams {
               <SheetPicture quote={book.quote}/>
             } else {
@@ -74,7 +105,6 @@ pub view Results(books: [Book], edit filter: Filter, on.open: Stock) {
       </ul>
     }
   </tabs.Panel>
-  <Unusable books={books}/>
 }
 
 view Unusable(books: [Book]) {
