@@ -4,33 +4,51 @@ import widgets/toasts
 import ./rules/catalog { Stock }
 import ./rules/plan { Plan }
 import ./rules/shelf { Filter }
+import ./saving
+import ./views/copy_button { CopyButton }
 import ./views/details { Details }
 import ./views/filters { Filters }
 import ./views/job_form { BookFields, WorkshopFields }
 import ./views/results { Results }
 import ./views/words
 
-table Say     | text: Literal? {
-  title       | `Paper for a Small Book`
-  tagline     | `Every paper, shown as the book it would make.`
-  hint        | `Each is cut with its grain along the spine, so the book opens flat. Choose one to see its folds and sums.`
-  small_print | `The merchants, papers and prices are made up. Costs are in Chilean pesos with IVA, for the inside paper only, and spines are measured without a cover.`
+table Say      | text: Literal? {
+  title        | `Paper for a Small Book`
+  tagline      | `Every paper, shown as the book it would make.`
+  hint         | `Each is cut with its grain along the spine, so the book opens flat. Choose one to see its folds and sums.`
+  copy_link    | `Copy link`
+  damaged_link | `That link is damaged, so this isn't the book that it was made for.`
+  small_print  | `The merchants, papers and prices are made up. Costs are in Chilean pesos with IVA, for the inside paper only, and spines are measured without a cover.`
 }
 
 Say is translated
 
-var plan = Plan {}
+var came_by_damaged_link = saving.is_link_damaged()
+var plan = saving.load()
 var filter = Filter {}
 var opened: Stock? = none
 
 live books = shelf.books_for(@plan.job, @plan.folds)
 live spine_scale = shelf.spine_scale(@books)
 
+task warn_of_damaged_link {
+  if @came_by_damaged_link {
+    toasts.show(say(:damaged_link), kind: :warning, duration: 0s)
+  }
+}
+
+task save_plan {
+  restart on @plan
+
+  saving.save(@plan)
+}
+
 view Page() {
   <div class="desk">
     <header>
       <h1>{say(:title)}</h1>
       <p>{say(:tagline)}</p>
+      <CopyButton class="ghost" label={say(:copy_link)} text={saving.link_to_share}/>
     </header>
     <aside>
       <BookFields job={edit @plan.job}/>
