@@ -5,11 +5,15 @@ h1 { margin: 0; font-size: clamp(1.7rem, 4vw, 2.3rem) }
 header p { margin: 0 auto 0 0; color: var(--muted-foreground); font: italic 1.1rem var(--font-heading) }
 
 aside { position: sticky; top: 0; align-self: start; display: grid; gap: 1.6rem; max-height: 100dvh; margin: -0.5rem; padding: 0.75rem 0.5rem; overflow-y: auto }
+.foldable { display: contents }
+.unfold { display: none }
 
 main { display: grid; grid-template-columns: minmax(0, 1fr); gap: 1rem; align-content: start }
-main h2 { margin: 0; font-size: 1.55rem }
+main h2 { margin: 0; font-size: clamp(1.2rem, 4vw, 1.55rem) }
 
 @media (max-width: 52rem) {
-  .desk { grid-template-columns: minmax(0, 1fr); padding: 1rem }
-  aside { position: static; max-height: none; grid-template-columns: repeat(auto-fit, minmax(16rem, 1fr)) }
+  .desk { grid-template-columns: minmax(0, 1fr); gap: 0.9rem; padding: 1rem }
+  aside { position: static; gap: 1rem; max-height: none }
+  .unfold { display: inline-flex }
+  .foldable:not(.open) { display: none }
 }

@@ -1,4 +1,5 @@
 // A paper catalog that shows each stock as the book that it would make.
+import icons { Icon }
 import messages
 import widgets/toasts
 import ./rules/catalog { Stock }
@@ -15,9 +16,10 @@ import ./views/words
 table Say      | text: Literal? {
   title        | `Paper for a Small Book`
   tagline      | `Every paper, shown as the book it would make.`
-  hint         | `Each is cut with its grain along the spine, so the book opens flat. Choose one to see its folds and sums.`
+  hint         | `Paper folds best along its grain, so here the grain always follows the spine. Open a paper to see its folds and sums.`
   copy_link    | `Copy link`
   damaged_link | `That link is damaged, so this isn't the book that it was made for.`
+  more         | `Filters and workshop`
   small_print  | `The merchants, papers and prices are made up. Costs are in Chilean pesos with IVA, for the inside paper only, and spines are measured without a cover.`
 }
 
@@ -52,8 +54,10 @@ view Page() {
     </header>
     <aside>
       <BookFields job={edit @plan.job}/>
-      <Filters filter={edit @filter} spine_scale={@spine_scale}/>
-      <WorkshopFields job={edit @plan.job}/>
+      <FoldedOnPhones>
+        <Filters filter={edit @filter} spine_scale={@spine_scale}/>
+        <WorkshopFields job={edit @plan.job}/>
+      </FoldedOnPhones>
     </aside>
     <main>
       <hgroup><h2>{words.job_summary(@plan.job)}</h2><p>{say(:hint)}</p></hgroup>
@@ -76,4 +80,14 @@ view Page() {
     }
     <toasts.ToastList/>
   </div>
+}
+
+// On a phone these controls would push the books off the screen, so they wait behind a button.
+view FoldedOnPhones(children: view()) {
+  var is_open = false
+
+  <button class="unfold" aria-expanded={@is_open} on.click={@is_open = not @is_open}>
+    <Icon name={icons.sliders_horizontal}/>{say(:more)}
+  </button>
+  <div class="foldable" class.open={@is_open}>children()</div>
 }

@@ -4,6 +4,7 @@
 .heading { display: flex; flex-wrap: wrap; align-items: start; justify-content: space-between; gap: 0.6rem 1rem; position: relative; padding-right: 2.75rem }
 .heading h2 { margin: 0; font-size: 2rem; line-height: 1.1 }
 .heading p { margin: 0.2rem 0 0 }
+.heading span { white-space: nowrap }
 .close { position: absolute; top: 0; right: 0 }
 
 .sides { display: grid; grid-template-columns: minmax(0, 5fr) minmax(0, 9fr); gap: 1.25rem 2rem }

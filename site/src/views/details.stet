@@ -29,7 +29,8 @@ pub view Details(book: Book, spine_scale: Int, on.choose: Fold, on.close) {
       <div>
         <h2>{stock.title}</h2>
         <p class="muted">
-          "{stock.merchant.title}, {stock.merchant.city} · {words.sheet_name(paper.sheet)}"
+          "{stock.merchant.title}, {stock.merchant.city} · "
+          <span>{words.sheet_name(paper.sheet)}</span>
         </p>
       </div>
       <div class="row actions">

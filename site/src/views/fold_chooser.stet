@@ -5,15 +5,16 @@ import ../rules/quote { Quote }
 import ../rules/search
 import ./words
 
-table Say                         | text: Literal? {
-  folds                           | `Folds tried`
-  fold(pages: Int)                | `{pages}-page sections`
-  recommended                     | `Best buy`
-  needs(sheets: Int, blanks: Int) | `{sheets, plural, one {# sheet} other {# sheets}}, {blanks, plural, one {# blank page} other {# blank pages}}`
-  too_large                       | `Larger than this sheet`
-  against_grain                   | `Fits only against the grain`
-  too_large_for_press             | `Too large for your press`
-  too_heavy                       | `Too many folds for a paper this heavy`
+table Say             | text: Literal? {
+  folds               | `Folds tried`
+  fold(pages: Int)    | `{pages}-page sections`
+  recommended         | `Best buy`
+  sheets(count: Int)  | `{count, plural, one {# sheet} other {# sheets}}`
+  blanks(count: Int)  | `{count, plural, one {# blank page} other {# blank pages}}`
+  too_large           | `Larger than this sheet`
+  against_grain       | `Fits only against the grain`
+  too_large_for_press | `Too large for your press`
+  too_heavy           | `Too many folds for a paper this heavy`
 }
 
 Say is translated
@@ -35,7 +36,9 @@ pub view FoldChooser(current: Quote, on.choose: Fold) {
         match outcome {
           :offered(quote) => {
             <span class="price">{words.pesos(quote.cost())}</span>
-            <small>{say(:needs(quote.sheets, quote.sections.blank_pages))}</small>
+            <small>
+              "{say(:sheets(quote.sheets))}, "<br/>{say(:blanks(quote.sections.blank_pages))}
+            </small>
           }
           :refused(refusal) => <small>{say(explain(refusal))}</small>
         }

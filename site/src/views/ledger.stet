@@ -66,15 +66,10 @@ pub view Ledger(books: [Book], on.open: Stock) {
     column("packs", say(:packs)),
     column("cost", say(:cost)),
   ]
-  live table = data_table.table(
-    books.map(row_for),
-    row => row.stock.name,
-    @columns,
-    default_sort: "cost",
-    is_paged: false,
-  )
+  live table =
+    data_table.table(books.map(row_for), row => row.stock.name, @columns, default_sort: "cost")
 
-  <data_table.Table table={@table} label={say(:papers)}>
+  <data_table.Table table={@table} label={say(:papers)} class="ledger">
     view cell(row, field) {
       match field {
         "title" => {
@@ -91,4 +86,5 @@ pub view Ledger(books: [Book], on.open: Stock) {
       }
     }
   </data_table.Table>
+  if @table.page_count > 1 { <data_table.Footer table={@table}/> }
 }

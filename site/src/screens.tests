@@ -1,0 +1,45 @@
+import test_tabs { css, open_tab }
+
+with test_tabs
+
+test "every view fits a phone" {
+  set_time_limit(120s)
+  tab = open_tab("/")
+  tab.resize(360, 740)
+  for step in ["Compare Pluma", "Compare Roneo", "Cutting", "Table", "Compare (2)", "Pluma"] {
+    tab.click(step)
+    expect not tab.overflows_horizontally(css("html"))
+  }
+
+  expect not tab.overflows_horizontally(css("dialog"))
+}
+
+test "on a phone, the filters wait behind a button" {
+  tab = open_tab("/")
+  tab.resize(360, 740)
+  expect not tab.is_visible("The paper")
+  tab.click("Filters and workshop")
+  expect tab.is_visible("The paper")
+}
+
+test "no column of the table is cut off on a laptop" {
+  set_time_limit(120s)
+  tab = open_tab("/")
+  tab.resize(1280, 800)
+  tab.click("Table")
+  expect not tab.overflows_horizontally(css(".ledger"))
+}
+
+test "the smallest and the largest jobs can be drawn" {
+  set_time_limit(120s)
+  numbers = each("50.50.1.1.0.0.0", "50.50.800.10000.100.0.0", "300.500.800.10000.100.30.30")
+  tab = open_tab("/?plan={numbers}-full_sheet-mixed--ahuesado-v1")
+  tab.click("Compare (1)")
+  tab.click("Ahuesado")
+  expect tab.count(css("dialog .piece")) > 0 and tab.count(css(".total")) == 1
+}
+
+test "random use never breaks the page" {
+  set_time_limit(120s)
+  open_tab("/").run_random_steps(60)
+}
