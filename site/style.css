@@ -9,13 +9,16 @@
   --desk: light-dark(#f6f2ea, #181614);
   /* Paper always lies on a dark cloth, where its shades can be told apart. */
   --cloth: #263a3c;
-  --on-cloth: #d5e0dc;
+  --on-cloth: #edf3f0;
   --ink: #2a2420;
   --thread: #b5342c;
   --offcut: #b9a98c;
 }
 
-body { background: var(--desk) }
+@media screen {
+  body { background: var(--desk) }
+}
+
 h1, h2, h3 { font-family: var(--font-heading); font-weight: 500; letter-spacing: 0 }
 
 .shade-white { --paper: #fdfdfe }
@@ -47,4 +50,8 @@ h1, h2, h3 { font-family: var(--font-heading); font-weight: 500; letter-spacing:
   background: radial-gradient(120% 100% at 40% 10%, #ffffff1c, transparent) var(--cloth);
   color: var(--on-cloth);
   print-color-adjust: exact;
+}
+
+@media print {
+  .cloth { --cloth: #fff; --on-cloth: var(--ink) }
 }

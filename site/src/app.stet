@@ -1,9 +1,11 @@
 // A paper catalog that shows each stock as the book that it would make.
 import icons { Icon }
+import locale
 import messages
+import site
 import widgets/toasts
 import ./rules/catalog { Stock }
-import ./rules/plan { Plan }
+import ./rules/link { write_plan }
 import ./rules/shelf { Filter }
 import ./saving
 import ./views/copy_button { CopyButton }
@@ -12,6 +14,8 @@ import ./views/filters { Filters }
 import ./views/job_form { BookFields, WorkshopFields }
 import ./views/results { Results }
 import ./views/words
+
+const config = site.Config { base: "./" }
 
 table Say      | text: Literal? {
   title        | `Paper for a Small Book`
@@ -50,7 +54,10 @@ view Page() {
     <header>
       <h1>{say(:title)}</h1>
       <p>{say(:tagline)}</p>
-      <CopyButton class="ghost" label={say(:copy_link)} text={saving.link_to_share}/>
+      <div class="row">
+        <LanguageLink/>
+        <CopyButton label={say(:copy_link)} text={saving.link_to_share}/>
+      </div>
     </header>
     <aside>
       <BookFields job={edit @plan.job}/>
@@ -80,6 +87,15 @@ view Page() {
     }
     <toasts.ToastList/>
   </div>
+}
+
+// Each language has its own document. A host of plain files finds it by name, and Stet's by `lang`.
+view LanguageLink() {
+  if locale.language() == "en" {
+    <a lang="es" href="./index.es-CL.html?lang=es-CL&plan={write_plan(@plan)}">"Español"</a>
+  } else {
+    <a lang="en" href="./index.html?lang=en&plan={write_plan(@plan)}">"English"</a>
+  }
 }
 
 // On a phone these controls would push the books off the screen, so they wait behind a button.

@@ -43,3 +43,22 @@ test "random use never breaks the page" {
   set_time_limit(120s)
   open_tab("/").run_random_steps(60)
 }
+
+test "an open paper prints without the catalog behind it" {
+  set_time_limit(120s)
+  tab = open_tab("/")
+  tab.click("Pluma")
+  expect tab.is_visible(css("main"))
+  tab.set_printing(true)
+  expect tab.is_visible(css(".total")) and not tab.is_visible(css("main"))
+}
+
+test "a field's hint doesn't move the controls below it" {
+  set_time_limit(120s)
+  tab = open_tab("/")
+  before = tab.bounding_box("Gray")
+  tab.type("Copies", "many")
+  expect tab.bounding_box("Gray") == before
+  tab.click("Gray")
+  expect tab.count(css("h3")) == 3 and tab.value("Copies") == "300"
+}

@@ -1,10 +1,10 @@
 // What the press wants to print, and how its workshop works. Lengths are whole millimeters.
 
-pub type PageSide = Int where 50 <= it <= 500, "Enter a whole number from 50 to 500."
-pub type PageCount = Int where 1 <= it <= 800, "Enter a whole number from 1 to 800."
-pub type Copies = Int where 1 <= it <= 10_000, "Enter a whole number from 1 to 10000."
-pub type Margin = Int where 0 <= it <= 30, "Enter a whole number from 0 to 30."
-pub type Percent = Int where 0 <= it <= 100, "Enter a whole number from 0 to 100."
+pub type PageSide = Int where 50 <= it <= 500
+pub type PageCount = Int where 1 <= it <= 800
+pub type Copies = Int where 1 <= it <= 10_000
+pub type Margin = Int where 0 <= it <= 30
+pub type Percent = Int where 0 <= it <= 100
 
 // The largest piece of paper that each kind of press can print.
 pub table Press | short_side: Int | long_side: Int {

@@ -1,4 +1,11 @@
-.picture { display: grid; grid-template-rows: minmax(0, 1fr) 20%; gap: 5%; aspect-ratio: 10 / 9; padding: 7% 0 5%; overflow: hidden }
+.picture {
+  display: grid;
+  grid-template-rows: minmax(0, 1fr) 20%;
+  gap: 5%;
+  aspect-ratio: 10 / 9;
+  padding: 7% 0 5%;
+  overflow: hidden;
+}
 
 .cover-cerro { --cover: #c4503c }
 .cover-chucao { --cover: #d9a03a }
@@ -27,8 +34,20 @@
   line-height: 1.4;
 }
 
-.verso { --outward: to left; transform: rotateY(11deg); transform-origin: right; box-shadow: -1px 0 #0003, -2px 0 var(--paper), -3px 0 0 2px var(--cover) }
-.recto { --outward: to right; transform: rotateY(-11deg); transform-origin: left; box-shadow: 1px 0 #0003, 2px 0 var(--paper), 3px 0 0 2px var(--cover) }
+.verso {
+  --outward: to left;
+  transform: rotateY(11deg);
+  transform-origin: right;
+  box-shadow: -1px 0 #0003, -2px 0 var(--paper), -3px 0 0 2px var(--cover);
+}
+
+.recto {
+  --outward: to right;
+  margin-left: -1px;
+  transform: rotateY(-11deg);
+  transform-origin: left;
+  box-shadow: 1px 0 #0003, 2px 0 var(--paper), 3px 0 0 2px var(--cover);
+}
 
 /* The poem is "Tarde en el hospital", by Carlos Pezoa Véliz (1879–1908). */
 .page {
@@ -41,11 +60,21 @@
 .recto::before, .verso::after { content: var(--ending) }
 
 /* The print on the back of the leaf shows through, mirrored, as far as the paper lets it. */
-.page::after { opacity: calc(var(--show-through) * 1.1%); transform: scaleX(-1) translateY(0.7em); filter: blur(0.3px) }
+.page::after {
+  opacity: calc(var(--show-through) * 1.1%);
+  transform: scaleX(-1) translateY(0.7em);
+  filter: blur(0.3px);
+}
 
-.closed-book { display: grid; grid-template: minmax(0, 1fr) / 36% 1fr; gap: 0.8rem; align-items: center }
+.closed-book {
+  display: grid;
+  grid-template: minmax(0, 1fr) / 36% 1fr;
+  gap: 0.8rem;
+  align-items: center;
+}
+
 .closed-book p { display: grid; margin: 0; font-size: 0.75rem; line-height: 1.2; text-align: right }
-.spine { color: #fff; font: 1.2rem / 1.1 var(--font-heading) }
+.spine { font: 1.2rem / 1.1 var(--font-heading) }
 
 .foot-edge {
   display: flex;

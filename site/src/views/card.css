@@ -16,7 +16,16 @@
 .opener::after { content: ""; position: absolute; inset: 0; cursor: pointer }
 .paper-card:hover .opener { color: var(--primary-text) }
 
-.chosen { position: absolute; top: 0; left: 0; padding: 0.05rem 0.5rem; border-bottom-right-radius: var(--radius); background: var(--thread); color: #fff; font-size: 0.72rem }
+.chosen {
+  position: absolute;
+  top: 0;
+  left: 0;
+  padding: 0.05rem 0.5rem;
+  border-bottom-right-radius: var(--radius);
+  background: var(--thread);
+  color: #fff;
+  font-size: 0.72rem;
+}
 
 .caption { display: flex; flex-direction: column; padding: 0.8rem 0.9rem }
 header, footer { display: flex; flex-wrap: wrap; justify-content: space-between; gap: 0 0.5rem }
@@ -26,7 +35,15 @@ h3 { margin: 0; font-size: 1.3rem }
 p { margin: 0 }
 .qualities { margin-bottom: auto; font-size: 0.8rem }
 
-dl { display: flex; justify-content: space-between; gap: 0.5rem; margin: 0.7rem 0; padding: 0.55rem 0; border-block: 1px solid var(--border) }
+dl {
+  display: flex;
+  justify-content: space-between;
+  gap: 0.5rem;
+  margin: 0.7rem 0;
+  padding: 0.55rem 0;
+  border-block: 1px solid var(--border);
+}
+
 dl div { display: grid; align-content: space-between }
 dt { color: var(--muted-foreground); font-size: 0.72rem; font-weight: 400 }
 dd { margin: 0; font-weight: 600; white-space: nowrap }

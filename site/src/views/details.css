@@ -1,7 +1,16 @@
 /* It hangs from the top, so that the folds stay under the pointer when its height changes. */
 .details { width: min(68rem, 100vw - 1rem); max-width: none; margin-top: 1rem }
 
-.heading { display: flex; flex-wrap: wrap; align-items: start; justify-content: space-between; gap: 0.6rem 1rem; position: relative; padding-right: 2.75rem }
+.heading {
+  display: flex;
+  flex-wrap: wrap;
+  align-items: start;
+  justify-content: space-between;
+  gap: 0.6rem 1rem;
+  position: relative;
+  padding-right: 2.75rem;
+}
+
 .heading h2 { margin: 0; font-size: 2rem; line-height: 1.1 }
 .heading p { margin: 0.2rem 0 0 }
 .heading span { white-space: nowrap }

@@ -1,9 +1,28 @@
 section { display: grid; gap: 0.7rem; align-content: start }
 
-.fields { display: grid; grid-template-columns: repeat(2, minmax(0, 1fr)); gap: 0.6rem; align-items: start }
+.fields {
+  position: relative;
+  display: grid;
+  grid-template-columns: repeat(2, minmax(0, 1fr));
+  gap: 0.6rem;
+  align-items: start;
+}
+
 .fields.three { grid-template-columns: repeat(3, minmax(0, 1fr)) }
 .field input { width: 100%; min-width: 0; font-variant-numeric: tabular-nums }
 
-.field small { display: none }
+/* The hint floats. If it took up room, its going would move a control from under a click. */
+.field small {
+  display: none;
+  position: absolute;
+  inset: calc(100% + 0.3rem) 0 auto;
+  z-index: 1;
+  padding: 0.4rem 0.6rem;
+  border: 1px solid;
+  border-radius: var(--radius);
+  background: var(--card);
+  pointer-events: none;
+}
+
 .field:has(:invalid) small { display: block }
 .field:has(:invalid) .input { border-color: var(--destructive) }
