@@ -63,3 +63,20 @@ test "a book is drawn with its paper's shade, show-through, sections and spine" 
   // Its spine is 6.2 mm, on a scale of 13.
   expect tab.attribute(css("[data-stock=pluma] .foot-edge"), "style") == "height: 47%;"
 }
+
+test "each field takes just the range that its hint gives" {
+  (field, least, most) = each(
+    ("Page width", 50, 500),
+    ("Page height", 50, 500),
+    ("Pages", 1, 800),
+    ("Copies", 1, 10_000),
+    ("Spoilage", 0, 100),
+    ("Page trim", 0, 30),
+    ("Sheet trim", 0, 30),
+  )
+  tab = open_tab("/")
+  for entry in [least - 1, least, most, most + 1] {
+    tab.type(field, "{entry}")
+    expect tab.is_visible("Use a whole number from {least} to {most}.") != (least <= entry <= most)
+  }
+}

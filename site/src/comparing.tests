@@ -9,6 +9,7 @@ test "the table has the filtered papers' figures, sorts them and opens their det
   expect tab.texts(css("td strong")) == ["CLP 83,000", "CLP 209,400", "CLP 251,300"]
   tab.click("Sheets")
   expect tab.texts(css("tbody button")) == ["Roneo", "Camanchaca", "Neblina"]
+  expect tab.texts(css("tbody tr > :nth-child(8)")) == ["2", "7", "6"]
   tab.type("Thickest spine", "45")
   expect tab.texts(css("tbody tr:has(button) > *"))
     == ["Roneo", "88%", "4.3 mm", "7", "2", "770", "35%", "2", "CLP 83,000"]

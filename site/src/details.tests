@@ -30,6 +30,8 @@ test "the details draw each section, blank page, piece and pack" {
   expect (tab.count(css(".blank")), tab.count(css(".gathering:last-child .blank"))) == (2, 2)
   expect tab.count(css(".cuts figure:first-child .piece")) == 2
   expect tab.count(css(".cuts figure:last-child .piece")) == 8
+  expect tab.attribute(css(".usage .in-books"), "style") == "width: 63%;"
+  expect tab.attribute(css(".usage .spoiled"), "style") == "width: 7%;"
   expect tab.attribute(css(".usage .offcuts"), "style") == "width: 30%;"
 
   // The last pack gives 117 of its 125 sheets.
@@ -98,4 +100,16 @@ test "going back to the best buy lets the paper follow the job again" {
   tab.click("Close")
   tab.type("Copies", "50")
   expect tab.texts(css("[data-stock=ahuesado] dd"))[0] == "2 × 32 + 24"
+}
+
+test "each fold has its own count of blank pages" {
+  tab = open_tab("/")
+  tab.click("Keep all sections equal")
+  tab.click("Pluma")
+  expect tab.texts(css(".fold small"))[..4] == [
+    "867 sheets, 2 blank pages",
+    "908 sheets, 6 blank pages",
+    "1,155 sheets, 2 blank pages",
+    "990 sheets, 14 blank pages",
+  ]
 }

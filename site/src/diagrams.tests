@@ -29,3 +29,9 @@ test "the same sheet in short grain is drawn with them upright" {
   expect ends(tab, "{card} g:nth-of-type(2) line:first-of-type") == ["430", "15", "430", "220"]
   expect tab.attribute(css("{card} .grain"), "transform") == "matrix(0 1 1 0 0 0)"
 }
+
+test "a card draws the main fold, and not the last section's" {
+  tab = open_tab("/")
+  tab.click("Cutting")
+  expect tab.count(css("[data-stock=alerce] .piece[width='430'][height='560']")) == 2
+}
