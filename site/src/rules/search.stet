@@ -21,6 +21,7 @@ pub fn try_fold(job: Job, paper: Paper, fold: Fold) -> Outcome {
   if job.has_equal_sections or best.sections.count() == 1 { return :offered(best) }
 
   for smaller in Fold.all {
+    // Only the last section changes as the best quote is replaced.
     invariant is_for(best, job, paper) and best.sections.main == fold
 
     if smaller.pages >= fold.pages { continue }
@@ -50,6 +51,8 @@ pub fn recommend(job: Job, paper: Paper) -> Quote? {
   var best: Quote? = none
   for tried, fold in Fold.all {
     invariant if best is some(quote) { is_for(quote, job, paper) }
+
+    // The best so far is no dearer than any fold that has been tried.
     invariant every earlier in Fold.all[..tried] {
       is_no_dearer(best, try_fold(job, paper, earlier))
     }
