@@ -58,6 +58,8 @@ pub fn lay_out(job: Job, paper: Paper, fold: Fold) -> Layout fails Refusal {
     result.job == job and result.sheet == paper.sheet and result.fold == fold
   }
 
+  claim if fails Refusal(refusal) { is_reason(refusal, job, paper, fold) }
+
   sheet = paper.sheet
   room_across = sheet.width - 2 * job.sheet_margin
   room_down = sheet.height - 2 * job.sheet_margin
@@ -83,17 +85,59 @@ fn can_print(press: Press, piece: Extent) -> Bool {
 
 // One piece fits the sheet with the grain, goes through the press and is light enough to fold.
 pub spec fn is_workable(job: Job, paper: Paper, fold: Fold) -> Bool {
-  Extent { width, height } = piece_size(job, fold, paper.sheet.grain)
-  (short, long) = (job.press.short_side, job.press.long_side)
-
-  width + 2 * job.sheet_margin <= paper.sheet.width
-    and height + 2 * job.sheet_margin <= paper.sheet.height
-    and ((width <= short and height <= long) or (width <= long and height <= short))
+  fits_sheet(job, paper.sheet, fold, paper.sheet.grain)
+    and fits_press(job, fold)
     and paper.grams <= fold.heaviest
+}
+
+// The refusal is true, and is the first that applies of the sheet, the press and the weight.
+pub spec fn is_reason(refusal: Refusal, job: Job, paper: Paper, fold: Fold) -> Bool {
+  sheet = paper.sheet
+  fits_with_grain = fits_sheet(job, sheet, fold, sheet.grain)
+  fits_somehow =
+    fits_sheet(job, sheet, fold, :horizontal) or fits_sheet(job, sheet, fold, :vertical)
+  match refusal {
+    :too_large => not fits_somehow
+    :against_grain => fits_somehow and not fits_with_grain
+    :too_large_for_press => fits_with_grain and not fits_press(job, fold)
+    :too_heavy => fits_with_grain and fits_press(job, fold) and paper.grams > fold.heaviest
+  }
+}
+
+// The paper that a section's leaves and their trim take up, across the spine and along it. This
+// doesn't call `piece_size`, so that a piece which is larger than it needs to be breaks a claim.
+spec fn paper_needed(job: Job, fold: Fold) -> (Int, Int) {
+  (leaf_width, leaf_height) = (job.width + job.trim, job.trim + job.height + job.trim)
+  (2 * fold.across * leaf_width, fold.along * leaf_height)
+}
+
+spec fn fits_sheet(job: Job, sheet: Sheet, fold: Fold, spine: Axis) -> Bool {
+  (across, along) = paper_needed(job, fold)
+  margins = 2 * job.sheet_margin
+  match spine {
+    :vertical => across + margins <= sheet.width and along + margins <= sheet.height
+    :horizontal => along + margins <= sheet.width and across + margins <= sheet.height
+  }
+}
+
+spec fn fits_press(job: Job, fold: Fold) -> Bool {
+  (across, along) = paper_needed(job, fold)
+  (short, long) = (job.press.short_side, job.press.long_side)
+  (across <= short and along <= long) or (across <= long and along <= short)
 }
 
 pub fn Layout.pieces_per_sheet(self) -> Int {
   claim result >= 1
 
   @columns * @rows
+}
+
+// The page gives one reason for all the papers that it leaves out while it offers others: that no
+// fold fits with the grain. The press or the weight is never what rules such a paper out.
+pub proof fn a_paper_is_left_out_only_for_its_sheet(job: Job, left_out: Paper, offered: Paper) {
+  require every fold: Fold { not is_workable(job, left_out, fold) }
+  require any fold: Fold { is_workable(job, offered, fold) }
+  claim every fold: Fold {
+    not fits_sheet(job, left_out.sheet, fold, left_out.sheet.grain)
+  }
 }

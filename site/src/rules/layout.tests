@@ -1,3 +1,4 @@
+import ./catalog { Stock }
 import ./samples { sample_paper }
 
 test "the grain decides which way the pieces lie" {
@@ -19,6 +20,13 @@ test "a piece may fill the sheet to its margins, and not a millimeter more" {
 
 test "a fold that would only fit across the grain is refused" {
   expect lay_out(Job {}, sample_paper(grain: :vertical), :sextodecimo) fails Refusal.against_grain
+}
+
+test "a piece that is turned has to stay inside the margins too" {
+  // Turned, this piece is 880 × 612 mm, and Papaya's sheet is 880 × 640 before it is squared.
+  (a5, papaya) = (Job { width: 148, height: 210 }, Stock.papaya.paper)
+  expect lay_out(a5, papaya, :sextodecimo) fails Refusal.too_large
+  expect lay_out(Job { ..a5, sheet_margin: 0 }, papaya, :sextodecimo) fails Refusal.against_grain
 }
 
 test "a fold has to suit the press and the weight of the paper" {

@@ -1,6 +1,6 @@
 // Tries every fold on a paper, and picks the one to recommend.
 import ./job { Job }
-import ./layout { Fold, Refusal, is_workable, lay_out }
+import ./layout { Fold, Refusal, is_reason, is_workable, lay_out }
 import ./paper { Paper }
 import ./quote { Quote, quote_for }
 
@@ -15,6 +15,7 @@ fn rank(quote: Quote) -> (Int, Int, Int, Int) {
 pub fn try_fold(job: Job, paper: Paper, fold: Fold) -> Outcome {
   claim (result is :offered(_)) == is_workable(job, paper, fold)
   claim if result is :offered(quote) { is_for(quote, job, paper) and quote.sections.main == fold }
+  claim if result is :refused(refusal) { is_reason(refusal, job, paper, fold) }
 
   main = lay_out(job, paper, fold) catch refusal { return :refused(refusal) }
   var best = quote_for(paper, main, main) else panic("a fold always holds what it leaves over")
