@@ -40,7 +40,8 @@ These are proved, for every job that can be entered and any paper. The files are
 
 The rest is only tested:
 
-- The number of packs is compared with a separate, slow model, on generated jobs.
+- The sections, blank pages, sheets, packs and cost of the best buy, and of each fold that can be
+  chosen, are compared with a separate, slow model, on generated jobs and papers.
 - Cost, spine, weight, waste, filters and orders are checked against worked examples.
 - Links are written and read back for generated plans, and refused when they're cut short.
 - No proof covers what the page draws. Page tests read back its figures and the diagrams' coordinates,
@@ -53,8 +54,10 @@ The rest is only tested:
 - Sheets are cut before they're printed. Each is cut into equal pieces in rows, and offcuts aren't
   used again, so a cutter who mixes sizes on one sheet could sometimes do with less.
 - Spoilage is a percentage of the copies, rounded up, and applies to every section.
-- Among folds that cost the same, the best buy has the fewest sections, and then the fewest blank
-  pages. A chosen fold gives way to the best buy while the job rules it out.
+- Among folds that cost the same, the best buy has the fewest sections, then the fewest blank pages,
+  then the fewest sheets, and then the smaller fold. Each fold's last section is picked in the same
+  order, but a book of one section keeps the fold that was asked for.
+- A chosen fold gives way to the best buy while the job rules it out.
 - Waste is the share of the cut sheets that isn't in a finished book. Uncut sheets aren't waste.
 - Cost, spine and weight leave out the cover. Spines are drawn to scale with each other, but not with
   the open book. Shades and show-through are impressions, and no substitute for a sample.

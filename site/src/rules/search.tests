@@ -1,4 +1,5 @@
 import ./catalog { Stock }
+import ./model { Way, way_of }
 import ./samples { sample_paper }
 
 fn sizes(outcome: Outcome) -> List<Int> {
@@ -26,73 +27,60 @@ test "nothing is recommended for a page that is too large for the sheet" {
   expect recommend(Job { width: 400, height: 300 }, sample_paper()) is none
 }
 
-// A slow model, which shares no arithmetic with the rules. It lays pieces down one at a time.
-fn count_fitting(length: Int, side: Int, margin: Int) -> Int {
-  var count = 0
-  while margin + (count + 1) * length <= side - margin { count += 1 }
-  count
+test "at the same price and number of sections, fewer blank pages beat fewer sheets" {
+  (job, paper) = (Job { width: 110, height: 170, pages: 41, copies: 50 }, Stock.ahuesado.paper)
+  expect way_with(job, paper, :duodecimo)
+    == Way { sections: [24, 24], blank_pages: 7, sheets: 55, packs: 1, cost: 38_500 }
+  expect recommend(job, paper).map(way_of)
+    == Way { sections: [32, 12], blank_pages: 3, sheets: 65, packs: 1, cost: 38_500 }
 }
 
-// Each fold as its leaves across, its leaves along the spine and its heaviest paper.
-const model_folds = [(2, 1, 400), (2, 2, 170), (2, 3, 140), (4, 2, 130), (4, 3, 100), (4, 4, 90)]
-
-// The pages in a section and the pieces from a sheet, for each fold that works.
-fn model_yields(job: Job, paper: Paper) -> List<(Int, Int)> {
-  sheet = paper.sheet
-  is_long = sheet.grain == :horizontal
-  (with_grain, across_grain) = if is_long {
-    (sheet.width, sheet.height)
-  } else {
-    (sheet.height, sheet.width)
-  }
-
-  var yields = List<(Int, Int)>()
-  for (across, along, heaviest) in model_folds {
-    (wide, tall) = (across * (job.width + job.trim), along * (job.trim + job.height + job.trim))
-    if paper.grams > heaviest or max(wide, tall) > job.press.long_side { continue }
-    if wide > job.press.short_side and tall > job.press.short_side { continue }
-    count = count_fitting(tall, with_grain, job.sheet_margin)
-      * count_fitting(wide, across_grain, job.sheet_margin)
-    if count > 0 { yields.push((2 * across * along, count)) }
-  }
-
-  yields
+test "with as many blank pages too, the fold that takes fewer sheets wins" {
+  // These take 110 sheets as 24 + 24, and 83 as 32 + 16.
+  best = recommend(Job { pages: 48, copies: 50 }, Stock.ahuesado.paper)
+  expect best?.sections.sizes() == [32, 16] and best?.sheets == 83
 }
 
-fn model_packs(job: Job, paper: Paper) -> Int? {
-  var books: Int = job.copies
-  while (books - job.copies) * 100 < job.copies * job.spoilage { books += 1 }
-
-  yields = model_yields(job, paper)
-  var sheet_counts = List<Int>()
-  for (size, per_sheet) in yields {
-    var full = 0, left: Int = job.pages
-    while left > size { (full, left) = (full + 1, left - size) }
-    sheet_counts.push(((full + 1) * books + per_sheet - 1) / per_sheet)
-    if job.has_equal_sections { continue }
-    for (last_size, last_per_sheet) in yields {
-      if not (left <= last_size < size) { continue }
-      main_sheets = (full * books + per_sheet - 1) / per_sheet
-      sheet_counts.push(main_sheets + (books + last_per_sheet - 1) / last_per_sheet)
-    }
-  }
-
-  sheet_counts.min().map(sheets => (sheets + paper.pack_size - 1) / paper.pack_size)
+test "a book of one section keeps the fold that was asked for" {
+  expect sizes(try_fold(Job { pages: 3 }, sample_paper(), :octavo)) == [16]
 }
 
-test "any job costs as many packs as the model finds" (job: Job, stock: Stock) {
-  expect recommend(job, stock.paper)?.packs == model_packs(job, stock.paper)
+fn way_with(job: Job, paper: Paper, fold: Fold) -> Way? {
+  if try_fold(job, paper, fold) is :offered(quote) { way_of(quote) } else { none }
+}
+
+fn expect_as_modeled(job: Job, paper: Paper) {
+  expect recommend(job, paper).map(way_of) == model.best_buy(job, paper)
+  for fold in Fold.all {
+    expect way_with(job, paper, fold) == model.best_in_sections_of(fold.pages, job, paper)
+  }
+}
+
+test "any job's best buy and each of its folds are as the model finds" (job: Job, stock: Stock) {
+  expect_as_modeled(job, stock.paper)
 }
 
 type UsualSide = Int where 90 <= it <= 260
 
-test "so does a book of a usual size, on every paper" (
+test "so are those of a book of a usual size, on every paper" (
   job: Job,
   width: UsualSide,
   height: UsualSide,
 ) {
-  usual = Job { ..job, width, height }
-  for stock in Stock.all {
-    expect recommend(usual, stock.paper)?.packs == model_packs(usual, stock.paper)
+  for stock in Stock.all { expect_as_modeled(Job { ..job, width, height }, stock.paper) }
+}
+
+test "so are those on a paper that isn't in the catalog" (job: Job, paper: Paper) {
+  expect_as_modeled(job, paper)
+}
+
+// Most folds of a short run take one pack, so the ties decide. A single copy, on paper sold by the
+// sheet, is where a smaller last section can cost more.
+test "so are those of a short run, at every length up to three large sections" {
+  (width, height) = each((110, 170), (135, 205), (148, 210))
+  for pages in 1..=96 {
+    job = Job { width, height, pages, copies: 50 }
+    for stock in Stock.all { expect_as_modeled(job, stock.paper) }
+    expect_as_modeled(Job { ..job, copies: 1 }, sample_paper(pack_size: 1))
   }
 }

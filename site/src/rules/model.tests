@@ -1,0 +1,112 @@
+// A slow model of the search, written from README.md. It shares no arithmetic or table with the
+// rules: it lays pieces down one at a time, lists every way to make the book, and sifts the list.
+import ./job { Job }
+import ./paper { Paper }
+import ./quote { Quote }
+
+// One way to make the book.
+pub data Way { sections: List<Int>, blank_pages: Int, sheets: Int, packs: Int, cost: Int }
+
+// The same figures from a real quote, to compare with the model's.
+pub fn way_of(quote: Quote) -> Way {
+  Way {
+    sections: quote.sections.sizes(),
+    blank_pages: quote.sections.blank_pages,
+    sheets: quote.sheets,
+    packs: quote.packs,
+    cost: quote.cost(),
+  }
+}
+
+fn count_fitting(length: Int, side: Int, margin: Int) -> Int {
+  var count = 0
+  while margin + (count + 1) * length <= side - margin { count += 1 }
+  count
+}
+
+// Each fold as its leaves across, its leaves along the spine and its heaviest paper.
+const folds = [(2, 1, 400), (2, 2, 170), (2, 3, 140), (4, 2, 130), (4, 3, 100), (4, 4, 90)]
+
+// The pages in a section and the pieces from a sheet, for each fold that works.
+fn yields(job: Job, paper: Paper) -> List<(Int, Int)> {
+  sheet = paper.sheet
+  (with_grain, across_grain) = match sheet.grain {
+    :horizontal => (sheet.width, sheet.height)
+    :vertical => (sheet.height, sheet.width)
+  }
+
+  (short_side, long_side) = match job.press {
+    :full_sheet => (800, 1200)
+    :half_sheet => (520, 740)
+    :digital => (330, 480)
+    :risograph => (297, 420)
+  }
+
+  var found = List<(Int, Int)>()
+  for (across, along, heaviest) in folds {
+    (wide, tall) = (across * (job.width + job.trim), along * (job.trim + job.height + job.trim))
+    if paper.grams > heaviest or max(wide, tall) > long_side { continue }
+    if wide > short_side and tall > short_side { continue }
+    count = count_fitting(tall, with_grain, job.sheet_margin)
+      * count_fitting(wide, across_grain, job.sheet_margin)
+    if count > 0 { found.push((2 * across * along, count)) }
+  }
+
+  found
+}
+
+fn priced(job: Job, paper: Paper, sections: [Int], sheets: Int) -> Way {
+  packs = (sheets + paper.pack_size - 1) / paper.pack_size
+  blank_pages = sections.sum() - job.pages
+  Way { sections, blank_pages, sheets, packs, cost: packs * paper.pack_price }
+}
+
+fn all_ways(job: Job, paper: Paper) -> List<Way> {
+  var books: Int = job.copies
+  while (books - job.copies) * 100 < job.copies * job.spoilage { books += 1 }
+
+  working = yields(job, paper)
+  var ways = List<Way>()
+  for (size, per_sheet) in working {
+    var full = List<Int>(), left: Int = job.pages
+    while left > size {
+      full.push(size)
+      left -= size
+    }
+
+    shared_sheets = ((full.size + 1) * books + per_sheet - 1) / per_sheet
+    ways.push(priced(job, paper, full + [size], shared_sheets))
+
+    // A book of one smaller section is listed under that section's own fold.
+    if job.has_equal_sections or full.is_empty() { continue }
+    for (last_size, last_per_sheet) in working {
+      if not (left <= last_size < size) { continue }
+      main_sheets = (full.size * books + per_sheet - 1) / per_sheet
+      last_sheets = (books + last_per_sheet - 1) / last_per_sheet
+      ways.push(priced(job, paper, full + [last_size], main_sheets + last_sheets))
+    }
+  }
+
+  ways
+}
+
+fn keep_least(edit ways: List<Way>, figure: fn(Way) -> Int) {
+  least = ways.map(way => figure(way)).min()
+  ways.retain(way => figure(way) == least)
+}
+
+fn best_of(take ways: List<Way>) -> Way? {
+  keep_least(edit ways, way => way.cost)
+  keep_least(edit ways, way => way.sections.size)
+  keep_least(edit ways, way => way.blank_pages)
+  keep_least(edit ways, way => way.sheets)
+  keep_least(edit ways, way => way.sections[0])
+  expect ways.size <= 1
+  ways.pop()
+}
+
+pub fn best_buy(job: Job, paper: Paper) -> Way? { best_of(all_ways(job, paper)) }
+
+pub fn best_in_sections_of(pages: Int, job: Job, paper: Paper) -> Way? {
+  best_of(all_ways(job, paper).filter(way => way.sections[0] == pages))
+}
