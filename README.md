@@ -32,11 +32,12 @@ These are proved, for every job that can be entered and any paper. The files are
   blank ones, and no section is wholly blank (sections).
 - **The packs cover the run and its spoilage, and none is unnecessary.** With the quote's cutting
   diagrams, one pack fewer would fall short, however its sheets were shared between them (quote).
-- **A fold is refused only if it can't be made:** its piece doesn't fit the sheet with the grain, or
-  doesn't fit the press, or the paper is too heavy. That a piece is no larger than it needs to be is
-  only tested (search).
-- **The best buy takes no more packs than any other fold offered on that paper.** Finding each fold's
-  cheapest last section is only tested (search).
+- **A fold is refused just when it can't be made, and the reason is true:** its piece fits the sheet
+  neither way, fits only against the grain, doesn't fit the press, or the paper is too heavy. The
+  first of those that applies is given (layout, search).
+- **Each fold has its best last section, and the best buy is the best of all.** No other way of making
+  the book on that paper takes fewer packs, or wins a tie on sections, blank pages or sheets. The ways
+  that count are those allowed by the decisions below (search).
 
 The rest is only tested:
 

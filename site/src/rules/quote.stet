@@ -89,6 +89,51 @@ pub fn Quote.spare_sheets(self) -> Int {
 
 pub fn Quote.cost(self) -> Int { @packs * @paper.pack_price }
 
+// There's only one way to quote a pair of folds, so a search needs to try each pair just once.
+pub proof fn folds_decide_the_figures(quote: Quote) {
+  require quote.sections.last.pages <= quote.sections.main.pages
+  claim every twin: Quote {
+    if has_same_folds(quote, twin) { has_same_figures(quote, twin) }
+  }
+
+  prove every twin: Quote {
+    if has_same_folds(quote, twin) { has_same_figures(quote, twin) }
+  } by {
+    twins_agree(quote, twin)
+  }
+}
+
+proof fn twins_agree(quote: Quote, twin: Quote) {
+  require quote.sections.last.pages <= quote.sections.main.pages and has_same_folds(quote, twin)
+  claim has_same_figures(quote, twin)
+
+  prove quote.sections == twin.sections
+
+  cuts_agree(quote.main, twin.main, quote.job, quote.paper)
+  if quote.last is some(ours) and twin.last is some(theirs) {
+    cuts_agree(ours, theirs, quote.job, quote.paper)
+  }
+}
+
+proof fn cuts_agree(cut: Cut, twin: Cut, job: Job, paper: Paper) {
+  require is_just_enough(cut, job, paper) and is_just_enough(twin, job, paper)
+  require cut.layout.fold == twin.layout.fold and cut.sections == twin.sections
+  claim cut.sheets == twin.sheets
+
+  prove cut.layout.columns == twin.layout.columns and cut.layout.rows == twin.layout.rows
+}
+
+spec fn has_same_folds(quote: Quote, twin: Quote) -> Bool {
+  quote.job == twin.job
+    and quote.paper == twin.paper
+    and quote.sections.main == twin.sections.main
+    and quote.sections.last == twin.sections.last
+}
+
+spec fn has_same_figures(quote: Quote, twin: Quote) -> Bool {
+  quote.sections == twin.sections and quote.sheets == twin.sheets and quote.packs == twin.packs
+}
+
 // The rest of this file says the same from the printer's side, in books and not in sheets.
 
 // Whether these sheets give a piece for each section of that many books.

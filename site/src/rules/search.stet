@@ -2,7 +2,7 @@
 import ./job { Job }
 import ./layout { Fold, Refusal, is_reason, is_workable, lay_out }
 import ./paper { Paper }
-import ./quote { Quote, quote_for }
+import ./quote { Quote, folds_decide_the_figures, quote_for }
 
 pub type Outcome = offered(Quote) | refused(Refusal)
 
@@ -15,38 +15,54 @@ fn rank(quote: Quote) -> (Int, Int, Int, Int) {
 pub fn try_fold(job: Job, paper: Paper, fold: Fold) -> Outcome {
   claim (result is :offered(_)) == is_workable(job, paper, fold)
   claim if result is :offered(quote) { is_for(quote, job, paper) and quote.sections.main == fold }
+  claim if result is :offered(quote) { is_best_for_its_fold(quote) }
   claim if result is :refused(refusal) { is_reason(refusal, job, paper, fold) }
 
   main = lay_out(job, paper, fold) catch refusal { return :refused(refusal) }
   var best = quote_for(paper, main, main) else panic("a fold always holds what it leaves over")
+  proof folds_decide_the_figures(best)
   if job.has_equal_sections or best.sections.count() == 1 { return :offered(best) }
 
-  for smaller in Fold.all {
+  for tried, smaller in Fold.all {
     // Only the last section changes as the best quote is replaced.
     invariant is_for(best, job, paper) and best.sections.main == fold
+
+    // No last section that has been tried would do better.
+    invariant every rival: Quote {
+      last = rival.sections.last
+      was_tried = last == fold or Fold.all[..tried].has(last)
+      if is_for(rival, job, paper) and rival.sections.main == fold and was_tried {
+        is_no_worse(best, rival)
+      }
+    }
 
     if smaller.pages >= fold.pages { continue }
     last = lay_out(job, paper, smaller) catch _ { continue }
     other = quote_for(paper, main, last) else continue
+    proof folds_decide_the_figures(other)
     if rank(other) < rank(best) { best = other }
   }
 
   :offered(best)
 }
 
-// The quote is for this job and paper, and the workshop can make all of its sections.
+// The quote is for this job and paper, and the workshop can make all of its sections. A last
+// section that differs is smaller, and comes after at least one of the others.
 pub spec fn is_for(quote: Quote, job: Job, paper: Paper) -> Bool {
   (main, last) = (quote.sections.main, quote.sections.last)
+  may_shrink = not job.has_equal_sections and job.pages > main.pages
   quote.job == job
     and quote.paper == paper
     and is_workable(job, paper, main)
     and is_workable(job, paper, last)
-    and (last == main or not job.has_equal_sections)
+    and (last == main or (may_shrink and last.pages < main.pages))
 }
 
 // This is none only if no fold works on the paper.
 pub fn recommend(job: Job, paper: Paper) -> Quote? {
+  claim (result is none) == every fold in Fold.all { not is_workable(job, paper, fold) }
   claim if result is some(quote) { is_for(quote, job, paper) }
+  claim if result is some(quote) { is_best_buy(quote) }
   claim every fold in Fold.all { is_no_dearer(result, try_fold(job, paper, fold)) }
 
   var best: Quote? = none
@@ -56,6 +72,13 @@ pub fn recommend(job: Job, paper: Paper) -> Quote? {
     // The best so far is no dearer than any fold that has been tried.
     invariant every earlier in Fold.all[..tried] {
       is_no_dearer(best, try_fold(job, paper, earlier))
+    }
+
+    // Nor does any way of using those folds beat it on a tie.
+    invariant every rival: Quote {
+      if is_for(rival, job, paper) and Fold.all[..tried].has(rival.sections.main) {
+        best is some(quote) and is_no_worse(quote, rival)
+      }
     }
 
     :offered(other) = try_fold(job, paper, fold) else continue
@@ -71,4 +94,28 @@ spec fn is_no_dearer(best: Quote?, outcome: Outcome) -> Bool {
     :offered(other) => best is some(quote) and quote.packs <= other.packs
     :refused(_) => true
   }
+}
+
+// A rival is any quote that the rules allow, whether or not the search ever makes it.
+pub spec fn is_best_buy(quote: Quote) -> Bool {
+  every rival: Quote {
+    if is_for(rival, quote.job, quote.paper) { is_no_worse(quote, rival) }
+  }
+}
+
+pub spec fn is_best_for_its_fold(quote: Quote) -> Bool {
+  every rival: Quote {
+    if is_for(rival, quote.job, quote.paper) and rival.sections.main == quote.sections.main {
+      is_no_worse(quote, rival)
+    }
+  }
+}
+
+// The order that README.md promises. It checks `rank`, and so mustn't call it.
+spec fn is_no_worse(quote: Quote, rival: Quote) -> Bool {
+  (ours, theirs) = (quote.sections, rival.sections)
+  if quote.packs != rival.packs { return quote.packs < rival.packs }
+  if ours.main_count != theirs.main_count { return ours.main_count < theirs.main_count }
+  if ours.blank_pages != theirs.blank_pages { return ours.blank_pages < theirs.blank_pages }
+  quote.sheets <= rival.sheets
 }
