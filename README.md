@@ -38,12 +38,17 @@ These are proved, for every job that can be entered and any paper. The files are
 - **Each fold has its best last section, and the best buy is the best of all.** No other way of making
   the book on that paper takes fewer packs, or wins a tie on sections, blank pages or sheets. The ways
   that count are those allowed by the decisions below (search).
+- **The cost is the price of those packs:** never less than the sheets are worth, or a whole pack more.
+  The cost per copy is right to the peso, and "the same packs would cover" gives the longest run that
+  they do, up to 10,000 copies (quote, measures).
+- **The spine, the weight and the waste are right** to the nearest tenth of a millimeter, gram and
+  percent, with the blank pages counted. No share of the paper is negative (measures).
 
 The rest is only tested:
 
 - The sections, blank pages, sheets, packs and cost of the best buy, and of each fold that can be
   chosen, are compared with a separate, slow model, on generated jobs and papers.
-- Cost, spine, weight, waste, filters and orders are checked against worked examples.
+- Filters and orders are checked against worked examples.
 - Links are written and read back for generated plans, and refused when they're cut short.
 - No proof covers what the page draws. Page tests read back its figures and the diagrams' coordinates,
   and try bad entries, damaged links, two tabs, a phone's screen, printing and random use.

@@ -76,18 +76,32 @@ fn cut_for(layout: Layout, count: Int) -> Cut {
 }
 
 pub fn Quote.cuts(self) -> List<Cut> {
+  // The workshop is given a diagram for every section and every sheet.
+  claim result.sum(cut => cut.sections) == @sections.main_count + 1
+  claim result.sum(cut => cut.sheets) == @sheets
+
   if @last is some(last) { [@main, last] } else { [@main] }
 }
 
 pub fn Quote.sheets_bought(self) -> Int { @packs * @paper.pack_size }
 
 pub fn Quote.spare_sheets(self) -> Int {
+  claim @sheets + result == @packs * @paper.pack_size
   claim 0 <= result < @paper.pack_size
 
   @sheets_bought() - @sheets
 }
 
-pub fn Quote.cost(self) -> Int { @packs * @paper.pack_price }
+pub fn Quote.cost(self) -> Int {
+  claim result == @packs * @paper.pack_price
+
+  // The press never budgets less than its sheets are worth, or a whole pack more.
+  spec price = @paper.pack_price
+  spec size = @paper.pack_size
+  claim (result - price) * size < @sheets * price <= result * size
+
+  @packs * @paper.pack_price
+}
 
 // There's only one way to quote a pair of folds, so a search needs to try each pair just once.
 pub proof fn folds_decide_the_figures(quote: Quote) {
@@ -137,7 +151,7 @@ spec fn has_same_figures(quote: Quote, twin: Quote) -> Bool {
 // The rest of this file says the same from the printer's side, in books and not in sheets.
 
 // Whether these sheets give a piece for each section of that many books.
-spec fn can_make(quote: Quote, books: Int, main_sheets: Int, last_sheets: Int) -> Bool {
+pub spec fn can_make(quote: Quote, books: Int, main_sheets: Int, last_sheets: Int) -> Bool {
   per_sheet = quote.main.layout.pieces_per_sheet()
   match quote.last {
     some(last) => {
