@@ -43,12 +43,14 @@ These are proved, for every job that can be entered and any paper. The files are
   they do, up to 10,000 copies (quote, measures).
 - **The spine, the weight and the waste are right** to the nearest tenth of a millimeter, gram and
   percent, with the blank pages counted. No share of the paper is negative (measures).
+- **The filters leave just the papers of the chosen shades, opacity and spine,** with a figure that's
+  shown at a limit within it. They come in the order that's named, and the cheaper of two that tie is
+  first (shelf).
 
 The rest is only tested:
 
 - The sections, blank pages, sheets, packs and cost of the best buy, and of each fold that can be
   chosen, are compared with a separate, slow model, on generated jobs and papers.
-- Filters and orders are checked against worked examples.
 - Links are written and read back for generated plans, and refused when they're cut short.
 - No proof covers what the page draws. Page tests read back its figures and the diagrams' coordinates,
   and try bad entries, damaged links, two tabs, a phone's screen, printing and random use.

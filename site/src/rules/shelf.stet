@@ -37,15 +37,31 @@ pub data Filter {
 }
 
 pub fn Filter.toggle(edit self, shade: Shade) {
+  claim every other: Shade {
+    (@shades.has(other) != (old @shades).has(other)) == (other == shade)
+  }
+
+  claim identical(self, Filter { ..old self, shades: @shades })
+
   if @shades.has(shade) { @shades.retain(other => other != shade) } else { @shades.push(shade) }
 }
 
 pub fn Filter.allows(self, book: Book) -> Bool {
+  claim result == is_wanted(book, self)
+
   (paper, spine) = (book.quote.paper, measures.spine(book.quote))
   if @least_opacity is some(least) and paper.opacity < least { return false }
   if @thinnest is some(least) and spine < least { return false }
   if @thickest is some(most) and spine > most { return false }
   @shades.is_empty() or @shades.has(paper.shade)
+}
+
+// What the filters promise. A figure that is shown at a limit is within it.
+spec fn is_wanted(book: Book, filter: Filter) -> Bool {
+  (paper, spine) = (book.quote.paper, measures.spine(book.quote))
+  (filter.shades.size == 0 or any shade in filter.shades { shade == paper.shade })
+    and paper.opacity >= (filter.least_opacity else 0)
+    and (filter.thinnest else spine) <= spine <= (filter.thickest else spine)
 }
 
 pub type Order = cheapest | least_waste | fewest_blanks | thinnest | thickest | most_opaque
@@ -61,12 +77,34 @@ fn Order.score(self, quote: Quote) -> Int {
   }
 }
 
+// What each order's name promises. It checks `score`, and so mustn't call it.
+spec fn may_precede(first: Quote, second: Quote, order: Order) -> Bool {
+  (lesser, greater) = match order {
+    :cheapest => (first.cost(), second.cost())
+    :least_waste => (measures.waste(first), measures.waste(second))
+    :fewest_blanks => (first.sections.blank_pages, second.sections.blank_pages)
+    :thinnest => (measures.spine(first), measures.spine(second))
+    :thickest => (measures.spine(second), measures.spine(first))
+    :most_opaque => (Int(second.paper.opacity), Int(first.paper.opacity))
+  }
+
+  lesser < greater or (lesser == greater and first.cost() <= second.cost())
+}
+
 // Of two books that tie, the cheaper comes first.
 pub fn browse(books: [Book], filter: Filter, order: Order) -> List<Book> {
   claim is_permutation(result, books.filter(book => filter.allows(book)))
   claim every i in 1..result.size {
     order.score(result[i - 1].quote) <= order.score(result[i].quote)
   }
+
+  // No paper that was asked for is hidden, and none that was ruled out is shown.
+  claim every book in books {
+    if is_wanted(book, filter) { result.has(book) }
+  }
+
+  claim every book in result { is_wanted(book, filter) }
+  claim every i in 1..result.size { may_precede(result[i - 1].quote, result[i].quote, order) }
 
   var shown = books.filter(book => filter.allows(book))
   shown.sort_by(book => (order.score(book.quote), book.quote.cost()))
