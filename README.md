@@ -38,6 +38,9 @@ These are proved, for every job that can be entered and any paper. The files are
 - **Each fold has its best last section, and the best buy is the best of all.** No other way of making
   the book on that paper takes fewer packs, or wins a tie on sections, blank pages or sheets. The ways
   that count are those allowed by the decisions below (search).
+- **Every paper that can make the book is listed,** with its chosen fold if that works, and otherwise
+  with the best buy. A book that isn't marked "Your fold" is the best buy. Choosing a fold or ticking
+  a paper changes no other paper (shelf, plan).
 - **The cost is the price of those packs:** never less than the sheets are worth, or a whole pack more.
   The cost per copy is right to the peso, and "the same packs would cover" gives the longest run that
   they do, up to 10,000 copies (quote, measures).

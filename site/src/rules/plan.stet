@@ -8,6 +8,16 @@ pub data Plan { job: Job = Job {}, folds: Map<Stock, Fold> = Map(), shortlist: L
 
 // Choosing the recommended fold forgets the choice, so the paper follows the job again.
 pub fn Plan.choose_fold(edit self, stock: Stock, fold: Fold) {
+  spec is_recommended = search.recommend(old @job, stock.paper)?.sections.main == fold
+  claim if is_recommended { @folds.get(stock) is none } else { @folds.get(stock) == fold }
+
+  // No other paper's fold is lost, and nor is anything else.
+  claim every other: Stock {
+    other == stock or @folds.get(other) == (old @folds).get(other)
+  }
+
+  claim @job == old @job and @shortlist == old @shortlist
+
   if search.recommend(@job, stock.paper)?.sections.main == fold {
     _ = @folds.swap_remove(stock)
   } else {
@@ -16,6 +26,12 @@ pub fn Plan.choose_fold(edit self, stock: Stock, fold: Fold) {
 }
 
 pub fn Plan.toggle_shortlisted(edit self, stock: Stock) {
+  claim every other: Stock {
+    (@shortlist.has(other) != (old @shortlist).has(other)) == (other == stock)
+  }
+
+  claim identical(self, Plan { ..old self, shortlist: @shortlist })
+
   if @shortlist.has(stock) {
     @shortlist.retain(other => other != stock)
   } else {

@@ -1,7 +1,7 @@
 // The catalog as the books that it would make, and how they are narrowed down and put in order.
 import ./catalog { Stock }
 import ./job { Job }
-import ./layout { Fold }
+import ./layout { Fold, is_workable }
 import ./measures
 import ./paper { Shade }
 import ./quote { Quote }
@@ -16,6 +16,8 @@ pub fn book_on(stock: Stock, job: Job, chosen: Fold?) -> Book? {
     book.stock == stock and search.is_for(book.quote, job, stock.paper)
   }
 
+  claim if result is some(book) { follows_choice(book, chosen) }
+
   recommended = try search.recommend(job, stock.paper)
   if chosen is some(fold) and search.try_fold(job, stock.paper, fold) is :offered(quote) {
     return Book { stock, quote, has_chosen_fold: fold != recommended.sections.main }
@@ -24,7 +26,32 @@ pub fn book_on(stock: Stock, job: Job, chosen: Fold?) -> Book? {
   Book { stock, quote: recommended, has_chosen_fold: false }
 }
 
+// A book is the best that its chosen fold allows, and is the best buy unless it's marked as chosen.
+spec fn follows_choice(book: Book, chosen: Fold?) -> Bool {
+  quote = book.quote
+  is_as_chosen = if chosen is some(fold) and is_workable(quote.job, quote.paper, fold) {
+    quote.sections.main == fold and search.is_best_for_its_fold(quote)
+  } else {
+    not book.has_chosen_fold
+  }
+
+  is_as_chosen and (book.has_chosen_fold or search.is_best_buy(quote))
+}
+
 pub fn books_for(job: Job, folds: Map<Stock, Fold>) -> List<Book> {
+  claim every book in result {
+    search.is_for(book.quote, job, book.stock.paper) and follows_choice(book, folds.get(book.stock))
+  }
+
+  // No paper that could make the book is missing.
+  claim every stock in Stock.all {
+    every fold in Fold.all {
+      if is_workable(job, stock.paper, fold) {
+        any book in result { book.stock == stock }
+      }
+    }
+  }
+
   Stock.all.filter_map(stock => book_on(stock, job, folds.get(stock)))
 }
 

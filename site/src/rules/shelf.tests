@@ -24,3 +24,8 @@ test "a chosen fold gives way when the job rules it out" {
   small_press = book_on(:ahuesado, Job { press: :digital }, :octavo)
   expect small_press?.quote.sections.main == Fold.folio and small_press?.has_chosen_fold == false
 }
+
+test "a chosen fold isn't marked while it is the best buy anyway" {
+  expect book_on(:ahuesado, Job {}, :sextodecimo)?.has_chosen_fold == true
+  expect book_on(:ahuesado, Job { copies: 50 }, :sextodecimo)?.has_chosen_fold == false
+}
