@@ -27,7 +27,8 @@ These are proved, for every job that can be entered and any paper. The files are
 
 - **Every offered layout fits its sheet.** Its pieces lie inside the sheet's margins and don't
   overlap, and every page has its own trim at the head, foot and fore edge (layout, cutting).
-- **The grain runs along the spine,** on every page of every layout (layout, cutting).
+- **The grain runs along the spine,** on every page of every layout. The spine's fold halves each
+  spread, and no other crease comes nearer to a page than its trim (layout, cutting).
 - **Every section holds a multiple of four pages.** The sections add up to the book's pages and its
   blank ones, and no section is wholly blank (sections).
 - **The packs cover the run and its spoilage, and none is unnecessary.** With the quote's cutting

@@ -19,6 +19,39 @@ spec fn are_apart(a: Rect, b: Rect, gap: Int) -> Bool {
     or b.y + b.height + gap <= a.y
 }
 
+// Measured along the grain, a spread is as long as the spine. Across it, it is two pages wide.
+spec fn is_spread(rect: Rect, layout: Layout) -> Bool {
+  (along, across) = match layout.sheet.grain {
+    :horizontal => (rect.width, rect.height)
+    :vertical => (rect.height, rect.width)
+  }
+
+  along == layout.job.height and across == 2 * layout.job.width
+}
+
+// The line runs straight from one edge of the rectangle to the opposite one.
+spec fn spans(line: Line, rect: Rect) -> Bool {
+  (right, bottom) = (rect.x + rect.width, rect.y + rect.height)
+  if line.x1 == line.x2 {
+    rect.x < line.x1 < right and line.y1 == rect.y and line.y2 == bottom
+  } else {
+    line.y1 == line.y2 and rect.y < line.y1 < bottom and line.x1 == rect.x and line.x2 == right
+  }
+}
+
+spec fn halves(line: Line, rect: Rect) -> Bool {
+  spans(line, rect)
+    and line.x1 + line.x2 == 2 * rect.x + rect.width
+    and line.y1 + line.y2 == 2 * rect.y + rect.height
+}
+
+spec fn clears(line: Line, rect: Rect, gap: Int) -> Bool {
+  max(line.x1, line.x2) + gap <= rect.x
+    or rect.x + rect.width + gap <= min(line.x1, line.x2)
+    or max(line.y1, line.y2) + gap <= rect.y
+    or rect.y + rect.height + gap <= min(line.y1, line.y2)
+}
+
 pub fn whole_sheet(layout: Layout) -> Rect {
   Rect { x: 0, y: 0, width: layout.sheet.width, height: layout.sheet.height }
 }
@@ -46,16 +79,7 @@ pub fn pieces(layout: Layout) -> List<Rect> {
 pub fn spreads(layout: Layout, piece: Rect) -> List<Rect> {
   require piece.width == layout.piece.width and piece.height == layout.piece.height
   claim 4 * result.size == layout.fold.pages
-
-  // Measured along the grain, a spread is as long as the spine. Across it, it is two pages wide.
-  claim every spread in result {
-    (along, across) = match layout.sheet.grain {
-      :horizontal => (spread.width, spread.height)
-      :vertical => (spread.height, spread.width)
-    }
-
-    along == layout.job.height and across == 2 * layout.job.width
-  }
+  claim every spread in result { is_spread(spread, layout) }
 
   // Trimming never cuts into a page, since each spread has a margin of its own all around it.
   claim every spread in result { is_inside(spread, piece, layout.job.trim) }
@@ -84,6 +108,9 @@ pub fn spine_of(layout: Layout, spread: Rect) -> Line {
     result.y1 == result.y2
   }
 
+  // Folding there leaves a whole page on each side.
+  claim if is_spread(spread, layout) { halves(result, spread) }
+
   Rect { x, y, width, height } = spread
   match layout.spine {
     :vertical => Line { x1: x + width / 2, y1: y, x2: x + width / 2, y2: y + height }
@@ -93,6 +120,15 @@ pub fn spine_of(layout: Layout, spread: Rect) -> Line {
 
 // The other folds of a piece, which run between its spreads and are opened by trimming.
 pub fn creases(layout: Layout, piece: Rect) -> List<Line> {
+  require piece.width == layout.piece.width and piece.height == layout.piece.height
+  claim result.size == (layout.fold.across - 1) + (layout.fold.along - 1)
+  claim every crease in result { spans(crease, piece) }
+
+  // No crease is left in a finished page, since the trim lies between them.
+  claim every crease in result {
+    every spread in spreads(layout, piece) { clears(crease, spread, layout.job.trim) }
+  }
+
   Rect { x, y, width, height } = piece
   (columns, rows) = match layout.spine {
     :vertical => (layout.fold.across, layout.fold.along)

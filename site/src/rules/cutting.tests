@@ -33,3 +33,12 @@ test "a piece is creased between its spreads, and each spread down its middle" {
   ]
   expect spine_of(short, spreads(short, piece)[0]) == Line { x1: 150, y1: 15, x2: 150, y2: 220 }
 }
+
+test "the creases turn with the spreads on a long-grain sheet" {
+  long = lay_out(Job {}, sample_paper(grain: :horizontal), :duodecimo)
+  expect creases(long, pieces(long)[0]) == [
+    Line { x1: 225, y1: 10, x2: 225, y2: 570 },
+    Line { x1: 440, y1: 10, x2: 440, y2: 570 },
+    Line { x1: 10, y1: 290, x2: 655, y2: 290 },
+  ]
+}
