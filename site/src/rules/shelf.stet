@@ -39,6 +39,7 @@ spec fn follows_choice(book: Book, chosen: Fold?) -> Bool {
 }
 
 pub fn books_for(job: Job, folds: Map<Stock, Fold>) -> List<Book> {
+  claim never panics
   claim every book in result {
     search.is_for(book.quote, job, book.stock.paper) and follows_choice(book, folds.get(book.stock))
   }
