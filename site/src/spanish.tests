@@ -22,3 +22,45 @@ test "1.000 copies is never taken for one, and the field says how to write it" {
   expect tab.is_visible("Usa un número entero de 1 a 10000, sin puntos.")
   expect tab.is_visible("300 ejemplares de 82 páginas, 135 × 205 mm")
 }
+
+// The press orders and cuts by this text, and a translation can put a figure in another's place.
+test "the workshop's sums and the order have the same figures in Spanish" {
+  tab = open_tab("/?lang=es-CL")
+  tab.click("Alerce")
+  expect tab.texts(css("dialog section :is(p, strong, .shares li, .total span)")) == [
+    "6 cuadernillos llevan 84 páginas, con 2 en blanco al final.",
+    "63% en libros",
+    "7% de merma",
+    "30% de refile y despuntes",
+    "Imprime 330 de cada cuadernillo: 300 para el tiraje y 30 de merma.",
+    "16 páginas, en una pieza de 430 × 560 mm",
+    "5 × 330 = 1.650 piezas. A 2 por pliego, eso da 825 pliegos.",
+    "4 páginas, en una pieza de 215 × 280 mm",
+    "1 × 330 = 330 piezas. A 8 por pliego, eso da 42 pliegos.",
+    "Para 867 pliegos, compra 7 paquetes de 125 a $33.500. Sobran 8 pliegos.",
+    "Los mismos paquetes alcanzarían para 302 ejemplares.",
+    "$234.500",
+    "$782 por ejemplar",
+  ]
+
+  tab.click("Copiar el pedido")
+  expect tab.copied() == """
+    Molino Garúa, Valdivia
+    Alerce, 100 g/m², 66 × 96 cm, fibra larga
+    7 paquetes de 125 pliegos: $234.500
+    """
+}
+
+test "each refused fold has its own reason in Spanish" {
+  tab = open_tab("/?lang=es-CL&plan=148.210.82.300.10.5.10-half_sheet-mixed---v1")
+  for (paper, pages, reason) in [
+    ("Papaya", 32, "No cabe en este pliego"),
+    ("Papaya", 24, "Solo cabe a contrafibra"),
+    ("Ahuesado", 32, "No cabe en tu prensa"),
+    ("Alpaca", 8, "Demasiados dobleces para este gramaje"),
+  ] {
+    tab.click(paper)
+    expect tab.texts(css("[data-pages='{pages}'] small")) == [reason]
+    tab.click("Cerrar")
+  }
+}
