@@ -66,3 +66,23 @@ expect read_plan("135.205.82.300.10.5.10-full_sheet-mixed---v1") == Plan {}
 expect read_plan("135.205.82.0.10.5.10-full_sheet-mixed---v1") is none
 expect read_plan("135.205.82.300.10.5.10-full_sheet-mixed-alerce--v1") is none
 expect read_plan("135.205.82.300.10.5.10-full_sheet-mixed--vellum-v1") is none
+expect read_plan("135.205.82.300.10.5-full_sheet-mixed---v1") is none
+expect read_plan("135.205.82.300.10.5.10-full_sheet-even---v1") is none
+
+// A round trip would still pass if the writer and the reader both changed, but bookmarks wouldn't.
+test "a link that has been bookmarked keeps its meaning" {
+  plan = read_plan("148.210.41.50.8.3.12-digital-equal-alerce.quarto-pluma.roneo-v1")
+  expect plan?.job == Job {
+    width: 148,
+    height: 210,
+    pages: 41,
+    copies: 50,
+    spoilage: 8,
+    trim: 3,
+    sheet_margin: 12,
+    press: :digital,
+    has_equal_sections: true,
+  }
+
+  expect plan?.folds.get(:alerce) == Fold.quarto and plan?.shortlist == [Stock.pluma, Stock.roneo]
+}
