@@ -68,6 +68,7 @@ pub fn most_copies(quote: Quote) -> Copies {
   proof the_paper_never_runs_out(quote)
   var copies = quote.job.copies
   while Copies.of(copies + 1) is some(more) and sheets_for(quote, more) <= quote.sheets_bought() {
+    // The run only grows to a length that has been checked.
     invariant packs_cover(quote, copies)
 
     copies = more

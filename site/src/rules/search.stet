@@ -67,6 +67,7 @@ pub fn recommend(job: Job, paper: Paper) -> Quote? {
 
   var best: Quote? = none
   for tried, fold in Fold.all {
+    // The best so far is one that `try_fold` offered.
     invariant if best is some(quote) { is_for(quote, job, paper) }
 
     // The best so far is no dearer than any fold that has been tried.

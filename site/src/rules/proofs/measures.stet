@@ -37,7 +37,6 @@ proof fn leaves_fit_their_sheets(cut: Cut) {
     piece.width * piece.height,
   )
   products_in_order(columns * piece.width, sheet.width, rows * piece.height, sheet.height)
-  mul_monotonic(columns * piece.width * rows * piece.height, sheet.width * sheet.height, cut.sheets)
 }
 
 proof fn products_in_order(narrow: Int, wide: Int, short: Int, tall: Int) {
@@ -63,6 +62,7 @@ proof fn each_cut_needs_its_own_sheets(quote: Quote, books: Int, sheets: Int) {
     for_main = sheets_to_cut(quote.main, books)
     sharing_works(quote, books, for_main, sheets - for_main)
   } else {
+    // With too few, any share leaves one of the cuts short.
     prove every share in 0..=sheets { not can_make(quote, books, share, sheets - share) } by {
       sharing_works(quote, books, share, sheets - share)
     }
@@ -79,8 +79,6 @@ proof fn sharing_works(quote: Quote, books: Int, for_main: Int, for_last: Int) {
   if quote.last is some(last) {
     rounding_up_is_enough(quote.main, books, for_main)
     rounding_up_is_enough(last, books, for_last)
-  } else {
-    rounding_up_is_enough(quote.main, books, for_main + for_last)
   }
 }
 
