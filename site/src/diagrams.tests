@@ -20,6 +20,9 @@ test "a long-grain sheet is drawn with its spines and its grain lying down" {
   expect tab.count(css("{card} .piece[width='215'][height='280']")) == 10
   expect ends(tab, "{card} g:nth-of-type(10) .spine-fold") == ["875", "430", "1080", "430"]
   expect tab.attribute(css("{card} .grain"), "transform") is none
+
+  // The fibers are the dashes of a line that runs across them.
+  expect ends(tab, "{card} .fibers[stroke-width='1100']") == ["550", "0", "550", "770"]
 }
 
 test "the same sheet in short grain is drawn with them upright" {
@@ -33,6 +36,7 @@ test "the same sheet in short grain is drawn with them upright" {
   expect tab.count(css("{card} .crease")) == 6
   expect ends(tab, "{card} g:nth-of-type(2) line:first-of-type") == ["430", "15", "430", "220"]
   expect tab.attribute(css("{card} .grain"), "transform") == "matrix(0 1 1 0 0 0)"
+  expect ends(tab, "{card} .fibers[stroke-width='770']") == ["385", "0", "385", "1100"]
 }
 
 test "a card draws the main fold, and not the last section's" {

@@ -1,5 +1,6 @@
 // Cutting diagrams. One unit of a drawing is a millimeter of the sheet.
 import messages
+import ../rules/catalog { Stock }
 import ../rules/cutting { Line, Rect }
 import ../rules/layout { Layout }
 import ../rules/paper { Sheet }
@@ -20,6 +21,9 @@ Say is translated
 // The catalog's largest sheet, and the space around a drawing, in which the grain's arrow goes.
 const largest = (1100, 770)
 const border = 60
+
+expect Stock.all.map(stock => stock.paper.sheet.width).max() == largest.0
+expect Stock.all.map(stock => stock.paper.sheet.height).max() == largest.1
 
 // The main cut of a quote, at a scale that is the same for every paper.
 pub view SheetPicture(quote: Quote) {

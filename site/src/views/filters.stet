@@ -1,6 +1,7 @@
 // The controls that narrow the catalog down and put it in order.
 import messages
 import widgets/range_slider { Range, Slider }
+import ../rules/catalog { Stock }
 import ../rules/paper { Shade }
 import ../rules/shelf { Filter, Order }
 import ./words
@@ -30,6 +31,8 @@ Say is translated
 
 // No paper in the catalog is clearer than this, so this end of the slider means "any".
 const lowest_opacity = 75
+
+expect Stock.all.all(stock => stock.paper.opacity >= lowest_opacity)
 
 pub view Filters(edit filter: Filter, spine_scale: Int) {
   <section tabindex="-1">
