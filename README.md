@@ -35,7 +35,8 @@ These are proved, for every job that can be entered and any paper. The files are
   diagrams, one pack fewer would fall short, however its sheets were shared between them (quote).
 - **A fold is refused just when it can't be made, and the reason is true:** its piece fits the sheet
   neither way, fits only against the grain, doesn't fit the press, or the paper is too heavy. The
-  first of those that applies is given (layout, search).
+  first of those that applies is given. If a paper is left out while others are offered, no fold fits
+  its sheet with the grain (layout, search).
 - **Each fold has its best last section, and the best buy is the best of all.** No other way of making
   the book on that paper takes fewer packs, or wins a tie on sections, blank pages or sheets. The ways
   that count are those allowed by the decisions below (search).
@@ -51,13 +52,24 @@ These are proved, for every job that can be entered and any paper. The files are
   shown at a limit within it. They come in the order that's named, and the cheaper of two that tie is
   first (shelf).
 
-The rest is only tested:
+The proofs take the catalog, the presses' sizes and each fold's heaviest paper as given. Quoting the
+catalog is proved never to panic. That measuring, sorting and drawing those quotes don't is only
+tested, up to the largest job. The ranges of what's typed or linked are checked as the page runs.
 
-- The sections, blank pages, sheets, packs and cost of the best buy, and of each fold that can be
-  chosen, are compared with a separate, slow model, on generated jobs and papers.
-- Links are written and read back for generated plans, and refused when they're cut short.
-- No proof covers what the page draws. Page tests read back its figures and the diagrams' coordinates,
-  and try bad entries, damaged links, two tabs, a phone's screen, printing and random use.
+The proofs stop where the views begin, and the rest is only tested:
+
+- **That the diagrams show the proved shapes.** Page tests read back every piece, spread, spine and
+  crease, for each paper and each fold. In Chromium they measure a sheet of each grain, on screen and
+  with the print styles.
+- **That the page shows the proved figures.** One job is typed in, and every card and row is compared
+  with the slow model below. One paper's sums, the copied order and the four refusals are read back in
+  both languages. The filters' controls and the comparison are tried on worked examples.
+- **That a tie on everything else goes to the smaller fold.** A separate, slow model checks that. It
+  also checks the sections, blank pages, sheets, packs and cost of the best buy and of each fold that
+  can be chosen, on generated jobs and papers (model.tests).
+- **Links.** They're written and read back for generated plans, and refused when they're cut short. One
+  is kept in a test, so that bookmarks keep their meaning.
+- Bad entries, damaged links, two tabs, a phone's screen, printing and random use.
 
 ## What was decided where the brief is silent
 
