@@ -10,7 +10,7 @@
   "site/src/views/book_picture.Say.spine: spine": "de lomo",
   "site/src/views/card.Say.sections: Sections": "Cuadernillos",
   "site/src/views/card.Say.blanks: Blank pages": "En blanco",
-  "site/src/views/card.Say.your_fold: Your fold": "Tu plegado",
+  "site/src/views/fold_mark.Say.your_fold: Your fold": "Tu plegado",
   "site/src/views/card.Say.sheets: Sheets": "Pliegos",
   "site/src/views/card.Say.waste: Waste": "Pérdida",
   "site/src/views/card.Say.compare: Compare": "Comparar",

@@ -28,6 +28,11 @@ test "no column of the table is cut off on a laptop" {
   tab.resize(1280, 800)
   tab.click("Table")
   expect not tab.overflows_horizontally(css(".ledger"))
+
+  tab.click("Miel de Ulmo")
+  tab.click(css("[data-pages='4']"))
+  tab.click("Close")
+  expect tab.is_visible("Your fold") and not tab.overflows_horizontally(css(".ledger"))
 }
 
 test "the smallest and the largest jobs can be drawn" {

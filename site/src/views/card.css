@@ -16,17 +16,6 @@
 .opener::after { content: ""; position: absolute; inset: 0; cursor: pointer }
 .paper-card:hover .opener { color: var(--primary-text) }
 
-.chosen {
-  position: absolute;
-  top: 0;
-  left: 0;
-  padding: 0.05rem 0.5rem;
-  border-bottom-right-radius: var(--radius);
-  background: var(--thread);
-  color: #fff;
-  font-size: 0.72rem;
-}
-
 .caption { display: flex; flex-direction: column; padding: 0.8rem 0.9rem }
 header, footer { display: flex; flex-wrap: wrap; justify-content: space-between; gap: 0 0.5rem }
 header { align-items: baseline }

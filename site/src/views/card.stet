@@ -3,12 +3,12 @@ import locale
 import messages
 import ../rules/measures
 import ../rules/shelf { Book }
+import ./fold_mark { FoldMark }
 import ./words
 
 table Say                      | text: Literal? {
   sections                     | `Sections`
   blanks                       | `Blank pages`
-  your_fold                    | `Your fold`
   sheets                       | `Sheets`
   waste                        | `Waste`
   compare                      | `Compare`
@@ -23,7 +23,7 @@ pub view Card(book: Book, is_shortlisted: Bool, children: view(), on.open, on.to
 
   <li class="paper-card" data-stock={stock.name}>
     children()
-    if book.has_chosen_fold { <span class="chosen">{say(:your_fold)}</span> }
+    <FoldMark book={book}/>
     <div class="caption">
       <header>
         <h3><button class="plain opener" on.click={on.open()}>{stock.title}</button></h3>

@@ -18,7 +18,7 @@
 
 .sides { display: grid; grid-template-columns: minmax(0, 5fr) minmax(0, 9fr); gap: 1.25rem 2rem }
 .side { display: grid; gap: 1.25rem; align-content: start }
-figure { margin: 0 }
+figure { position: relative; margin: 0 }
 figure :global(.cloth) { border-radius: var(--radius) }
 figcaption { display: grid; margin-top: 0.4rem; color: inherit; font-size: 0.85rem }
 

@@ -8,6 +8,7 @@ import ../rules/shelf { Book }
 import ./book_picture { BookPicture }
 import ./copy_button { CopyButton }
 import ./fold_chooser { FoldChooser }
+import ./fold_mark { FoldMark }
 import ./words
 import ./workings { CutWorkings, PackWorkings, SectionWorkings, WasteWorkings }
 
@@ -46,6 +47,7 @@ pub view Details(book: Book, spine_scale: Int, on.choose: Fold, on.close) {
       <div class="side">
         <figure>
           <BookPicture book={book} thickest={spine_scale}/>
+          <FoldMark book={book}/>
           <figcaption>
             <strong>{words.job_summary(quote.job)}</strong>
             <span>{words.qualities(paper)}</span>

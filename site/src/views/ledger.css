@@ -5,3 +5,6 @@
   border-radius: var(--radius);
   background: var(--background);
 }
+
+/* The mark goes under the name. Beside it, it would push the cost off a laptop's screen. */
+.ledger :global(.chosen) { position: static; display: block; width: fit-content }

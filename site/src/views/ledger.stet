@@ -6,6 +6,7 @@ import extra/data_table { column }
 import ../rules/catalog { Stock }
 import ../rules/measures
 import ../rules/shelf { Book }
+import ./fold_mark { FoldMark }
 import ./words
 
 table Say  | text: Literal? {
@@ -76,6 +77,9 @@ pub view Ledger(books: [Book], on.open: Stock) {
           <span class="swatch shade-{row.stock.paper.shade.name}"></span>
           " "
           <button class="link" on.click={on.open(row.stock)}>{row.title}</button>
+          if books.first_where(book => book.stock == row.stock) is some(book) {
+            <FoldMark book={book}/>
+          }
         }
         "opacity" => "{row.opacity}%"
         "spine" => "{words.millimeters(row.spine)}"
