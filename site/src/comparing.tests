@@ -51,3 +51,14 @@ test "a ticked paper leaves the comparison while the page is too large for it" {
   tab.type("Page height", "200")
   expect tab.is_visible("Compare (1)")
 }
+
+test "papers that tie in the table come cheapest first, even after the cards were put in another order" {
+  tab = open_tab("/")
+  tab.click("Gray")
+  tab.type("Order", "Thickest first")
+  tab.click("Table")
+
+  // All three leave two pages blank.
+  tab.click("Blank pages")
+  expect tab.texts(css("td strong")) == ["CLP 83,000", "CLP 209,400", "CLP 251,300"]
+}
