@@ -1,4 +1,4 @@
-import test_tabs { css, open_tab }
+import test_tabs { BrowserTab, css, open_tab }
 
 with test_tabs
 
@@ -61,4 +61,29 @@ test "papers that tie in the table come cheapest first, even after the cards wer
   // All three leave two pages blank.
   tab.click("Blank pages")
   expect tab.texts(css("td strong")) == ["CLP 83,000", "CLP 209,400", "CLP 251,300"]
+}
+
+// The digits in each cell of a column, counting columns from 1.
+fn figures_in(tab: BrowserTab, column: Int) -> List<Int> {
+  tab.texts(css("tbody tr:has(button) > :nth-child({column})")).map(cell => {
+    cell.bytes.filter(byte => byte.is_digit()).utf8_lossy().to_int() else panic("no figure shows")
+  })
+}
+
+test "each column of figures sorts either way and then by cost, whatever the cards' order" {
+  set_time_limit(120s)
+  tab = open_tab("/")
+  tab.click("White")
+  tab.click("Gray")
+  tab.type("Order", each(tab.texts(css("[aria-label=Order] option"))))
+  tab.click("Table")
+  headings = tab.texts(css("thead th"))
+  for column in 2..=headings.size {
+    for sign in [1, -1] {
+      tab.click(css("thead th:nth-child({column}) button"))
+      (figures, costs) = (figures_in(tab, column), figures_in(tab, headings.size))
+      rows = List.filled_by(costs.size, row => (sign * figures[row], costs[row]))
+      expect rows.size == 9 and rows == rows.sorted()
+    }
+  }
 }
