@@ -84,7 +84,8 @@ pub view Results(
         <button on.click={@filter = Filter {}}>{say(:show_all)}</button>
       </div>
     } else if @tab == :ledger {
-      <Ledger books={@shown} on.open={on.open(value)}/>
+      // The table has its own order, and leaves rows that tie as they're given.
+      <Ledger books={shelf.browse(books, @filter, :cheapest)} on.open={on.open(value)}/>
     } else {
       if @tab == :diagrams { <Legend/> }
       <ul class="cards">
