@@ -74,3 +74,11 @@ test "papers whose sheets are too small are named, and not offered" {
   tab.type("Press", "Risograph, 297 × 420 mm")
   expect tab.has_text(css(".empty"), "No paper can make this book") and tab.count(css("h3")) == 0
 }
+
+test "moving one of the spine's thumbs keeps the other's limit, even one beyond the track" {
+  tab = open_tab("/")
+  tab.type("Thickest spine", "80")
+  tab.type("Pages", "48")
+  tab.type("Thinnest spine", "30")
+  expect tab.texts(css("output")) == ["any", "3.0 mm to 8.0 mm"]
+}
