@@ -1,4 +1,4 @@
-import test_tabs { css, open_tab }
+import test_tabs { BrowserTab, css, open_tab }
 
 with test_tabs
 
@@ -81,4 +81,40 @@ test "moving one of the spine's thumbs keeps the other's limit, even one beyond 
   tab.type("Pages", "48")
   tab.type("Thinnest spine", "30")
   expect tab.texts(css("output")) == ["any", "3.0 mm to 8.0 mm"]
+}
+
+// What the page says of each filter: the shades, the opacity, and the spine's two limits.
+fn settings(tab: BrowserTab) -> List<Text> {
+  outputs = tab.texts(css("output"))
+  (thinnest, thickest) = outputs[1].cut_text(" to ")
+  [tab.texts(css(".shades [aria-pressed=true]")).join(" "), outputs[0], thinnest, thickest else ""]
+}
+
+// These books' tracks end before both limits, at the first, between them, at the second and beyond.
+test "each filter's control changes its own setting and no other, at any length of book" {
+  set_time_limit(120s)
+  pages = each(16, 40, 48, 52, 82)
+  tab = open_tab("/")
+  tab.click("Gray")
+  tab.type("Thinnest spine", "60")
+  tab.type("Thickest spine", "80")
+  tab.type("Pages", "{pages}")
+  expect settings(tab) == ["Gray", "any", "6.0 mm", "8.0 mm"]
+
+  tab.click("Cream")
+  expect settings(tab) == ["Cream Gray", "any", "6.0 mm", "8.0 mm"]
+  tab.type("Opacity", "90")
+  expect settings(tab) == ["Cream Gray", "at least 90%", "6.0 mm", "8.0 mm"]
+
+  if each(true, false) {
+    tab.type("Thinnest spine", "20")
+    expect settings(tab) == ["Cream Gray", "at least 90%", "2.0 mm", "8.0 mm"]
+    tab.type("Thickest spine", "45")
+    expect settings(tab) == ["Cream Gray", "at least 90%", "2.0 mm", "4.5 mm"]
+  } else {
+    // This thumb stops at the other, so it can't move at all while both are at the track's end.
+    tab.press_in("Thickest spine", "home")
+    thickest = if pages <= 40 { "8.0 mm" } else { "6.0 mm" }
+    expect settings(tab) == ["Cream Gray", "at least 90%", "6.0 mm", thickest]
+  }
 }
