@@ -94,8 +94,10 @@ view SpineSlider(edit thinnest: Int?, edit thickest: Int?, scale: Int) {
     @thumbs = @placed
   }
 
+  // A limit may lie beyond the track, so only a thumb that has moved says where its limit is.
   fn set_limits() {
-    (@thinnest, @thickest) = (limit_unless_at(@thumbs.low, 0), limit_unless_at(@thumbs.high, scale))
+    if @thumbs.low != @placed.low { @thinnest = limit_unless_at(@thumbs.low, 0) }
+    if @thumbs.high != @placed.high { @thickest = limit_unless_at(@thumbs.high, scale) }
   }
 
   <div>
