@@ -42,3 +42,14 @@ test "a damaged link is reported, and a sound one isn't" {
   expect open_tab("/?plan=135.205.9999").is_visible(warning)
   expect not open_tab("/?plan=135.205.64.300.10.5.10-digital-equal---v1").is_visible(warning)
 }
+
+test "looking at a partner's link doesn't replace the plan that the browser keeps" {
+  own = open_tab("/")
+  own.type("Pages", "48")
+  own.click("Compare Pluma")
+  own.close()
+  open_tab("/?plan=135.205.64.300.10.5.10-digital-equal---v1").close()
+
+  next_day = open_tab("/")
+  expect next_day.value("Pages") == "48" and next_day.is_checked("Compare Pluma")
+}
