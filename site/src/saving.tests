@@ -1,4 +1,4 @@
-import test_tabs { css, open_tab }
+import test_tabs { BrowserTab, css, open_tab }
 
 with test_tabs
 
@@ -52,4 +52,45 @@ test "looking at a partner's link doesn't replace the plan that the browser keep
 
   next_day = open_tab("/")
   expect next_day.value("Pages") == "48" and next_day.is_checked("Compare Pluma")
+}
+
+type Change = pages | shortlist | fold
+type Look = sound_link | damaged_link | reload | browse | other_language
+
+fn make_change(tab: BrowserTab, change: Change) {
+  match change {
+    :pages => tab.type("Pages", "8")
+    :shortlist => tab.click("Compare Pluma")
+    :fold => {
+      tab.click("Pluma")
+      tab.click(css("[data-pages='8']"))
+    }
+  }
+}
+
+fn take_look(tab: BrowserTab, look: Look) {
+  match look {
+    :sound_link => tab.visit("/?plan=135.205.64.300.10.5.10-digital-equal---v1")
+    :damaged_link => tab.visit("/?plan=135.205.64")
+    :reload => tab.reload()
+    :browse => for control in ["Gray", "Table", "Roneo", "Close"] { tab.click(control) }
+    :other_language => tab.click("Español")
+  }
+}
+
+test "a new visit has the plan that was changed last, whatever has been looked at since" {
+  set_time_limit(120s)
+  (older, working) = (open_tab("/"), open_tab("/?plan=135.205.82.50.10.5.10-full_sheet-mixed---v1"))
+  unchanged = working.address()
+  make_change(working, each(Change.all))
+  changed = working.address()
+  expect changed != unchanged
+  working.close()
+
+  for look in Look.all {
+    take_look(older, look)
+    visit = open_tab("/")
+    expect (look, visit.address()) == (look, changed)
+    visit.close()
+  }
 }
