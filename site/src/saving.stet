@@ -1,5 +1,5 @@
 // The plan lives in the page's address, so that each print run can be bookmarked or sent. The
-// browser also keeps the last one, for a visit that doesn't come by such a link.
+// browser also keeps the one that was changed last, for a visit that doesn't come by such a link.
 import browser { window }
 import router
 import ./rules/link { read_plan, write_plan }
@@ -9,19 +9,22 @@ var origin = window.origin
 
 pub live link_to_share = "{@origin}{router.url}"
 
+fn plan_in_address() -> Plan? { read_plan(try router.query("plan")) }
+
 pub fn is_link_damaged() -> Bool {
-  router.query("plan") is some(text) and read_plan(text) is none
+  router.query("plan") is not none and plan_in_address() is none
 }
 
 pub fn load() -> Plan {
-  linked = read_plan(router.query("plan") else "")
-  linked else read_plan(Storage.get(:local, "plan") else "") else Plan {}
+  plan_in_address() else read_plan(Storage.get(:local, "plan") else "") else Plan {}
 }
 
 pub fn save(plan: Plan) {
+  // A plan that has only been loaded mustn't replace the one that someone was working on.
+  was_changed = plan_in_address() is some(earlier) and earlier != plan
   text = write_plan(plan)
   router.replace("?plan={text}")
 
   // If the storage is full, the address still has the plan.
-  _ = Storage.set(:local, "plan", text)
+  if was_changed { _ = Storage.set(:local, "plan", text) }
 }
