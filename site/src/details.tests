@@ -113,3 +113,16 @@ test "each fold has its own count of blank pages" {
     "990 sheets, 14 blank pages",
   ]
 }
+
+test "the longest run is said to be for these folds, since others can get more from the packs" {
+  tab = open_tab("/")
+  tab.type("Copies", "432")
+  expect tab.texts(css("[data-stock=bond_puerto] .packs")) == ["2 packs of 500"]
+
+  tab.type("Copies", "300")
+  tab.click("Bond Puerto")
+  expect tab.texts(css("dialog section:has(.total) > p")) == [
+    "For 990 sheets, buy 2 packs of 500 at CLP 59,900. That leaves 10 sheets over.",
+    "With these folds, the same packs would cover 302 copies.",
+  ]
+}
