@@ -97,3 +97,17 @@ test "so does every row of the table" {
     ]
   }
 }
+
+test "every paper's longest run is the model's, and says which folds it's for" {
+  set_time_limit(120s)
+  tab = open_with_job()
+  tab.click("Table")
+  for stock in Stock.all {
+    most = model.longest_run(modeled(stock), entered, stock.paper)
+    sentence = "With these folds, the same packs would cover {most.with_commas()} copies."
+    tab.click(stock.title)
+    expect tab.texts(css("dialog p", showing: "would cover"))
+      == if most > entered.copies { [sentence] } else { [] }
+    tab.click("Close")
+  }
+}

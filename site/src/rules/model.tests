@@ -110,3 +110,15 @@ pub fn best_buy(job: Job, paper: Paper) -> Way? { best_of(all_ways(job, paper)) 
 pub fn best_in_sections_of(pages: Int, job: Job, paper: Paper) -> Way? {
   best_of(all_ways(job, paper).filter(way => way.sections[0] == pages))
 }
+
+// The most copies that can be made in the same sections without buying another pack.
+pub fn longest_run(way: Way, job: Job, paper: Paper) -> Int {
+  for copies in job.copies..10_000 {
+    longer = all_ways(Job { ..job, copies: copies + 1 }, paper)
+    if longer.any(other => other.sections == way.sections and other.packs > way.packs) {
+      return copies
+    }
+  }
+
+  10_000
+}
