@@ -45,7 +45,7 @@ These are proved, for every job that can be entered and any paper. The files are
   a paper changes no other paper (shelf, plan).
 - **The cost is the price of those packs:** never less than the sheets are worth, or a whole pack more.
   The cost per copy is right to the peso, and "the same packs would cover" gives the longest run that
-  they do, up to 10,000 copies (quote, measures).
+  they do with the same folds, up to 10,000 copies (quote, measures).
 - **The spine, the weight and the waste are right** to the nearest tenth of a millimeter, gram and
   percent, with the blank pages counted. No share of the paper is negative (measures).
 - **The filters leave just the papers of the chosen shades, opacity and spine,** with a figure that's

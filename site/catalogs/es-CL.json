@@ -116,7 +116,7 @@
   "site/src/views/workings.Say.spoiled: {percent}% spoilage": "{percent}% de merma",
   "site/src/views/workings.Say.offcuts: {percent}% trim and offcuts": "{percent}% de refile y despuntes",
   "site/src/views/workings.Say.buying: For {sheets, plural, one {# sheet} other {# sheets}}, buy {packs, plural, one {# pack} other {# packs}} of {size} at {price}. That leaves {spare, plural, =0 {no sheet} one {# sheet} other {# sheets}} over.": "Para {sheets, plural, one {# pliego} other {# pliegos}}, compra {packs, plural, one {# paquete} other {# paquetes}} de {size} a {price}. {spare, plural, =0 {No sobra ningún pliego} one {Sobra # pliego} other {Sobran # pliegos}}.",
-  "site/src/views/workings.Say.stretch: The same packs would cover {copies, number} copies.": "Los mismos paquetes alcanzarían para {copies, number} ejemplares.",
+  "site/src/views/workings.Say.stretch: With these folds, the same packs would cover {copies, number} copies.": "Con estos plegados, los mismos paquetes alcanzarían para {copies, number} ejemplares.",
   "site/src/views/workings.Say.per_copy: {price} a copy": "{price} por ejemplar",
   "deps/extra/data_table/data_table.Say.table_search: Search": "Buscar",
   "deps/extra/data_table/data_table.Say.table_filter: Filter by {column}": "Filtrar por {column}",

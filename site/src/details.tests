@@ -16,7 +16,7 @@ test "a paper's details work from the pages to the packs" {
     "4 pages, on a piece of 215 × 280 mm",
     "1 × 330 = 330 pieces. At 8 to a sheet, that is 42 sheets.",
     "For 867 sheets, buy 7 packs of 125 at CLP 33,500. That leaves 8 sheets over.",
-    "The same packs would cover 302 copies.",
+    "With these folds, the same packs would cover 302 copies.",
     "CLP 234,500",
   ]
   expect tab.texts(css(".total span")) == ["CLP 782 a copy"] and tab.is_visible("The waste: 37%")

@@ -38,7 +38,7 @@ test "the workshop's sums and the order have the same figures in Spanish" {
     "4 páginas, en una pieza de 215 × 280 mm",
     "1 × 330 = 330 piezas. A 8 por pliego, eso da 42 pliegos.",
     "Para 867 pliegos, compra 7 paquetes de 125 a $33.500. Sobran 8 pliegos.",
-    "Los mismos paquetes alcanzarían para 302 ejemplares.",
+    "Con estos plegados, los mismos paquetes alcanzarían para 302 ejemplares.",
     "$234.500",
     "$782 por ejemplar",
   ]

@@ -19,7 +19,7 @@ table Say                                    | text: Literal? {
   offcuts(percent: Int)                      | `{percent}% trim and offcuts`
   packs                                      | `The packs`
   buying(sheets: Int, packs: Int, size: Int, price: Text, spare: Int) | `For {sheets, plural, one {# sheet} other {# sheets}}, buy {packs, plural, one {# pack} other {# packs}} of {size} at {price}. That leaves {spare, plural, =0 {no sheet} one {# sheet} other {# sheets}} over.`
-  stretch(copies: Int)                       | `The same packs would cover {copies, number} copies.`
+  stretch(copies: Int)                       | `With these folds, the same packs would cover {copies, number} copies.`
   per_copy(price: Text)                      | `{price} a copy`
 }
 
