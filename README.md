@@ -38,8 +38,8 @@ These are proved, for every job that can be entered and any paper. The files are
   first of those that applies is given. If a paper is left out while others are offered, no fold fits
   its sheet with the grain (layout, search).
 - **Each fold has its best last section, and the best buy is the best of all.** No other way of making
-  the book on that paper takes fewer packs, or wins a tie on sections, blank pages or sheets. The ways
-  that count are those allowed by the decisions below (search).
+  the book on that paper takes fewer packs, or wins a tie on sections, blank pages, sheets or the
+  smaller fold. The ways that count are those allowed by the decisions below (search).
 - **Every paper that can make the book is listed,** with its chosen fold if that works, and otherwise
   with the best buy. A book that isn't marked "Your fold" is the best buy. Choosing a fold or ticking
   a paper changes no other paper (shelf, plan).
@@ -64,9 +64,9 @@ The proofs stop where the views begin, and the rest is only tested:
 - **That the page shows the proved figures.** One job is typed in, and every card and row is compared
   with the slow model below. One paper's sums, the copied order and the four refusals are read back in
   both languages. The filters' controls and the comparison are tried on worked examples.
-- **That a tie on everything else goes to the smaller fold.** A separate, slow model checks that. It
-  also checks the sections, blank pages, sheets, packs and cost of the best buy and of each fold that
-  can be chosen, on generated jobs and papers (model.tests).
+- **That the claims mean what's written here.** A separate, slow model checks the sections, blank
+  pages, sheets, packs and cost of the best buy and of each fold that can be chosen, on generated jobs
+  and papers (model.tests).
 - **Links.** They're written and read back for generated plans, and refused when they're cut short. One
   is kept in a test, so that bookmarks keep their meaning.
 - Bad entries, damaged links, two tabs, a phone's screen, printing and random use.

@@ -118,5 +118,6 @@ spec fn is_no_worse(quote: Quote, rival: Quote) -> Bool {
   if quote.packs != rival.packs { return quote.packs < rival.packs }
   if ours.main_count != theirs.main_count { return ours.main_count < theirs.main_count }
   if ours.blank_pages != theirs.blank_pages { return ours.blank_pages < theirs.blank_pages }
-  quote.sheets <= rival.sheets
+  if quote.sheets != rival.sheets { return quote.sheets < rival.sheets }
+  ours.main.pages <= theirs.main.pages
 }
