@@ -52,9 +52,10 @@ These are proved, for every job that can be entered and any paper. The files are
   shown at a limit within it. They come in the order that's named, and the cheaper of two that tie is
   first (shelf).
 
-The proofs take the catalog, the presses' sizes and each fold's heaviest paper as given. Quoting the
-catalog is proved never to panic. That measuring, sorting and drawing those quotes don't is only
-tested, up to the largest job. The ranges of what's typed or linked are checked as the page runs.
+The proofs take the catalog, the presses' sizes and each fold's heaviest paper as given. Quoting,
+measuring, filtering and sorting are proved never to panic, and so is placing the shapes on a sheet.
+That the views don't is only tested, up to the largest job. The ranges of what's typed or linked are
+checked as the page runs.
 
 The proofs stop where the views begin, and the rest is only tested:
 

@@ -56,8 +56,18 @@ pub fn whole_sheet(layout: Layout) -> Rect {
   Rect { x: 0, y: 0, width: layout.sheet.width, height: layout.sheet.height }
 }
 
+fn is_on_sheet(rect: Rect, layout: Layout) -> Bool {
+  sheet = layout.sheet
+  rect.x >= 0
+    and rect.y >= 0
+    and 0 <= rect.width <= sheet.width - rect.x
+    and 0 <= rect.height <= sheet.height - rect.y
+}
+
 // The pieces start in a corner, so that what is left over is as large as it can be.
 pub fn pieces(layout: Layout) -> List<Rect> {
+  claim never panics
+
   // Whoever cuts by the diagram gets every piece that the quote counts on, and each is whole.
   claim result.size == layout.pieces_per_sheet()
   claim every piece in result {
@@ -78,6 +88,8 @@ pub fn pieces(layout: Layout) -> List<Rect> {
 // The spreads of one piece, at the size that they have once the book is trimmed.
 pub fn spreads(layout: Layout, piece: Rect) -> List<Rect> {
   require piece.width == layout.piece.width and piece.height == layout.piece.height
+  require is_on_sheet(piece, layout)
+  claim never panics
   claim 4 * result.size == layout.fold.pages
   claim every spread in result { is_spread(spread, layout) }
 
@@ -102,6 +114,8 @@ pub fn spreads(layout: Layout, piece: Rect) -> List<Rect> {
 
 // The last fold, down the middle of a spread.
 pub fn spine_of(layout: Layout, spread: Rect) -> Line {
+  require is_on_sheet(spread, layout)
+  claim never panics
   claim if layout.sheet.grain == :vertical {
     result.x1 == result.x2
   } else {
@@ -121,6 +135,8 @@ pub fn spine_of(layout: Layout, spread: Rect) -> Line {
 // The other folds of a piece, which run between its spreads and are opened by trimming.
 pub fn creases(layout: Layout, piece: Rect) -> List<Line> {
   require piece.width == layout.piece.width and piece.height == layout.piece.height
+  require is_on_sheet(piece, layout)
+  claim never panics
   claim result.size == (layout.fold.across - 1) + (layout.fold.along - 1)
   claim every crease in result { spans(crease, piece) }
 

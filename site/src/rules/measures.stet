@@ -15,6 +15,8 @@ spec fn is_nearest(figure: Int, amount: Int, divisor: Int) -> Bool {
 // In tenths of a millimeter, without a cover. Filters use this rounded figure too, so that they
 // agree with what the page shows.
 pub fn spine(quote: Quote) -> Int {
+  claim never panics
+
   // There are two pages to a leaf, and 100 microns to a tenth.
   claim is_nearest(result, bound_pages(quote) * quote.paper.caliper, 2 * 100)
 
@@ -25,12 +27,14 @@ pub fn spine(quote: Quote) -> Int {
 fn book_area(quote: Quote) -> Int { quote.sections.leaves() * quote.job.width * quote.job.height }
 
 pub fn book_grams(quote: Quote) -> Int {
+  claim never panics
   claim is_nearest(result, paper_in(quote, 1) * quote.paper.grams, 1000 * 1000)
 
   divide_rounding(book_area(quote) * quote.paper.grams, 1_000_000)
 }
 
 pub fn cost_per_copy(quote: Quote) -> Int {
+  claim never panics
   claim is_nearest(result, quote.packs * quote.paper.pack_price, quote.job.copies)
 
   divide_rounding(quote.cost(), quote.job.copies)
@@ -41,6 +45,7 @@ pub fn cost_per_copy(quote: Quote) -> Int {
 pub data Usage { books: Int, spoilage: Int, offcuts: Int }
 
 pub fn usage(quote: Quote) -> Usage {
+  claim never panics
   claim result.books + result.spoilage + result.offcuts == 100
   claim is_share(result.books, quote, quote.job.copies)
   claim is_share(result.books + result.spoilage, quote, quote.job.copies_to_print())
@@ -54,6 +59,7 @@ pub fn usage(quote: Quote) -> Usage {
 }
 
 pub fn waste(quote: Quote) -> Int {
+  claim never panics
   claim is_share(100 - result, quote, quote.job.copies)
   claim 0 <= result <= 100
 
@@ -62,6 +68,7 @@ pub fn waste(quote: Quote) -> Int {
 
 // The longest run, up to the largest that can be entered, that the same packs and folds cover.
 pub fn most_copies(quote: Quote) -> Copies {
+  claim never panics
   claim result >= quote.job.copies and packs_cover(quote, result)
   claim if Copies.of(result + 1) is some(more) { not packs_cover(quote, more) }
 

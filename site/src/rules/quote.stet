@@ -36,6 +36,9 @@ pub type Quote {
     }
   }
   claim (@packs - 1) * @paper.pack_size < @sheets <= @packs * @paper.pack_size
+  // The largest job prints 20,000 each of 200 sections. This keeps areas and costs from
+  // overflowing.
+  claim 1 <= @packs <= @sheets <= 20_000 * 200
 
 // The cut is for this job and paper, and would be short of pieces with one sheet fewer.
 spec fn is_just_enough(cut: Cut, job: Job, paper: Paper) -> Bool {

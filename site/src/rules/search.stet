@@ -13,6 +13,7 @@ fn rank(quote: Quote) -> (Int, Int, Int, Int) {
 
 // The best way to make the book with this fold for all of its sections, or all but the last.
 pub fn try_fold(job: Job, paper: Paper, fold: Fold) -> Outcome {
+  claim never panics
   claim (result is :offered(_)) == is_workable(job, paper, fold)
   claim if result is :offered(quote) { is_for(quote, job, paper) and quote.sections.main == fold }
   claim if result is :offered(quote) { is_best_for_its_fold(quote) }
@@ -60,6 +61,7 @@ pub spec fn is_for(quote: Quote, job: Job, paper: Paper) -> Bool {
 
 // This is none only if no fold works on the paper.
 pub fn recommend(job: Job, paper: Paper) -> Quote? {
+  claim never panics
   claim (result is none) == every fold in Fold.all { not is_workable(job, paper, fold) }
   claim if result is some(quote) { is_for(quote, job, paper) }
   claim if result is some(quote) { is_best_buy(quote) }

@@ -121,6 +121,7 @@ spec fn may_precede(first: Quote, second: Quote, order: Order) -> Bool {
 
 // Of two books that tie, the cheaper comes first.
 pub fn browse(books: [Book], filter: Filter, order: Order) -> List<Book> {
+  claim never panics
   claim is_permutation(result, books.filter(book => filter.allows(book)))
   claim every i in 1..result.size {
     order.score(result[i - 1].quote) <= order.score(result[i].quote)
@@ -142,6 +143,8 @@ pub fn browse(books: [Book], filter: Filter, order: Order) -> List<Book> {
 // A length that every spine fits in, for drawings and sliders. It is a whole number of millimeters,
 // counted in tenths, and is at least 5 mm so that a pamphlet still looks thin.
 pub fn spine_scale(books: [Book]) -> Int {
+  claim never panics
+
   thickest = books.map(book => measures.spine(book.quote)).max() else 0
   max(50, thickest.ceil_div(10) * 10)
 }
