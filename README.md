@@ -40,6 +40,8 @@ These are proved, for every job that can be entered and any paper. The files are
 - **Each fold has its best last section, and the best buy is the best of all.** No other way of making
   the book on that paper takes fewer packs, or wins a tie on sections, blank pages, sheets or the
   smaller fold. The ways that count are those allowed by the decisions below (search).
+- **Mixing folds couldn't save the best buy a pack.** One pack fewer would fall short even if every
+  sheet were filled with rows of spreads, and the book had the fewest blank pages it could (search).
 - **Every paper that can make the book is listed,** with its chosen fold if that works, and otherwise
   with the best buy. A book that isn't marked "Your fold" is the best buy. Choosing a fold or ticking
   a paper changes no other paper (shelf, plan).
@@ -77,7 +79,7 @@ The proofs stop where the views begin, and the rest is only tested:
 - Sections hold 4, 8, 12, 16, 24 or 32 pages, with one way to fold each, and heavier papers take fewer
   folds. Only the last section may be smaller, and blank pages go at the end.
 - Sheets are cut before they're printed. Each is cut into equal pieces in rows, and offcuts aren't
-  used again, so a cutter who mixes sizes on one sheet could sometimes do with less.
+  used again, so with a chosen fold, a cutter who mixes sizes on one sheet can sometimes save packs.
 - Spoilage is a percentage of the copies, rounded up, and applies to every section.
 - Among folds that cost the same, the best buy has the fewest sections, then the fewest blank pages,
   then the fewest sheets, and then the smaller fold. Each fold's last section is picked in the same

@@ -1,6 +1,6 @@
 // Tries every fold on a paper, and picks the one to recommend.
 import ./job { Job }
-import ./layout { Fold, Refusal, is_reason, is_workable, lay_out }
+import ./layout { Fold, Layout, Refusal, is_reason, is_workable, lay_out }
 import ./paper { Paper }
 import ./quote { Quote, folds_decide_the_figures, quote_for }
 
@@ -65,6 +65,7 @@ pub fn recommend(job: Job, paper: Paper) -> Quote? {
   claim (result is none) == every fold in Fold.all { not is_workable(job, paper, fold) }
   claim if result is some(quote) { is_for(quote, job, paper) }
   claim if result is some(quote) { is_best_buy(quote) }
+  claim if result is some(quote) { quote.packs <= fewest_packs(job, paper) }
   claim every fold in Fold.all { is_no_dearer(result, try_fold(job, paper, fold)) }
 
   var best: Quote? = none
@@ -87,6 +88,11 @@ pub fn recommend(job: Job, paper: Paper) -> Quote? {
     :offered(other) = try_fold(job, paper, fold) else continue
     if best is some(quote) and rank(quote) <= rank(other) { continue }
     best = other
+  }
+
+  // The best buy is no dearer than folios, which leave no room for another spread.
+  proof {
+    if try_fold(job, paper, :folio) is :offered(folios) { folios_fill_their_sheets(folios) }
   }
 
   best
@@ -122,4 +128,37 @@ spec fn is_no_worse(quote: Quote, rival: Quote) -> Bool {
   if ours.blank_pages != theirs.blank_pages { return ours.blank_pages < theirs.blank_pages }
   if quote.sheets != rival.sheets { return quote.sheets < rival.sheets }
   ours.main.pages <= theirs.main.pages
+}
+
+// However a book is folded, it takes a spread for every four pages. Here every sheet is filled with
+// them, so no mix of folds, on a sheet or in the book, could do with fewer packs.
+spec fn fewest_packs(job: Job, paper: Paper) -> Int {
+  spreads = job.pages.ceil_div(4) * job.copies_to_print()
+  spreads.ceil_div(spreads_on(paper, job)).ceil_div(paper.pack_size)
+}
+
+// The spreads that fit on a sheet in rows, each with its trim and with its spine along the grain.
+spec fn spreads_on(paper: Paper, job: Job) -> Int {
+  sheet = paper.sheet
+  (along, across) = match sheet.grain {
+    :horizontal => (sheet.width, sheet.height)
+    :vertical => (sheet.height, sheet.width)
+  }
+
+  in_line = (along - 2 * job.sheet_margin) / (job.height + 2 * job.trim)
+  side_by_side = (across - 2 * job.sheet_margin) / (2 * (job.width + job.trim))
+  in_line * side_by_side
+}
+
+proof fn folios_fill_their_sheets(quote: Quote) {
+  require quote.sections.main == :folio and quote.sections.last == :folio
+  claim quote.packs == fewest_packs(quote.job, quote.paper)
+
+  Layout { job, sheet, piece, columns, rows, .. } = quote.main.layout
+  prove columns == (sheet.width - 2 * job.sheet_margin) / piece.width
+  prove rows == (sheet.height - 2 * job.sheet_margin) / piece.height
+  prove quote.main.layout.pieces_per_sheet() == spreads_on(quote.paper, quote.job)
+  prove quote.main.sections == quote.job.pages.ceil_div(4)
+  prove quote.sheets == quote.main.pieces.ceil_div(quote.main.layout.pieces_per_sheet())
+  prove quote.packs == quote.sheets.ceil_div(quote.paper.pack_size)
 }
