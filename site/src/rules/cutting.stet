@@ -139,6 +139,9 @@ pub fn creases(layout: Layout, piece: Rect) -> List<Line> {
   claim never panics
   claim result.size == (layout.fold.across - 1) + (layout.fold.along - 1)
   claim every crease in result { spans(crease, piece) }
+  claim every j in 0..result.size {
+    every i in 0..j { result[i] != result[j] }
+  }
 
   // No crease is left in a finished page, since the trim lies between them.
   claim every crease in result {

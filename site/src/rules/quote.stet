@@ -82,6 +82,9 @@ pub fn Quote.cuts(self) -> List<Cut> {
   // The workshop is given a diagram for every section and every sheet.
   claim result.sum(cut => cut.sections) == @sections.main_count + 1
   claim result.sum(cut => cut.sheets) == @sheets
+  claim result.sum(cut => cut.sections * cut.layout.fold.pages)
+    == @job.pages + @sections.blank_pages
+  claim every cut in result { is_just_enough(cut, @job, @paper) }
 
   if @last is some(last) { [@main, last] } else { [@main] }
 }

@@ -17,6 +17,7 @@ pub fn book_on(stock: Stock, job: Job, chosen: Fold?) -> Book? {
   }
 
   claim if result is some(book) { follows_choice(book, chosen) }
+  claim if result is some(book) and book.has_chosen_fold { not search.is_best_buy(book.quote) }
 
   recommended = try search.recommend(job, stock.paper)
   if chosen is some(fold) and search.try_fold(job, stock.paper, fold) is :offered(quote) {
@@ -144,6 +145,7 @@ pub fn browse(books: [Book], filter: Filter, order: Order) -> List<Book> {
 // counted in tenths, and is at least 5 mm so that a pamphlet still looks thin.
 pub fn spine_scale(books: [Book]) -> Int {
   claim never panics
+  claim result > 0 and every book in books { measures.spine(book.quote) <= result }
 
   thickest = books.map(book => measures.spine(book.quote)).max() else 0
   max(50, thickest.ceil_div(10) * 10)
