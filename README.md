@@ -11,6 +11,24 @@ It's written in Stet, whose pages are experimental, and it has only been tried i
     stet test           # runs the tests, a few of them in Chromium
     stet release        # writes the site to site/dist, which works in any folder
 
+## Questions for the owner
+
+The brief doesn't settle these. The examples use the book that the page opens with.
+
+1. **Should a last section be cut from the other sections' offcuts?** It gets sheets of its own, which
+   never costs the best buy a pack, but can cost a chosen fold some. Ascensor in 24-page sections takes
+   five packs, where four would do with both sizes on one diagram.
+2. **Should a chosen fold shrink for a book of one section?** It's kept. With 32-page sections chosen,
+   12 pages on Ahuesado leave 20 blank and take two packs, where a 12-page section takes one.
+3. **Should pressing the best buy's fold keep that fold?** It clears the choice instead, so the fold
+   follows the job. Press 32 on Bond Puerto and ask for 400 copies, and it becomes 21 sections of 4.
+   Keeping it would take a separate button for clearing a choice.
+4. **Should the best buy count the work of sewing?** Packs come first, so Ahuesado gets 21 sections of
+   4 pages, where one more pack would make it 3 sections.
+5. **Is there a least trim?** A page trim of 0 is accepted, though it leaves the folds of a larger
+   section uncut. No room is added for the press's gripper, and the workshop's sheet gives the size of
+   each piece but doesn't name the trims.
+
 ## Using it
 
 1. Enter the page size, the pages and the copies. The workshop's spoilage, trim and press are below.
@@ -19,7 +37,8 @@ It's written in Stet, whose pages are experimental, and it has only been tried i
 4. Open a paper to see the six folds that were tried, why any was refused, and the sums from pages to
    packs. There you can choose another fold, copy the order or print a sheet for the workshop.
 5. **Copy link** to send the book, the chosen folds and the shortlist, or bookmark one link for each
-   run. The filters aren't kept.
+   run. Without a link, the page opens with the one plan that was changed last, so bookmark yours
+   before you change someone else's. The filters aren't kept.
 
 ## The rules
 
@@ -43,8 +62,8 @@ These are proved, for every job that can be entered and any paper. The files are
 - **Mixing folds couldn't save the best buy a pack.** One pack fewer would fall short even if every
   sheet were filled with rows of spreads, and the book had the fewest blank pages it could (search).
 - **Every paper that can make the book is listed,** with its chosen fold if that works, and otherwise
-  with the best buy. A book that isn't marked "Your fold" is the best buy. Choosing a fold or ticking
-  a paper changes no other paper (shelf, plan).
+  with the best buy. A book is marked "Your fold" just when it isn't the best buy. Choosing a fold or
+  ticking a paper changes no other paper (shelf, plan).
 - **The cost is the price of those packs:** never less than the sheets are worth, or a whole pack more.
   The cost per copy is right to the peso, and "the same packs would cover" gives the longest run that
   they do with the same folds, up to 10,000 copies (quote, measures).
@@ -67,11 +86,15 @@ The proofs stop where the views begin, and the rest is only tested:
 - **That the page shows the proved figures.** One job is typed in, and every card and row is compared
   with the slow model below. One paper's sums, the copied order and the four refusals are read back in
   both languages. The filters' controls and the comparison are tried on worked examples.
+- **That every view shows "Your fold",** with each fold chosen for every paper.
+- **The table's order.** It sorts its own rows, and each column of figures is tried both ways, with the
+  cheaper of a tie first.
 - **That the claims mean what's written here.** A separate, slow model checks the sections, blank
   pages, sheets, packs and cost of the best buy and of each fold that can be chosen, on generated jobs
   and papers (model.tests).
 - **Links.** They're written and read back for generated plans, and refused when they're cut short. One
-  is kept in a test, so that bookmarks keep their meaning.
+  is kept in a test, so that bookmarks keep their meaning. Looking at one leaves the browser's own
+  plan as it was.
 - Bad entries, damaged links, two tabs, a phone's screen, printing and random use.
 
 ## What was decided where the brief is silent
@@ -84,7 +107,8 @@ The proofs stop where the views begin, and the rest is only tested:
 - Among folds that cost the same, the best buy has the fewest sections, then the fewest blank pages,
   then the fewest sheets, and then the smaller fold. Each fold's last section is picked in the same
   order, but a book of one section keeps the fold that was asked for.
-- A chosen fold gives way to the best buy while the job rules it out.
+- A chosen fold gives way to the best buy while the job rules it out. Choosing the best buy's own fold
+  clears the choice.
 - Waste is the share of the cut sheets that isn't in a finished book. Uncut sheets aren't waste.
 - Cost, spine and weight leave out the cover. Spines are drawn to scale with each other, but not with
   the open book. Shades and show-through are impressions, and no substitute for a sample.
