@@ -11,29 +11,12 @@ It's written in Stet, whose pages are experimental, and it has only been tried i
     stet test           # runs the tests, a few of them in Chromium
     stet release        # writes the site to site/dist, which works in any folder
 
-## Questions for the owner
-
-The brief doesn't settle these. The examples use the book that the page opens with.
-
-1. **Should a last section be cut from the other sections' offcuts?** It gets sheets of its own, which
-   never costs the best buy a pack, but can cost a chosen fold some. Ascensor in 24-page sections takes
-   five packs, where four would do with both sizes on one diagram.
-2. **Should a chosen fold shrink for a book of one section?** It's kept. With 32-page sections chosen,
-   12 pages on Ahuesado leave 20 blank and take two packs, where a 12-page section takes one.
-3. **Should pressing the best buy's fold keep that fold?** It clears the choice instead, so the fold
-   follows the job. Press 32 on Bond Puerto and ask for 400 copies, and it becomes 21 sections of 4.
-   Keeping it would take a separate button for clearing a choice.
-4. **Should the best buy count the work of sewing?** Packs come first, so Ahuesado gets 21 sections of
-   4 pages, where one more pack would make it 3 sections.
-5. **Is there a least trim?** A page trim of 0 is accepted, though it leaves the folds of a larger
-   section uncut. No room is added for the press's gripper, and the workshop's sheet gives the size of
-   each piece but doesn't name the trims.
-
 ## Using it
 
 1. Enter the page size, the pages and the copies. The workshop's spoilage, trim and press are below.
 2. Filter by shade, opacity and spine. See what's left as books, as cutting diagrams or in a table.
-3. Tick **Compare** on a few papers to stand them side by side.
+   A book with a smaller last section has two cuts. Each cut gives its pages and its sheets.
+3. Tick **Compare** on a few papers to stand them side by side, with their figures above their pictures.
 4. Open a paper to see the six folds that were tried, why any was refused, and the sums from pages to
    packs. There you can choose another fold, copy the order or print a sheet for the workshop.
 5. **Copy link** to send the book, the chosen folds and the shortlist, or bookmark one link for each
@@ -102,13 +85,19 @@ The proofs stop where the views begin, and the rest is only tested:
 - Sections hold 4, 8, 12, 16, 24 or 32 pages, with one way to fold each, and heavier papers take fewer
   folds. Only the last section may be smaller, and blank pages go at the end.
 - Sheets are cut before they're printed. Each is cut into equal pieces in rows, and offcuts aren't
-  used again, so with a chosen fold, a cutter who mixes sizes on one sheet can sometimes save packs.
+  used again. A smaller last section has sheets of its own, and a pack is needed if the diagrams shown
+  need it, even where a cutter who mixed sizes on one sheet could save it.
 - Spoilage is a percentage of the copies, rounded up, and applies to every section.
-- Among folds that cost the same, the best buy has the fewest sections, then the fewest blank pages,
-  then the fewest sheets, and then the smaller fold. Each fold's last section is picked in the same
-  order, but a book of one section keeps the fold that was asked for.
-- A chosen fold gives way to the best buy while the job rules it out. Choosing the best buy's own fold
-  clears the choice.
+- Packs come first, before the work of sewing. Among folds that cost the same, the best buy has the
+  fewest sections, then the fewest blank pages, then the fewest sheets, and then the smaller fold. Each
+  fold's last section is picked in the same order.
+- A book of one section keeps the fold that was chosen, even if a smaller one would hold it.
+- Pressing a fold keeps it, even if it's the best buy's, and the choice goes into the link and the plan
+  that the browser keeps. It gives way to the best buy while the job rules it out. While a paper has a
+  choice, working or not, the open paper has **Follow the best buy**, which clears that choice alone.
+- There's no least trim, and no room is added for a gripper. The open paper and its printed sheet give
+  both trims and the press. If the page trim is 0 and any section has more than 4 pages, they also say
+  that the folds stay closed, and must be slit by hand.
 - Waste is the share of the cut sheets that isn't in a finished book. Uncut sheets aren't waste.
 - Cost, spine and weight leave out the cover. Spines are drawn to scale with each other, but not with
   the open book. Shades and show-through are impressions, and no substitute for a sample.
