@@ -1,5 +1,8 @@
 // Nothing leaves the page for a job other than the one in the fields, unless it has a warning.
-import test_tabs { css, open_tab }
+import test_tabs { BrowserTab, css, open_tab }
+import ./rules/catalog { Stock }
+import ./rules/link { read_plan }
+import ./rules/model
 
 with test_tabs
 
@@ -57,4 +60,82 @@ test "the catalog is printed with the warning too" {
   tab.type("Copies", "1.000")
   tab.set_printing(true)
   expect tab.texts(css("main .corrections strong")) == ["Correct Copies."]
+}
+
+// These are in the order of the form, and of a link's numbers.
+table Input    | label: Str    | least: Int | most: Int | other_value: Int {
+  width        | "Page width"  | 50         | 500       | 148
+  height       | "Page height" | 50         | 500       | 170
+  pages        | "Pages"       | 1          | 800       | 41
+  copies       | "Copies"      | 1          | 10_000    | 950
+  spoilage     | "Spoilage"    | 0          | 100       | 60
+  trim         | "Page trim"   | 0          | 30        | 0
+  sheet_margin | "Sheet trim"  | 0          | 30        | 25
+}
+
+type Typing = usable | empty | too_small | too_large | with_point
+type Typings = List<(Input, Typing)> where it.size <= 5
+
+fn enter(tab: BrowserTab, input: Input, typing: Typing) {
+  tab.type(input.label, match typing {
+    :usable => "{input.other_value}"
+    :empty => ""
+    :too_small => "{input.least - 1}"
+    :too_large => "{input.most + 1}"
+    :with_point => "{input.least}.000"
+  })
+}
+
+// This goes only by what the fields hold, and not by how they came to.
+fn expect_outputs_follow_fields(tab: BrowserTab) {
+  wrong = Input.all.filter(input => {
+    not (tab.value(input.label).to_int() is some(number) and input.least <= number <= input.most)
+  })
+
+  typed = Input.all.map(input => tab.value(input.label)).join(".") + "-full_sheet-mixed---v1"
+
+  expect tab.is_enabled("Copy link") == wrong.is_empty()
+  if wrong.is_empty() {
+    tab.click("Copy link")
+    expect (tab.copied() else "").ends_with("?plan={typed}")
+  }
+
+  tab.click("Ahuesado")
+  warning = tab.texts(css("dialog .corrections strong")).join("")
+  expect Input.all.filter(input => warning.contains(input.label)) == wrong
+  for button in ["Print", "Copy the order"] { expect tab.is_enabled(button) == wrong.is_empty() }
+  if wrong.is_empty() {
+    job = read_plan(typed)?.job else panic("every entry is in its range")
+    way = model.best_buy(job, Stock.ahuesado.paper) else panic("Ahuesado can make these books")
+    tab.click("Copy the order")
+    expect (tab.copied() else "").contains("\n{way.packs.with_noun("pack", "packs")} of 250")
+  }
+
+  tab.click("Close")
+}
+
+// With fewer cards to redraw, typing is quicker.
+fn open_ivory_papers() -> BrowserTab {
+  tab = open_tab("/")
+  tab.click("Ivory")
+  tab
+}
+
+test "each wrong entry in each field stops the order, the link and Print until it's corrected" {
+  set_time_limit(120s)
+  (tab, input) = (open_ivory_papers(), each(Input.all))
+  for typing in Typing.all.reversed() {
+    enter(tab, input, typing)
+    expect_outputs_follow_fields(tab)
+  }
+}
+
+test "whatever is typed, the order and the link are for the fields or can't be had" (
+  typings: Typings,
+) {
+  set_time_limit(300s)
+  tab = open_ivory_papers()
+  for (input, typing) in typings { enter(tab, input, typing) }
+
+  expect_outputs_follow_fields(tab)
 }
