@@ -78,7 +78,9 @@ The proofs stop where the views begin, and the rest is only tested:
 - **Links.** They're written and read back for generated plans, and refused when they're cut short. One
   is kept in a test, so that bookmarks keep their meaning. Looking at one leaves the browser's own
   plan as it was.
-- Bad entries, damaged links, two tabs, a phone's screen, printing and random use.
+- **That an order or a link is for the job in the fields.** Each field gets each kind of wrong entry,
+  alone and in generated runs of typing, and then nothing may be copied or printed by the page's buttons.
+- Damaged links, two tabs, a phone's screen, printing and random use.
 
 ## What was decided where the brief is silent
 
@@ -98,6 +100,10 @@ The proofs stop where the views begin, and the rest is only tested:
 - There's no least trim, and no room is added for a gripper. The open paper and its printed sheet give
   both trims and the press. If the page trim is 0 and any section has more than 4 pages, they also say
   that the folds stay closed, and must be slit by hand.
+- An entry that's refused or empty stays in its field, and the catalog uses that field's last good
+  number. Until it's corrected, **Copy the order**, **Print** and **Copy link** can't be used, and the
+  catalog and the open paper name it, on screen and in print. A reload or a change of language puts the
+  last good number back in the field.
 - Waste is the share of the cut sheets that isn't in a finished book. Uncut sheets aren't waste.
 - Cost, spine and weight leave out the cover. Spines are drawn to scale with each other, but not with
   the open book. Shades and show-through are impressions, and no substitute for a sample.

@@ -21,6 +21,8 @@
   "site/src/views/comparison.Say.dearer: {amount} more": "{amount} más",
   "site/src/views/copy_button.Say.copied: Copied.": "Copiado.",
   "site/src/views/copy_button.Say.refused: This browser wouldn't copy it.": "Este navegador no permitió copiarlo.",
+  "site/src/views/corrections.Say.correct: Correct {entries}.": "Corrige {entries}.",
+  "site/src/views/corrections.Say.outdated: These figures aren't for what you typed, so don't order or cut by them.": "Estas cifras no corresponden a lo que escribiste, así que no las uses para pedir ni para cortar.",
   "site/src/views/details.Say.packs: {count, plural, one {# pack} other {# packs}} of {size} sheets": "{count, plural, one {# paquete} other {# paquetes}} de {size} pliegos",
   "site/src/views/details.Say.close: Close": "Cerrar",
   "site/src/views/details.Say.print: Print": "Imprimir",

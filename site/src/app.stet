@@ -1,4 +1,5 @@
 // A paper catalog that shows each stock as the book that it would make.
+import editing { Draft }
 import icons { Icon }
 import locale
 import messages
@@ -9,9 +10,10 @@ import ./rules/link { write_plan }
 import ./rules/shelf { Filter }
 import ./saving
 import ./views/copy_button { CopyButton }
+import ./views/corrections { Corrections }
 import ./views/details { Details }
 import ./views/filters { Filters }
-import ./views/job_form { BookFields, WorkshopFields }
+import ./views/job_form { BookFields, WorkshopFields, apply_entries, labels_to_correct }
 import ./views/results { Results }
 import ./views/words
 
@@ -31,9 +33,14 @@ Say is translated
 
 var came_by_damaged_link = saving.is_link_damaged()
 var plan = saving.load()
+var entries = Draft.of(@plan.job)
 var filter = Filter {}
 var opened: Stock? = none
 
+// The job as the last finished edit left it, since "1.000" reads as 1 while it's being typed.
+var last_good_job = @plan.job
+
+live to_correct = labels_to_correct(@entries)
 live books = shelf.books_for(@plan.job, @plan.folds)
 live spine_scale = shelf.spine_scale(@books)
 
@@ -41,6 +48,12 @@ task warn_of_damaged_link {
   if @came_by_damaged_link {
     toasts.show(say(:damaged_link), kind: :warning, duration: 0s)
   }
+}
+
+task follow_entries {
+  restart on @entries
+
+  apply_entries(edit @plan.job, @entries, @last_good_job)
 }
 
 task save_plan {
@@ -56,18 +69,30 @@ view Page() {
       <p>{say(:tagline)}</p>
       <div class="row">
         <LanguageLink/>
-        <CopyButton label={say(:copy_link)} text={saving.link_to_share}/>
+        <CopyButton
+          disabled={not @to_correct.is_empty()}
+          label={say(:copy_link)}
+          text={saving.link_to_share}
+        />
       </div>
     </header>
-    <aside>
-      <BookFields job={edit @plan.job}/>
+    <aside on.change={@last_good_job = @plan.job}>
+      <BookFields entries={edit @entries} job={edit @plan.job}/>
       <FoldedOnPhones>
         <Filters filter={edit @filter} spine_scale={@spine_scale}/>
-        <WorkshopFields job={edit @plan.job}/>
+        <WorkshopFields entries={edit @entries} job={edit @plan.job}/>
       </FoldedOnPhones>
     </aside>
     <main>
-      <hgroup><h2>{words.job_summary(@plan.job)}</h2><p>{say(:hint)}</p></hgroup>
+      <hgroup>
+        <h2>{words.job_summary(@plan.job)}</h2>
+        // The warning takes the hint's place, so that the cards don't jump as a number is typed.
+        if @to_correct.is_empty() {
+          <p>{say(:hint)}</p>
+        } else {
+          <Corrections labels={@to_correct}/>
+        }
+      </hgroup>
       <Results
         books={@books}
         filter={edit @filter}
@@ -81,6 +106,7 @@ view Page() {
       <Details
         book={book}
         spine_scale={@spine_scale}
+        to_correct={@to_correct}
         on.choose={@plan.choose_fold(book.stock, value)}
         on.close={@opened = none}
       />

@@ -62,6 +62,43 @@ test "the catalog is printed with the warning too" {
   expect tab.texts(css("main .corrections strong")) == ["Correct Copies."]
 }
 
+test "the catalog and the kept plan have the last good number, and not the start of a refused one" {
+  tab = open_tab("/")
+  tab.type("Copies", "500")
+  tab.press("enter")
+  tab.type("Copies", "1.000")
+  tab.type("Pages", "48")
+  summary = "500 copies of 48 pages, 135 × 205 mm"
+  expect tab.is_visible(summary) and open_tab("/").is_visible(summary)
+}
+
+test "after a reload, or a change of language and back, the order is still for the fields" {
+  tab = open_tab("/")
+  tab.type("Copies", "1.000")
+  if each(true, false) {
+    tab.reload()
+  } else {
+    tab.click("Español")
+    tab.click("English")
+  }
+
+  expect_outputs_follow_fields(tab)
+}
+
+test "a number that's written another way needs no correcting" {
+  tab = open_tab("/")
+  tab.type("Copies", each("1,000", " 1000 ", "+1000", "01000"))
+  expect tab.is_visible("1,000 copies of 82 pages, 135 × 205 mm") and tab.is_enabled("Copy link")
+}
+
+test "of two wrong entries, the one that's being edited has its hint shown" {
+  tab = open_tab("/")
+  tab.type("Pages", "0")
+  tab.type("Copies", "0")
+  tab.focus("Pages")
+  expect tab.texts(css(".field small")) == ["Use a whole number from 1 to 800."]
+}
+
 // These are in the order of the form, and of a link's numbers.
 table Input    | label: Str    | least: Int | most: Int | other_value: Int {
   width        | "Page width"  | 50         | 500       | 148

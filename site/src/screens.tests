@@ -65,5 +65,5 @@ test "a field's hint doesn't move the controls below it" {
   tab.type("Copies", "many")
   expect tab.bounding_box("Gray") == before
   tab.click("Gray")
-  expect tab.count(css("h3")) == 3 and tab.value("Copies") == "300"
+  expect tab.count(css("h3")) == 3 and tab.value("Copies") == "many"
 }

@@ -7,6 +7,7 @@ import ../rules/measures
 import ../rules/shelf { Book }
 import ./book_picture { BookPicture }
 import ./copy_button { CopyButton }
+import ./corrections { Corrections }
 import ./fold_chooser { FoldChooser }
 import ./fold_mark { FoldMark }
 import ./words
@@ -22,8 +23,9 @@ table Say                        | text: Literal? {
 
 Say is translated
 
-pub view Details(book: Book, spine_scale: Int, on.choose: Fold, on.close) {
+pub view Details(book: Book, spine_scale: Int, to_correct: [Text], on.choose: Fold, on.close) {
   (stock, quote, paper) = (book.stock, book.quote, book.quote.paper)
+  is_outdated = not to_correct.is_empty()
 
   <dialog.Dialog class="details" aria-label={stock.title} on.close={on.close()}>
     <div class="heading">
@@ -35,13 +37,21 @@ pub view Details(book: Book, spine_scale: Int, on.choose: Fold, on.close) {
         </p>
       </div>
       <div class="row actions">
-        <button on.click={Window.print()}><Icon name={icons.printer}/>{say(:print)}</button>
-        <CopyButton class="primary" label={say(:copy_order)} text={order_text(book)}/>
+        <button disabled={is_outdated} on.click={Window.print()}>
+          <Icon name={icons.printer}/>{say(:print)}
+        </button>
+        <CopyButton
+          class="primary"
+          disabled={is_outdated}
+          label={say(:copy_order)}
+          text={order_text(book)}
+        />
       </div>
       <button class="icon ghost close" autofocus aria-label={say(:close)} on.click={on.close()}>
         <Icon name={icons.x}/>
       </button>
     </div>
+    if is_outdated { <Corrections class="alert" labels={to_correct}/> }
     <FoldChooser current={quote} on.choose={on.choose(value)}/>
     <div class="sides shade-{paper.shade.name}">
       <div class="side">

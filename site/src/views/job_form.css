@@ -24,5 +24,6 @@ section { display: grid; gap: 0.7rem; align-content: start }
   pointer-events: none;
 }
 
-.field:has(:invalid) small { display: block }
-.field:has(:invalid) .input { border-color: var(--destructive) }
+/* Several entries can be wrong at once, and their hints would lie on top of each other. */
+.field:has([aria-invalid="true"]:focus) small { display: block }
+.field:has([aria-invalid="true"]) .input { border-color: var(--destructive) }

@@ -1,4 +1,6 @@
-// The fields that describe the book and the workshop. Every valid entry takes effect at once.
+// The fields that describe the book and the workshop. Every valid entry takes effect at once. The
+// numbers are tied to a draft, so that any other entry stays in its field until it's corrected.
+import editing { Draft }
 import messages
 import ../rules/job { Job, Press }
 
@@ -24,21 +26,69 @@ table Say                      | text: Literal? {
 
 Say is translated
 
-pub view BookFields(edit job: Job) {
+// An entry that's refused or empty gives way to the last good job's number.
+pub fn apply_entries(edit job: Job, entries: Draft<Job>, last_good: Job) {
+  job.width = entries.width.value() else last_good.width
+  job.height = entries.height.value() else last_good.height
+  job.pages = entries.pages.value() else last_good.pages
+  job.copies = entries.copies.value() else last_good.copies
+  job.spoilage = entries.spoilage.value() else last_good.spoilage
+  job.trim = entries.trim.value() else last_good.trim
+  job.sheet_margin = entries.sheet_margin.value() else last_good.sheet_margin
+}
+
+// The labels of the entries that are refused or empty. With none, the job is the one in the fields.
+pub fn labels_to_correct(entries: Draft<Job>) -> List<Text> {
+  [
+    (Say.width, entries.width.value() is none),
+    (Say.height, entries.height.value() is none),
+    (Say.pages, entries.pages.value() is none),
+    (Say.copies, entries.copies.value() is none),
+    (Say.spoilage, entries.spoilage.value() is none),
+    (Say.trim, entries.trim.value() is none),
+    (Say.sheet_margin, entries.sheet_margin.value() is none),
+  ].filter_map(((label, is_wrong)) => if is_wrong { say(label) } else { none })
+}
+
+pub view BookFields(edit entries: Draft<Job>, edit job: Job) {
   <section>
     <h2 class="eyebrow">{say(:book)}</h2>
     <div class="fields">
       <Field label={say(:width)} unit="mm" range={(50, 500)}>
-        <input aria-label={say(:width)} inputmode="numeric" required value={edit @job.width}/>
+        <input
+          aria-label={say(:width)}
+          inputmode="numeric"
+          required
+          aria-invalid={@entries.width.value() is none}
+          value={edit @entries.width}
+        />
       </Field>
       <Field label={say(:height)} unit="mm" range={(50, 500)}>
-        <input aria-label={say(:height)} inputmode="numeric" required value={edit @job.height}/>
+        <input
+          aria-label={say(:height)}
+          inputmode="numeric"
+          required
+          aria-invalid={@entries.height.value() is none}
+          value={edit @entries.height}
+        />
       </Field>
       <Field label={say(:pages)} range={(1, 800)}>
-        <input aria-label={say(:pages)} inputmode="numeric" required value={edit @job.pages}/>
+        <input
+          aria-label={say(:pages)}
+          inputmode="numeric"
+          required
+          aria-invalid={@entries.pages.value() is none}
+          value={edit @entries.pages}
+        />
       </Field>
       <Field label={say(:copies)} range={(1, 10_000)}>
-        <input aria-label={say(:copies)} inputmode="numeric" required value={edit @job.copies}/>
+        <input
+          aria-label={say(:copies)}
+          inputmode="numeric"
+          required
+          aria-invalid={@entries.copies.value() is none}
+          value={edit @entries.copies}
+        />
       </Field>
     </div>
     <label>
@@ -48,22 +98,35 @@ pub view BookFields(edit job: Job) {
   </section>
 }
 
-pub view WorkshopFields(edit job: Job) {
+pub view WorkshopFields(edit entries: Draft<Job>, edit job: Job) {
   <section>
     <h2 class="eyebrow">{say(:workshop)}</h2>
     <div class="fields three">
       <Field label={say(:spoilage)} unit="%" range={(0, 100)}>
-        <input aria-label={say(:spoilage)} inputmode="numeric" required value={edit @job.spoilage}/>
+        <input
+          aria-label={say(:spoilage)}
+          inputmode="numeric"
+          required
+          aria-invalid={@entries.spoilage.value() is none}
+          value={edit @entries.spoilage}
+        />
       </Field>
       <Field label={say(:trim)} unit="mm" range={(0, 30)}>
-        <input aria-label={say(:trim)} inputmode="numeric" required value={edit @job.trim}/>
+        <input
+          aria-label={say(:trim)}
+          inputmode="numeric"
+          required
+          aria-invalid={@entries.trim.value() is none}
+          value={edit @entries.trim}
+        />
       </Field>
       <Field label={say(:sheet_margin)} unit="mm" range={(0, 30)}>
         <input
           aria-label={say(:sheet_margin)}
           inputmode="numeric"
           required
-          value={edit @job.sheet_margin}
+          aria-invalid={@entries.sheet_margin.value() is none}
+          value={edit @entries.sheet_margin}
         />
       </Field>
     </div>
