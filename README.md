@@ -18,7 +18,8 @@ It's written in Stet, whose pages are experimental, and it has only been tried i
    A book with a smaller last section has two cuts. Each cut gives its pages and its sheets.
 3. Tick **Compare** on a few papers to stand them side by side, with their figures above their pictures.
 4. Open a paper to see the six folds that were tried, why any was refused, and the sums from pages to
-   packs. There you can choose another fold, copy the order or print a sheet for the workshop.
+   packs. There you can choose another fold, copy the order or print a sheet for the workshop. The
+   order's last line names the run that it's for.
 5. **Copy link** to send the book, the chosen folds and the shortlist, or bookmark one link for each
    run. Without a link, the page opens with the one plan that was changed last, so bookmark yours
    before you change someone else's. The filters aren't kept.

@@ -28,6 +28,7 @@
   "site/src/views/details.Say.print: Print": "Imprimir",
   "site/src/views/details.Say.copy_order: Copy the order": "Copiar el pedido",
   "site/src/views/details.Say.heft: {microns} µm a leaf · {grams, number} g a book": "{microns} µm por hoja · {grams, number} g por libro",
+  "site/src/views/details.Say.run: For {job}": "Para {job}",
   "site/src/views/diagram.Say.spine: Spine": "Lomo",
   "site/src/views/diagram.Say.pieces: {count, plural, one {# piece} other {# pieces}} of {pages} pages from each sheet": "{count, plural, one {# pieza} other {# piezas}} de {pages} páginas por pliego",
   "site/src/views/diagram.Say.cut: Cut": "Corte",

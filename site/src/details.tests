@@ -83,6 +83,7 @@ test "a chosen fold changes the card and the order that is copied" {
     Papelera Cerro Arriba, Valparaíso
     Ahuesado, 80 g/m², 77 × 110 cm, long grain
     4 packs of 250 sheets: CLP\u{a0}154,000
+    For 300 copies of 82 pages, 135 × 205 mm
     """
   tab.click("Close")
   expect tab.texts(css("[data-stock=ahuesado] :is(.chosen, dd, .cost)"))

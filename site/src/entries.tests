@@ -22,6 +22,7 @@ test "1.000 copies can't be ordered as the earlier 300, and 1000 can be ordered"
     Papelera Cerro Arriba, Valparaíso
     Ahuesado, 80 g/m², 77 × 110 cm, fibra larga
     10 paquetes de 250 pliegos: $385.000
+    Para 1.000 ejemplares de 82 páginas, 135 × 205 mm
     """
 }
 
@@ -51,6 +52,7 @@ test "the open paper names each entry to correct, on screen and in print, until 
     Papelera Cerro Arriba, Valparaíso
     Ahuesado, 80 g/m², 77 × 110 cm, long grain
     3 packs of 250 sheets: CLP\u{a0}115,500
+    For 300 copies of 82 pages, 135 × 205 mm
     """
 }
 
@@ -145,7 +147,9 @@ fn expect_outputs_follow_fields(tab: BrowserTab) {
     job = read_plan(typed)?.job else panic("every entry is in its range")
     way = model.best_buy(job, Stock.ahuesado.paper) else panic("Ahuesado can make these books")
     tab.click("Copy the order")
-    expect (tab.copied() else "").contains("\n{way.packs.with_noun("pack", "packs")} of 250")
+    order = (tab.copied() else "").lines()
+    expect order[2].starts_with("{way.packs.with_noun("pack", "packs")} of 250")
+    expect order[3] == "For {job.copies} copies of {job.pages} pages, {job.width} × {job.height} mm"
   }
 
   tab.click("Close")

@@ -48,6 +48,7 @@ test "the workshop's sums and the order have the same figures in Spanish" {
     Molino Garúa, Valdivia
     Alerce, 100 g/m², 66 × 96 cm, fibra larga
     7 paquetes de 125 pliegos: $234.500
+    Para 300 ejemplares de 82 páginas, 135 × 205 mm
     """
 }
 

@@ -18,6 +18,7 @@ table Say                        | text: Literal? {
   print                          | `Print`
   copy_order                     | `Copy the order`
   packs(count: Int, size: Int)   | `{count, plural, one {# pack} other {# packs}} of {size} sheets`
+  run(job: Text)                 | `For {job}`
   heft(microns: Int, grams: Int) | `{microns} µm a leaf · {grams, number} g a book`
 }
 
@@ -81,5 +82,6 @@ fn order_text(book: Book) -> Text {
     "{stock.merchant.title}, {stock.merchant.city}",
     "{stock.title}, {paper.grams} g/m², {words.sheet_name(paper.sheet)}",
     "{say(:packs(quote.packs, paper.pack_size))}: {words.pesos(quote.cost())}",
+    say(:run(words.job_summary(quote.job))),
   ].join("\n")
 }
