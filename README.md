@@ -46,8 +46,8 @@ These are proved, for every job that can be entered and any paper. The files are
 - **Mixing folds couldn't save the best buy a pack.** One pack fewer would fall short even if every
   sheet were filled with rows of spreads, and the book had the fewest blank pages it could (search).
 - **Every paper that can make the book is listed,** with its chosen fold if that works, and otherwise
-  with the best buy. A book is marked "Your fold" just when it isn't the best buy. Choosing a fold or
-  ticking a paper changes no other paper (shelf, plan).
+  with the best buy. A book is marked "Your fold" just when it isn't the best buy. Choosing a fold
+  always keeps it. Choosing a fold, clearing one or ticking a paper changes no other paper (shelf, plan).
 - **The cost is the price of those packs:** never less than the sheets are worth, or a whole pack more.
   The cost per copy is right to the peso, and "the same packs would cover" gives the longest run that
   they do with the same folds, up to 10,000 copies (quote, measures).
@@ -70,7 +70,8 @@ The proofs stop where the views begin, and the rest is only tested:
 - **That the page shows the proved figures.** One job is typed in, and every card and row is compared
   with the slow model below. One paper's sums, the copied order and the four refusals are read back in
   both languages. The filters' controls and the comparison are tried on worked examples.
-- **That every view shows "Your fold",** with each fold chosen for every paper.
+- **That every view shows "Your fold",** with each fold chosen for every paper. That a choice outlasts
+  a change of job, a reload and a link, until its button clears it, is tried on worked examples.
 - **The table's order.** It sorts its own rows, and each column of figures is tried both ways, with the
   cheaper of a tie first.
 - **That the claims mean what's written here.** A separate, slow model checks the sections, blank

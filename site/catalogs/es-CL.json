@@ -58,6 +58,7 @@
   "site/src/views/fold_chooser.Say.folds: Folds tried": "Plegados probados",
   "site/src/views/fold_chooser.Say.fold: {pages}-page sections": "Cuadernillos de {pages}",
   "site/src/views/fold_chooser.Say.recommended: Best buy": "Conviene",
+  "site/src/views/fold_chooser.Say.follow: Follow the best buy": "Seguir el plegado que conviene",
   "site/src/views/fold_chooser.Say.too_large: Larger than this sheet": "No cabe en este pliego",
   "site/src/views/fold_chooser.Say.against_grain: Fits only against the grain": "Solo cabe a contrafibra",
   "site/src/views/fold_chooser.Say.too_large_for_press: Too large for your press": "No cabe en tu prensa",

@@ -107,7 +107,9 @@ view Page() {
         book={book}
         spine_scale={@spine_scale}
         to_correct={@to_correct}
+        has_choice={@plan.folds.has(book.stock)}
         on.choose={@plan.choose_fold(book.stock, value)}
+        on.follow={@plan.follow_best_buy(book.stock)}
         on.close={@opened = none}
       />
     }

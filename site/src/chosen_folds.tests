@@ -1,4 +1,4 @@
-import test_tabs { css, open_tab, role }
+import test_tabs { BrowserTab, css, open_tab, role }
 import ./rules/catalog { Stock }
 import ./rules/job { Job }
 import ./rules/layout { Fold }
@@ -57,4 +57,67 @@ test "every view marks just the books that aren't the best buy" {
     expect tab.has_text(css("dialog"), "Your fold") == marked.has(stock)
     tab.click("Close")
   }
+}
+
+// Its mark if it has one, and then its sections, sheets, cost and packs.
+fn bond_puerto(tab: BrowserTab) -> List<Text> {
+  tab.texts(css("[data-stock=bond_puerto] :is(.chosen, dl > :nth-child(odd) dd, .cost, .packs)"))
+}
+
+test "the best buy's fold is kept once it's pressed, through more copies, a reload and a link" {
+  tab = open_tab("/")
+  tab.click("Bond Puerto")
+  expect not tab.is_visible("Follow the best buy")
+  tab.click(css("[data-pages='32']"))
+  expect tab.is_visible("Follow the best buy")
+  tab.click("Close")
+  expect bond_puerto(tab) == ["2 × 32 + 24", "990", "CLP 119,800", "2 packs of 500"]
+  expect open_tab("/").address().contains("bond_puerto.sextodecimo")
+
+  tab.type("Copies", "400")
+  kept: List<Text> = ["Your fold", "2 × 32 + 24", "1,320", "CLP 179,700", "3 packs of 500"]
+  expect bond_puerto(tab) == kept
+  tab.reload()
+  expect bond_puerto(tab) == kept
+  expect bond_puerto(open_tab(tab.address(), browser: "phone")) == kept
+
+  tab.click("Bond Puerto")
+  tab.click("Follow the best buy")
+  expect not tab.is_visible("Follow the best buy")
+  tab.press("escape")
+  expect tab.count(css("dialog")) == 0
+  expect bond_puerto(tab) == ["21 × 4", "924", "CLP 119,800", "2 packs of 500"]
+  expect bond_puerto(open_tab("/")) == bond_puerto(tab)
+}
+
+test "a fold that the press rules out can still be cleared, and otherwise comes back" {
+  tab = open_tab("/")
+  tab.click("Bond Puerto")
+  tab.click(css("[data-pages='32']"))
+  tab.click("Close")
+  tab.type("Press", "Digital, 330 × 480 mm")
+  expect bond_puerto(tab)[..2] == ["10 × 8 + 4", "858"]
+  tab.click("Bond Puerto")
+  expect tab.is_enabled("Follow the best buy")
+  tab.click("Close")
+
+  tab.type("Press", "Large offset, 800 × 1200 mm")
+  tab.type("Copies", "400")
+  expect bond_puerto(tab)[..2] == ["Your fold", "2 × 32 + 24"]
+}
+
+test "following the best buy clears that paper's choice alone, and its button doesn't print" {
+  set_time_limit(120s)
+  job = "135.205.82.300.10.5.10-digital-mixed"
+  tab = open_tab("/?lang=es-CL&plan={job}-roneo.octavo.pluma.folio-roneo-v1")
+  button = "Seguir el plegado que conviene"
+  tab.click("Roneo")
+  tab.set_printing(true)
+  expect not tab.is_visible(button)
+  tab.set_printing(false)
+  tab.press_in(button, "enter")
+  expect tab.address().ends_with("plan={job}-pluma.folio-roneo-v1")
+
+  // The button has gone, and the keyboard is still in the open paper.
+  expect tab.count(css("dialog:focus-within")) == 1
 }

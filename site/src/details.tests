@@ -97,7 +97,7 @@ test "going back to the best buy lets the paper follow the job again" {
   tab = open_tab("/")
   tab.click("Ahuesado")
   tab.click(css("[data-pages='16']"))
-  tab.click(css("[data-pages='4']"))
+  tab.click("Follow the best buy")
   tab.click("Close")
   tab.type("Copies", "50")
   expect tab.texts(css("[data-stock=ahuesado] dd"))[0] == "2 × 32 + 24"

@@ -2,26 +2,28 @@
 import ./catalog { Stock }
 import ./job { Job }
 import ./layout { Fold }
-import ./search
 
 pub data Plan { job: Job = Job {}, folds: Map<Stock, Fold> = Map(), shortlist: List<Stock> = [] }
 
-// Choosing the recommended fold forgets the choice, so the paper follows the job again.
+// The fold is kept even if it's the best buy, since another job may have another best buy.
 pub fn Plan.choose_fold(edit self, stock: Stock, fold: Fold) {
-  spec is_recommended = search.recommend(old @job, stock.paper)?.sections.main == fold
-  claim if is_recommended { @folds.get(stock) is none } else { @folds.get(stock) == fold }
+  claim @folds.get(stock) == fold
+  claim differs_only_in_fold(self, old self, stock)
 
-  // No other paper's fold is lost, and nor is anything else.
-  claim every other: Stock {
-    other == stock or @folds.get(other) == (old @folds).get(other)
-  }
+  @folds[stock] = fold
+}
 
-  claim @job == old @job and @shortlist == old @shortlist
+pub fn Plan.follow_best_buy(edit self, stock: Stock) {
+  claim @folds.get(stock) is none
+  claim differs_only_in_fold(self, old self, stock)
 
-  if search.recommend(@job, stock.paper)?.sections.main == fold {
-    _ = @folds.swap_remove(stock)
-  } else {
-    @folds[stock] = fold
+  _ = @folds.swap_remove(stock)
+}
+
+// No other paper's fold is lost, and nor is anything else.
+spec fn differs_only_in_fold(plan: Plan, earlier: Plan, stock: Stock) -> Bool {
+  plan.job == earlier.job and plan.shortlist == earlier.shortlist and every other: Stock {
+    other == stock or plan.folds.get(other) == earlier.folds.get(other)
   }
 }
 

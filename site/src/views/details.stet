@@ -24,7 +24,15 @@ table Say                        | text: Literal? {
 
 Say is translated
 
-pub view Details(book: Book, spine_scale: Int, to_correct: [Text], on.choose: Fold, on.close) {
+pub view Details(
+  book: Book,
+  spine_scale: Int,
+  to_correct: [Text],
+  has_choice: Bool,
+  on.choose: Fold,
+  on.follow,
+  on.close,
+) {
   (stock, quote, paper) = (book.stock, book.quote, book.quote.paper)
   is_outdated = not to_correct.is_empty()
 
@@ -53,7 +61,12 @@ pub view Details(book: Book, spine_scale: Int, to_correct: [Text], on.choose: Fo
       </button>
     </div>
     if is_outdated { <Corrections class="alert" labels={to_correct}/> }
-    <FoldChooser current={quote} on.choose={on.choose(value)}/>
+    <FoldChooser
+      current={quote}
+      has_choice={has_choice}
+      on.choose={on.choose(value)}
+      on.follow={on.follow()}
+    />
     <div class="sides shade-{paper.shade.name}">
       <div class="side">
         <figure>

@@ -1,3 +1,5 @@
+.chooser { display: grid; gap: 0.6rem; outline: none }
+
 .folds {
   display: grid;
   grid-template-columns: repeat(auto-fit, minmax(8.75rem, 1fr));
@@ -40,6 +42,8 @@
   font-size: 0.7rem;
 }
 
+.follow { width: fit-content }
+
 @media print {
-  .folds { display: none }
+  .chooser { display: none }
 }

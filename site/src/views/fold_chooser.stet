@@ -9,6 +9,7 @@ table Say             | text: Literal? {
   folds               | `Folds tried`
   fold(pages: Int)    | `{pages}-page sections`
   recommended         | `Best buy`
+  follow              | `Follow the best buy`
   sheets(count: Int)  | `{count, plural, one {# sheet} other {# sheets}}`
   blanks(count: Int)  | `{count, plural, one {# blank page} other {# blank pages}}`
   too_large           | `Larger than this sheet`
@@ -19,31 +20,38 @@ table Say             | text: Literal? {
 
 Say is translated
 
-pub view FoldChooser(current: Quote, on.choose: Fold) {
+// A paper can have a choice that isn't its current fold, since the job may rule that out.
+pub view FoldChooser(current: Quote, has_choice: Bool, on.choose: Fold, on.follow) {
   recommended = search.recommend(current.job, current.paper)?.sections.main
 
-  <div class="folds" role="group" aria-label={say(:folds)}>
-    for fold in Fold.all {
-      outcome = search.try_fold(current.job, current.paper, fold)
-      <button
-        class="plain fold"
-        data-pages={fold.pages}
-        disabled={outcome is :refused(_)}
-        aria-pressed={fold == current.sections.main}
-        on.click={on.choose(fold)}
-      >
-        <strong>{say(:fold(fold.pages))}</strong>
-        match outcome {
-          :offered(quote) => {
-            <span class="price">{words.pesos(quote.cost())}</span>
-            <small>
-              "{say(:sheets(quote.sheets))}, "<br/>{say(:blanks(quote.sections.blank_pages))}
-            </small>
+  // This takes the focus when the button that clears the choice goes.
+  <div class="chooser" tabindex="-1">
+    <div class="folds" role="group" aria-label={say(:folds)}>
+      for fold in Fold.all {
+        outcome = search.try_fold(current.job, current.paper, fold)
+        <button
+          class="plain fold"
+          data-pages={fold.pages}
+          disabled={outcome is :refused(_)}
+          aria-pressed={fold == current.sections.main}
+          on.click={on.choose(fold)}
+        >
+          <strong>{say(:fold(fold.pages))}</strong>
+          match outcome {
+            :offered(quote) => {
+              <span class="price">{words.pesos(quote.cost())}</span>
+              <small>
+                "{say(:sheets(quote.sheets))}, "<br/>{say(:blanks(quote.sections.blank_pages))}
+              </small>
+            }
+            :refused(refusal) => <small>{say(explain(refusal))}</small>
           }
-          :refused(refusal) => <small>{say(explain(refusal))}</small>
-        }
-        if recommended == fold { <span class="best">{say(:recommended)}</span> }
-      </button>
+          if recommended == fold { <span class="best">{say(:recommended)}</span> }
+        </button>
+      }
+    </div>
+    if has_choice {
+      <button class="follow" on.click={on.follow()}>{say(:follow)}</button>
     }
   </div>
 }
