@@ -75,10 +75,6 @@
   "site/src/views/job_form.Say.sheet_margin: Sheet trim": "Escuadre",
   "site/src/views/job_form.Say.trim_hint: Each page is trimmed at its head, foot and fore edge, and each sheet on all four sides.": "Cada página se refila en la cabeza, el pie y el frente. Cada pliego se escuadra por sus cuatro lados.",
   "site/src/views/job_form.Say.press: Press": "Prensa",
-  "site/src/views/job_form.Say.full_sheet: Large offset": "Offset grande",
-  "site/src/views/job_form.Say.half_sheet: Small offset": "Offset chica",
-  "site/src/views/job_form.Say.digital: Digital": "Digital",
-  "site/src/views/job_form.Say.risograph: Risograph": "Risografía",
   "site/src/views/job_form.Say.range: Use a whole number from {least} to {most}.": "Usa un número entero de {least} a {most}, sin puntos.",
   "site/src/views/ledger.Say.spine: Spine": "Lomo",
   "site/src/views/ledger.Say.sections: Sections": "Cuadernillos",
@@ -104,6 +100,10 @@
   "site/src/views/words.Say.ivory: Ivory": "Marfil",
   "site/src/views/words.Say.cream: Cream": "Crema",
   "site/src/views/words.Say.gray: Gray": "Gris",
+  "site/src/views/words.Say.full_sheet: Large offset": "Offset grande",
+  "site/src/views/words.Say.half_sheet: Small offset": "Offset chica",
+  "site/src/views/words.Say.digital: Digital": "Digital",
+  "site/src/views/words.Say.risograph: Risograph": "Risografía",
   "site/src/views/words.Say.long_grain: {size} cm, long grain": "{size} cm, fibra larga",
   "site/src/views/words.Say.short_grain: {size} cm, short grain": "{size} cm, fibra corta",
   "site/src/views/words.Say.qualities: {shade} · {grams} g/m² · {opacity}% opaque": "{shade} · {grams} g/m² · {opacity}% de opacidad",
@@ -122,6 +122,10 @@
   "site/src/views/workings.Say.buying: For {sheets, plural, one {# sheet} other {# sheets}}, buy {packs, plural, one {# pack} other {# packs}} of {size} at {price}. That leaves {spare, plural, =0 {no sheet} one {# sheet} other {# sheets}} over.": "Para {sheets, plural, one {# pliego} other {# pliegos}}, compra {packs, plural, one {# paquete} other {# paquetes}} de {size} a {price}. {spare, plural, =0 {No sobra ningún pliego} one {Sobra # pliego} other {Sobran # pliegos}}.",
   "site/src/views/workings.Say.stretch: With these folds, the same packs would cover {copies, number} copies.": "Con estos plegados, los mismos paquetes alcanzarían para {copies, number} ejemplares.",
   "site/src/views/workings.Say.per_copy: {price} a copy": "{price} por ejemplar",
+  "site/src/views/workings.Say.page_trim: Page trim: {length} mm at the head, foot and fore edge.": "Refile: {length} mm en la cabeza, el pie y el frente.",
+  "site/src/views/workings.Say.sheet_trim: Sheet trim: {length} mm on all four sides.": "Escuadre: {length} mm por los cuatro lados.",
+  "site/src/views/workings.Say.press: Press: {press}.": "Prensa: {press}.",
+  "site/src/views/workings.Say.slit: The folds stay closed, and must be slit by hand.": "Los dobleces quedan cerrados y hay que cortarlos a mano.",
   "deps/extra/data_table/data_table.Say.table_search: Search": "Buscar",
   "deps/extra/data_table/data_table.Say.table_filter: Filter by {column}": "Filtrar por {column}",
   "deps/extra/data_table/data_table.Say.table_filter_in_use: Filter by {column} ({count, number})": "Filtrar por {column} ({count, number})",

@@ -127,3 +127,52 @@ test "the longest run is said to be for these folds, since others can get more f
     "With these folds, the same packs would cover 302 copies.",
   ]
 }
+
+test "the open paper and its printed sheet give both trims and the press" {
+  set_time_limit(120s)
+  tab = open_tab("/")
+  tab.type("Page trim", "7")
+  tab.type("Sheet trim", "12")
+  tab.type("Press", "Small offset, 520 × 740 mm")
+  tab.click("Alerce")
+  for is_printing in [false, true] {
+    tab.set_printing(is_printing)
+    expect tab.texts(css(".setup li, .cuts strong")) == [
+      "Page trim: 7 mm at the head, foot and fore edge.",
+      "Sheet trim: 12 mm on all four sides.",
+      "Press: Small offset, 520 × 740 mm.",
+      "16 pages, on a piece of 438 × 568 mm",
+      "4 pages, on a piece of 219 × 284 mm",
+    ]
+  }
+}
+
+test "folds are to be slit just when there's no page trim and a section has more than four pages" {
+  set_time_limit(120s)
+  tab = open_tab("/")
+  for (trim, paper, sections, is_closed) in [
+    ("0", "Alerce", "5 × 16 + 4", true),
+    ("0", "Alpaca", "21 × 4", false),
+    ("1", "Alerce", "5 × 16 + 4", false),
+    ("1", "Alpaca", "21 × 4", false),
+  ] {
+    tab.type("Page trim", trim)
+    expect tab.has_text(css(".paper-card", showing: paper), sections)
+    tab.click(paper)
+    for is_printing in [true, false] {
+      tab.set_printing(is_printing)
+      expect tab.is_visible("The folds stay closed, and must be slit by hand.") == is_closed
+    }
+
+    tab.click("Close")
+  }
+}
+
+test "with no page trim, every fold but the smallest is to be slit, even in a book of one section" {
+  tab = open_tab("/?plan=110.170.{each(3, 82)}.300.10.0.10-full_sheet-mixed---v1")
+  tab.click("Ahuesado")
+  for pages in [4, 8, 12, 16, 24, 32] {
+    tab.click(css("[data-pages='{pages}']"))
+    expect tab.has_text(css("dialog"), "must be slit") == (pages != 4)
+  }
+}

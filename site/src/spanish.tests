@@ -65,3 +65,14 @@ test "each refused fold has its own reason in Spanish" {
     tab.click("Cerrar")
   }
 }
+
+test "the trims, the press and the closed folds are given in Spanish" {
+  tab = open_tab("/?lang=es-CL&plan=135.205.82.300.10.0.12-half_sheet-mixed---v1")
+  tab.click("Alerce")
+  expect tab.texts(css("dialog :is(.setup li, .alert)")) == [
+    "Refile: 0 mm en la cabeza, el pie y el frente.",
+    "Escuadre: 12 mm por los cuatro lados.",
+    "Prensa: Offset chica, 520 × 740 mm.",
+    "Los dobleces quedan cerrados y hay que cortarlos a mano.",
+  ]
+}

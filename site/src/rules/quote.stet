@@ -89,6 +89,11 @@ pub fn Quote.cuts(self) -> List<Cut> {
   if @last is some(last) { [@main, last] } else { [@main] }
 }
 
+// A section of four pages is folded only at its spine. A larger one has folds that the trim opens.
+pub fn Quote.has_closed_folds(self) -> Bool {
+  @job.trim == 0 and @sections.sizes().any(pages => pages > 4)
+}
+
 pub fn Quote.sheets_bought(self) -> Int { @packs * @paper.pack_size }
 
 pub fn Quote.spare_sheets(self) -> Int {

@@ -3,6 +3,7 @@
 import editing { Draft }
 import messages
 import ../rules/job { Job, Press }
+import ./words
 
 table Say                      | text: Literal? {
   book                         | `The book`
@@ -17,10 +18,6 @@ table Say                      | text: Literal? {
   sheet_margin                 | `Sheet trim`
   trim_hint                    | `Each page is trimmed at its head, foot and fore edge, and each sheet on all four sides.`
   press                        | `Press`
-  full_sheet                   | `Large offset`
-  half_sheet                   | `Small offset`
-  digital                      | `Digital`
-  risograph                    | `Risograph`
   range(least: Int, most: Int) | `Use a whole number from {least} to {most}.`
 }
 
@@ -135,22 +132,11 @@ pub view WorkshopFields(edit entries: Draft<Job>, edit job: Job) {
       {say(:press)}
       <select value={edit @job.press}>
         for press in Press.all {
-          <option value={press.name}>
-            "{press_name(press)}, {press.short_side} × {press.long_side} mm"
-          </option>
+          <option value={press.name}>{words.press_name(press)}</option>
         }
       </select>
     </label>
   </section>
-}
-
-fn press_name(press: Press) -> Text {
-  match press {
-    :full_sheet => say(:full_sheet)
-    :half_sheet => say(:half_sheet)
-    :digital => say(:digital)
-    :risograph => say(:risograph)
-  }
 }
 
 // The Job's types decide what is accepted. The style sheet shows the range while an entry isn't.

@@ -1,7 +1,7 @@
 // Names and figures that several views show, in the reader's language.
 import locale
 import messages
-import ../rules/job { Job }
+import ../rules/job { Job, Press }
 import ../rules/paper { Paper, Shade, Sheet }
 import ../rules/sections { Sections }
 
@@ -11,6 +11,10 @@ table Say                 | text: Literal? {
   ivory                   | `Ivory`
   cream                   | `Cream`
   gray                    | `Gray`
+  full_sheet              | `Large offset`
+  half_sheet              | `Small offset`
+  digital                 | `Digital`
+  risograph               | `Risograph`
   long_grain(size: Text)  | `{size} cm, long grain`
   short_grain(size: Text) | `{size} cm, short grain`
   qualities(shade: Text, grams: Int, opacity: Int) | `{shade} · {grams} g/m² · {opacity}% opaque`
@@ -41,6 +45,17 @@ pub fn qualities(paper: Paper) -> Text {
 pub fn sheet_name(sheet: Sheet) -> Text {
   size = [sheet.height, sheet.width].map(side => locale.number(F64(side) / 10.0)).join(" × ")
   say(if sheet.grain == :horizontal { :long_grain(size) } else { :short_grain(size) })
+}
+
+pub fn press_name(press: Press) -> Text {
+  kind = match press {
+    :full_sheet => say(:full_sheet)
+    :half_sheet => say(:half_sheet)
+    :digital => say(:digital)
+    :risograph => say(:risograph)
+  }
+
+  "{kind}, {press.short_side} × {press.long_side} mm"
 }
 
 pub fn job_summary(job: Job) -> Text { say(:job(job.copies, job.pages, job.width, job.height)) }

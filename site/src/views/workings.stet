@@ -11,6 +11,10 @@ table Say                                    | text: Literal? {
   blanks(sections: Int, pages: Int, blanks: Int) | `{sections, plural, one {# section holds} other {# sections hold}} {pages} pages, {blanks, plural, =0 {with none left blank} other {with # left blank at the end}}.`
   cutting                                    | `The cutting`
   printed(printed: Int, copies: Int, spoiled: Int) | `Print {printed, number} of each section: {copies, number} for the run and {spoiled, number} for spoilage.`
+  page_trim(length: Int)                     | `Page trim: {length} mm at the head, foot and fore edge.`
+  sheet_trim(length: Int)                    | `Sheet trim: {length} mm on all four sides.`
+  press(press: Text)                         | `Press: {press}.`
+  slit                                       | `The folds stay closed, and must be slit by hand.`
   piece(pages: Int, width: Int, height: Int) | `{pages} pages, on a piece of {width} × {height} mm`
   cut(sections: Int, printed: Int, pieces: Int, per_sheet: Int, sheets: Int) | `{sections} × {printed, number} = {pieces, plural, one {# piece} other {# pieces}}. At {per_sheet} to a sheet, that is {sheets, plural, one {# sheet} other {# sheets}}.`
   waste(percent: Int)                        | `The waste: {percent}%`
@@ -55,11 +59,22 @@ pub view CutWorkings(quote: Quote) {
   <section>
     <h3 class="eyebrow">{say(:cutting)}</h3>
     <p>{say(:printed(printed, copies, printed - copies))}</p>
+    <Setup quote={quote}/>
     <div class="cuts">
       for cut in quote.cuts() key cut.layout.fold { <CutFigure cut={cut}/> }
     </div>
     <Legend/>
   </section>
+}
+
+// What the workshop needs in order to set the pages on a piece.
+view Setup(quote: Quote) {
+  <ul class="setup">
+    <li>{say(:page_trim(quote.job.trim))}</li>
+    <li>{say(:sheet_trim(quote.job.sheet_margin))}</li>
+    <li>{say(:press(words.press_name(quote.job.press)))}</li>
+  </ul>
+  if quote.has_closed_folds() { <p class="alert warning">{say(:slit)}</p> }
 }
 
 view CutFigure(cut: Cut) {
