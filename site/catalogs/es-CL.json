@@ -31,6 +31,7 @@
   "site/src/views/details.Say.run: For {job}": "Para {job}",
   "site/src/views/diagram.Say.spine: Spine": "Lomo",
   "site/src/views/diagram.Say.pieces: {count, plural, one {# piece} other {# pieces}} of {pages} pages from each sheet": "{count, plural, one {# pieza} other {# piezas}} de {pages} páginas por pliego",
+  "site/src/views/diagram.Say.sheets: {count, plural, one {# sheet} other {# sheets}} cut for {pages} pages": "{count, plural, one {# pliego cortado} other {# pliegos cortados}} para {pages} páginas",
   "site/src/views/diagram.Say.cut: Cut": "Corte",
   "site/src/views/diagram.Say.crease: Fold": "Doblez",
   "site/src/views/diagram.Say.grain: Grain": "Fibra",

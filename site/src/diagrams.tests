@@ -39,10 +39,17 @@ test "the same sheet in short grain is drawn with them upright" {
   expect ends(tab, "{card} .fibers[stroke-width='770']") == ["385", "0", "385", "1100"]
 }
 
-test "a card draws the main fold, and not the last section's" {
+test "Cutting and Compare draw each of a book's cuts, with its sheets and its pages" {
   tab = open_tab("/")
-  tab.click("Cutting")
-  expect tab.count(css("[data-stock=alerce] .piece[width='430'][height='560']")) == 2
+  for control in ["Compare Alerce", "Compare Ahuesado", each("Cutting", "Compare (2)")] {
+    tab.click(control)
+  }
+
+  expect tab.texts(css("[data-stock=alerce] figcaption b"))
+    == ["825 sheets cut for 16 pages", "42 sheets cut for 4 pages"]
+  expect tab.count(css("[data-stock=alerce] .main-cut .piece[width='430'][height='560']")) == 2
+  expect tab.count(css("[data-stock=alerce] .last-cut .piece[width='215'][height='280']")) == 8
+  expect tab.texts(css("[data-stock=ahuesado] figcaption b")) == ["693 sheets cut for 4 pages"]
 }
 
 // The selector finds each of these rectangles, and no other.
@@ -100,7 +107,12 @@ test "every card draws just the shapes that are proved to fit" {
   job = Job { width: 148, height: 210, pages: 41, copies: 50, trim: 3, sheet_margin: 12 }
   for stock in Stock.all {
     book = shelf.book_on(stock, job, none) else panic("every paper can make this book")
-    expect_drawn(tab, "[data-stock={stock.name}]", book.quote.main.layout)
+    (figure, cuts) = ("[data-stock={stock.name}] figure", book.quote.cuts())
+    expect tab.texts(css("{figure} b"))
+      == cuts.map(cut => "{cut.sheets} sheets cut for {cut.layout.fold.pages} pages")
+    for position, cut in cuts {
+      expect_drawn(tab, "{figure}:nth-of-type({position + 1})", cut.layout)
+    }
   }
 }
 

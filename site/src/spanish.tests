@@ -76,3 +76,10 @@ test "the trims, the press and the closed folds are given in Spanish" {
     "Los dobleces quedan cerrados y hay que cortarlos a mano.",
   ]
 }
+
+test "each cut has its sheets and its pages in Spanish" {
+  tab = open_tab("/?lang=es-CL")
+  tab.click("Cortes")
+  expect tab.texts(css("[data-stock=alerce] figcaption b"))
+    == ["825 pliegos cortados para 16 páginas", "42 pliegos cortados para 4 páginas"]
+}

@@ -1,6 +1,18 @@
-.picture { padding: 0.5rem 0.5rem 0.8rem }
-.picture p { display: grid; margin: 0; font-size: 0.78rem; text-align: center }
+/* The sheet's name is far enough down to clear the mark of a chosen fold. */
+.picture { padding: 1.3rem 0.5rem 0.8rem; text-align: center }
 .picture strong { font: 1.05rem var(--font-heading) }
+figure { margin: 0 }
+figcaption { display: grid; margin: 0; color: inherit; font-size: 0.78rem }
+
+.last-cut {
+  display: grid;
+  grid-template-columns: 32% minmax(0, 1fr);
+  align-items: center;
+  gap: 0.3rem;
+  margin-top: 0.5rem;
+  text-align: start;
+}
+
 svg { display: block; width: 100%; height: auto }
 
 .sheet { fill: var(--offcut) }

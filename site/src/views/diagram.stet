@@ -4,11 +4,12 @@ import ../rules/catalog { Stock }
 import ../rules/cutting { Line, Rect }
 import ../rules/layout { Layout }
 import ../rules/paper { Sheet }
-import ../rules/quote { Quote }
+import ../rules/quote { Cut, Quote }
 import ./words
 
 table Say                        | text: Literal? {
   pieces(count: Int, pages: Int) | `{count, plural, one {# piece} other {# pieces}} of {pages} pages from each sheet`
+  sheets(count: Int, pages: Int) | `{count, plural, one {# sheet} other {# sheets}} cut for {pages} pages`
   cut                            | `Cut`
   crease                         | `Fold`
   spine                          | `Spine`
@@ -25,12 +26,24 @@ const border = 60
 expect Stock.all.map(stock => stock.paper.sheet.width).max() == largest.0
 expect Stock.all.map(stock => stock.paper.sheet.height).max() == largest.1
 
-// The main cut of a quote, at a scale that is the same for every paper.
+// A quote's main cut, and any for its last section. Each has a scale that's the same for every
+// paper.
 pub view SheetPicture(quote: Quote) {
   <div class="picture cloth shade-{quote.paper.shade.name}">
-    <Diagram layout={quote.main.layout} frame={largest}/>
-    <p><strong>{words.sheet_name(quote.paper.sheet)}</strong>{describe(quote.main.layout)}</p>
+    <strong>{words.sheet_name(quote.paper.sheet)}</strong>
+    <CutPicture class="main-cut" cut={quote.main}/>
+    if quote.last is some(last) { <CutPicture class="last-cut" cut={last}/> }
   </div>
+}
+
+view CutPicture(cut: Cut, ...figure) {
+  <figure ...>
+    <Diagram layout={cut.layout} frame={largest}/>
+    <figcaption>
+      <b>{say(:sheets(cut.sheets, cut.layout.fold.pages))}</b>
+      <span>{describe(cut.layout)}</span>
+    </figcaption>
+  </figure>
 }
 
 fn describe(layout: Layout) -> Text { say(:pieces(layout.pieces_per_sheet(), layout.fold.pages)) }
