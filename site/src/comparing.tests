@@ -87,3 +87,21 @@ test "each column of figures sorts either way and then by cost, whatever the car
     }
   }
 }
+
+test "on a laptop, the compared papers' names and figures are in sight, above their pictures" {
+  set_time_limit(120s)
+  tab = open_tab("/?plan=135.205.82.300.10.5.10-full_sheet-mixed--ahuesado.alerce.pluma-v1")
+  (width, height) = each((1400, 1000), (1280, 720))
+  tab.resize(width, height)
+  tab.click("Compare (3)")
+  expect tab.texts(css("h3")) == ["Ahuesado", "Pluma", "Alerce"]
+  expect tab.bounding_box(css("h1")).y >= 0.0 and not tab.overflows_horizontally(css(".lineup"))
+
+  pictures = tab.bounding_boxes(css(".lineup .picture"))
+  figures = tab.bounding_boxes(css(".lineup :is(.verdict, h3, dd, .cost, .packs)"))
+  expect (pictures.size, figures.size) == (3 * 2, 3 * 8)
+  for box in figures {
+    foot = box.y + box.height
+    expect foot <= F64(height) and pictures.all(picture => foot <= picture.y)
+  }
+}

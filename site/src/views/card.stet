@@ -1,4 +1,4 @@
-// One paper in the catalog, under whichever picture of it is wanted.
+// One paper in the catalog, with whichever pictures are wanted above or below its figures.
 import locale
 import messages
 import ../rules/measures
@@ -18,7 +18,14 @@ table Say                      | text: Literal? {
 
 Say is translated
 
-pub view Card(book: Book, is_shortlisted: Bool, children: view(), on.open, on.toggle) {
+pub view Card(
+  book: Book,
+  is_shortlisted: Bool,
+  children: view(),
+  below: view(),
+  on.open,
+  on.toggle,
+) {
   (stock, quote, paper) = (book.stock, book.quote, book.quote.paper)
 
   <li class="paper-card" data-stock={stock.name}>
@@ -52,5 +59,6 @@ pub view Card(book: Book, is_shortlisted: Bool, children: view(), on.open, on.to
         </label>
       </footer>
     </div>
+    below()
   </li>
 }

@@ -28,14 +28,14 @@ pub view Comparison(books: [Book], spine_scale: Int, on.open: Stock, on.toggle: 
           on.open={on.open(book.stock)}
           on.toggle={on.toggle(book.stock)}
         >
-          <div>
-            <p class="verdict" class.cheapest={extra == 0}>
-              if extra == 0 { {say(:cheapest)} } else { {say(:dearer(words.pesos(extra)))} }
-            </p>
+          <p class="verdict" class.cheapest={extra == 0}>
+            if extra == 0 { {say(:cheapest)} } else { {say(:dearer(words.pesos(extra)))} }
+          </p>
+          view below() {
             <BookPicture book={book} thickest={spine_scale}/>
             <SheetPicture quote={book.quote}/>
             <div class="pages"><PageMap sections={book.quote.sections}/></div>
-          </div>
+          }
         </Card>
       }
     </ul>
