@@ -58,6 +58,19 @@ test "an open paper prints without the catalog behind it" {
   expect tab.is_visible(css(".total")) and not tab.is_visible(css("main"))
 }
 
+test "a sheet with two cuts and both warnings fits one page" {
+  set_time_limit(120s)
+  tab = open_tab("/?lang=es-CL&plan=135.205.82.300.10.0.10-full_sheet-mixed---v1")
+  tab.type("Ejemplares", "")
+  tab.click("Alerce")
+
+  // Inside a browser's usual margins, this is the width of A4 and the height of letter paper.
+  tab.resize(718, 979)
+  tab.set_printing(true)
+  expect tab.texts(css("dialog .alert")).size == 2 and tab.count(css(".cuts figure")) == 2
+  expect tab.bounding_box(css("dialog")).height <= 979.0
+}
+
 test "a field's hint doesn't move the controls below it" {
   set_time_limit(120s)
   tab = open_tab("/")

@@ -69,3 +69,8 @@ figcaption { margin-top: 0.4rem; color: inherit; font-size: 0.85rem }
 }
 
 .total strong { font: 600 1.7rem var(--font-heading) }
+
+/* One above the other, two cuts would run onto a second page, away from any warning. */
+@media print {
+  .cuts { grid-template-columns: repeat(auto-fit, minmax(10rem, 1fr)) }
+}
