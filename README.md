@@ -65,11 +65,12 @@ checked as the page runs.
 The proofs stop where the views begin, and the rest is only tested:
 
 - **That the diagrams show the proved shapes.** Page tests read back every piece, spread, spine and
-  crease, for each paper and each fold. In Chromium they measure a sheet of each grain, on screen and
-  with the print styles.
+  crease, for both cuts of each paper and for each fold. In Chromium they measure a sheet of each grain,
+  on screen and with the print styles.
 - **That the page shows the proved figures.** One job is typed in, and every card and row is compared
   with the slow model below. One paper's sums, the copied order and the four refusals are read back in
   both languages. The filters' controls and the comparison are tried on worked examples.
+- **The trims, the press and when folds must be slit.** Worked examples are read back from the sheet.
 - **That every view shows "Your fold",** with each fold chosen for every paper. That a choice outlasts
   a change of job, a reload and a link, until its button clears it, is tried on worked examples.
 - **The table's order.** It sorts its own rows, and each column of figures is tried both ways, with the
