@@ -85,23 +85,46 @@ The proofs stop where the views begin, and the rest is only tested:
   alone and in generated runs of typing, and then nothing may be copied or printed by the page's buttons.
 - Damaged links, two tabs, a phone's screen, printing and random use.
 
+## The bindings
+
+A sheet is cut into *pieces*, and each piece is folded. The binding says how they become *sections*.
+
+- **As folded,** each piece is a section. That's the default, and what older links and kept plans mean.
+- **Sewn** in 8s, 12s, 16s, 20s, 24s or 32s, pieces nest into sections of that many pages. The last
+  section holds the pieces that are left over. **Stapled,** they all nest into one.
+- A smaller piece wraps the outside of the last section. Blank pages end the bound book.
+- With **Keep all sections equal,** all pieces have one fold, and a sewn book's last or only section is
+  filled out with blank pages, even if that takes wholly blank pieces. They count in every figure.
+- After the sheet, the grain, the press and the weight, a fold is refused if its pages don't divide a
+  sewn section's, however short the book. The one smaller piece is exempt.
+- A sewn section may be 3.0 mm thick and a stapled book 5.0 mm, measured as the spine is. Ways of making
+  the book that are thicker don't count, and a fold that has no other is refused.
+- The catalog names the papers that are too thick apart from those that don't fit. If no paper is left
+  and any was too thick, it still names them, and suggests another binding.
+- "Sections" always means the sections as bound. Where the pieces differ, the card and the open paper
+  add them, as in "nested from 21 × 4".
+- A sewn or stapled book's open paper and printed sheet give the binding, the creep and the pages on
+  each piece. The creep is a leaf's thickness for every four pages of the largest section after its
+  first four, and takes no extra paper. The pages follow the cost, and in print may take further pages.
+
 ## What was decided where the brief is silent
 
-- Sections hold 4, 8, 12, 16, 24 or 32 pages, with one way to fold each, and heavier papers take fewer
-  folds. Only the last section may be smaller, and blank pages go at the end.
+- Pieces hold 4, 8, 12, 16, 24 or 32 pages, with one way to fold each, and heavier papers take fewer
+  folds. If a book has several pieces, one may be smaller. Blank pages go at the end.
 - Sheets are cut before they're printed. Each is cut into equal pieces in rows, and offcuts aren't
-  used again. A smaller last section has sheets of its own, and a pack is needed if the diagrams shown
+  used again. A smaller piece has sheets of its own, and a pack is needed if the diagrams shown
   need it, even where a cutter who mixed sizes on one sheet could save it.
-- Spoilage is a percentage of the copies, rounded up, and applies to every section.
+- Spoilage is a percentage of the copies, rounded up, and applies to every piece.
 - Packs come first, before the work of sewing. Among folds that cost the same, the best buy has the
-  fewest sections, then the fewest blank pages, then the fewest sheets, and then the smaller fold. Each
-  fold's last section is picked in the same order.
-- A book of one section keeps the fold that was chosen, even if a smaller one would hold it.
+  fewest pieces, then the fewest blank pages, then the fewest sheets, and then the smaller fold. Each
+  fold's last piece is picked in the same order.
+- A book of one piece keeps the fold that was chosen, even if a smaller one would hold it.
 - Pressing a fold keeps it, even if it's the best buy's, and the choice goes into the link and the plan
-  that the browser keeps. It gives way to the best buy while the job rules it out. While a paper has a
-  choice, working or not, the open paper has **Follow the best buy**, which clears that choice alone.
+  that the browser keeps. It gives way to the best buy while the job or its binding rules it out. While
+  a paper has a choice, working or not, the open paper has **Follow the best buy**, which clears that
+  choice alone.
 - There's no least trim, and no room is added for a gripper. The open paper and its printed sheet give
-  both trims and the press. If the page trim is 0 and any section has more than 4 pages, they also say
+  both trims and the press. If the page trim is 0 and any piece has more than 4 pages, they also say
   that the folds stay closed, and must be slit by hand.
 - An entry that's refused or empty stays in its field, and the catalog uses that field's last good
   number. Until it's corrected, **Copy the order**, **Print** and **Copy link** can't be used, and the
