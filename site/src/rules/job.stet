@@ -20,7 +20,7 @@ pub data Job {
   height: PageSide = 205,
   pages: PageCount = 82,
   copies: Copies = 300,
-  // Extra copies of every section, for those that are ruined in printing and folding.
+  // Extra copies of every piece, for those that are ruined in printing and folding.
   spoilage: Percent = 10,
   // This comes off the head, the foot and the fore edge of each page after folding.
   trim: Margin = 5,
@@ -31,7 +31,7 @@ pub data Job {
   has_equal_sections: Bool = false,
 }
 
-// How many of each section to print, so that the run survives its spoilage.
+// How many of each piece to print, so that the run survives its spoilage.
 pub fn Job.copies_to_print(self) -> Int {
   claim result * 100 >= @copies * (100 + @spoilage)
   claim (result - 1) * 100 < @copies * (100 + @spoilage)

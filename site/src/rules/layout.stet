@@ -1,4 +1,4 @@
-// How a merchant's sheet is cut into equal pieces, each of which folds into one section.
+// How a merchant's sheet is cut into equal pieces, each of which is then folded.
 import ./job { Job, Press }
 import ./paper { Axis, Grams, Paper, Sheet }
 
@@ -104,7 +104,7 @@ pub spec fn is_reason(refusal: Refusal, job: Job, paper: Paper, fold: Fold) -> B
   }
 }
 
-// The paper that a section's leaves and their trim take up, across the spine and along it. This
+// The paper that a piece's leaves and their trim take up, across the spine and along it. This
 // doesn't call `piece_size`, so that a piece which is larger than it needs to be breaks a claim.
 spec fn paper_needed(job: Job, fold: Fold) -> (Int, Int) {
   (leaf_width, leaf_height) = (job.width + job.trim, job.trim + job.height + job.trim)

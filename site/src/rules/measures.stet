@@ -20,11 +20,11 @@ pub fn spine(quote: Quote) -> Int {
   // There are two pages to a leaf, and 100 microns to a tenth.
   claim is_nearest(result, bound_pages(quote) * quote.paper.caliper, 2 * 100)
 
-  divide_rounding(quote.sections.leaves() * quote.paper.caliper, 100)
+  divide_rounding(quote.pieces.leaves() * quote.paper.caliper, 100)
 }
 
 // The area of one book's leaves, in square millimeters.
-fn book_area(quote: Quote) -> Int { quote.sections.leaves() * quote.job.width * quote.job.height }
+fn book_area(quote: Quote) -> Int { quote.pieces.leaves() * quote.job.width * quote.job.height }
 
 pub fn book_grams(quote: Quote) -> Int {
   claim never panics
@@ -94,12 +94,12 @@ fn sheets_for(quote: Quote, copies: Copies) -> Int {
 }
 
 fn sheets_for_cut(cut: Cut, printed: Int) -> Int {
-  (cut.sections * printed).ceil_div(cut.layout.pieces_per_sheet())
+  (cut.per_book * printed).ceil_div(cut.layout.pieces_per_sheet())
 }
 
 // What the claims above are measured by. None of it calls the code that it checks.
 
-spec fn bound_pages(quote: Quote) -> Int { quote.job.pages + quote.sections.blank_pages }
+spec fn bound_pages(quote: Quote) -> Int { quote.job.pages + quote.pieces.blank_pages }
 
 // In square millimeters.
 spec fn paper_in(quote: Quote, books: Int) -> Int {

@@ -10,8 +10,8 @@ pub data Way { sections: List<Int>, blank_pages: Int, sheets: Int, packs: Int, c
 // The same figures from a real quote, to compare with the model's.
 pub fn way_of(quote: Quote) -> Way {
   Way {
-    sections: quote.sections.sizes(),
-    blank_pages: quote.sections.blank_pages,
+    sections: quote.pieces.sizes(),
+    blank_pages: quote.pieces.blank_pages,
     sheets: quote.sheets,
     packs: quote.packs,
     cost: quote.cost(),

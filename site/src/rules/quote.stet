@@ -2,41 +2,41 @@
 import ./job { Job }
 import ./layout { Layout }
 import ./paper { Paper }
-import ./sections { Sections }
+import ./pieces { Pieces }
 
-// Some sheets that are all cut in the same way, and the sections of the book that they supply.
-pub data Cut { layout: Layout, sections: Int, pieces: Int, sheets: Int }
+// Some sheets that are all cut in the same way, and the pieces they give each book and the run.
+pub data Cut { layout: Layout, per_book: Int, pieces: Int, sheets: Int }
 
 // Only this file can make a Quote, so every one that the page shows keeps these claims.
 pub type Quote {
   pub readonly job: Job,
   pub readonly paper: Paper,
-  pub readonly sections: Sections,
+  pub readonly pieces: Pieces,
   pub readonly main: Cut,
-  // This is none if the last section is folded like the others, and so shares their sheets.
+  // This is none if the last piece is folded like the others, and so shares their sheets.
   pub readonly last: Cut?,
   pub readonly sheets: Int,
   pub readonly packs: Int,
 }
-  claim @sections.pages == @job.pages
-  claim is_just_enough(@main, @job, @paper) and @main.layout.fold == @sections.main
+  claim @pieces.pages == @job.pages
+  claim is_just_enough(@main, @job, @paper) and @main.layout.fold == @pieces.main
   claim match @last {
     some(last) => {
       is_just_enough(last, @job, @paper)
-        and last.layout.fold == @sections.last
-        and @sections.last != @sections.main
-        and @main.sections == @sections.main_count
-        and last.sections == 1
+        and last.layout.fold == @pieces.last
+        and @pieces.last != @pieces.main
+        and @main.per_book == @pieces.main_count
+        and last.per_book == 1
         and @sheets == @main.sheets + last.sheets
     }
     none => {
-      @sections.last == @sections.main
-        and @main.sections == @sections.main_count + 1
+      @pieces.last == @pieces.main
+        and @main.per_book == @pieces.main_count + 1
         and @sheets == @main.sheets
     }
   }
   claim (@packs - 1) * @paper.pack_size < @sheets <= @packs * @paper.pack_size
-  // The largest job prints 20,000 each of 200 sections. This keeps areas and costs from
+  // The largest job prints 20,000 each of 200 pieces. This keeps areas and costs from
   // overflowing.
   claim 1 <= @packs <= @sheets <= 20_000 * 200
 
@@ -45,7 +45,7 @@ spec fn is_just_enough(cut: Cut, job: Job, paper: Paper) -> Bool {
   per_sheet = cut.layout.pieces_per_sheet()
   cut.layout.job == job
     and cut.layout.sheet == paper.sheet
-    and cut.pieces == cut.sections * job.copies_to_print()
+    and cut.pieces == cut.per_book * job.copies_to_print()
     and (cut.sheets - 1) * per_sheet < cut.pieces <= cut.sheets * per_sheet
 }
 
@@ -55,43 +55,42 @@ pub fn quote_for(paper: Paper, main: Layout, last: Layout) -> Quote? {
   claim if result is some(quote) {
     quote.job == main.job
       and quote.paper == paper
-      and quote.sections.main == main.fold
-      and quote.sections.last == last.fold
+      and quote.pieces.main == main.fold
+      and quote.pieces.last == last.fold
   }
 
   claim if last.fold == main.fold { result is not none }
 
   job = main.job
-  divided = try sections.divide(job.pages, main.fold, last.fold)
+  divided = try pieces.divide(job.pages, main.fold, last.fold)
   are_alike = last.fold == main.fold
   main_cut = cut_for(main, if are_alike { divided.count() } else { divided.main_count })
   last_cut: Cut? = if are_alike { none } else { cut_for(last, 1) }
 
   sheets = main_cut.sheets + (last_cut?.sheets else 0)
   packs = sheets.ceil_div(paper.pack_size)
-  Quote { job, paper, sections: divided, main: main_cut, last: last_cut, sheets, packs }
+  Quote { job, paper, pieces: divided, main: main_cut, last: last_cut, sheets, packs }
 }
 
-// Sheets are cut before they are printed, so sections with the same fold can share one.
+// Sheets are cut before they are printed, so pieces with the same fold can share one.
 fn cut_for(layout: Layout, count: Int) -> Cut {
   pieces = count * layout.job.copies_to_print()
-  Cut { layout, sections: count, pieces, sheets: pieces.ceil_div(layout.pieces_per_sheet()) }
+  Cut { layout, per_book: count, pieces, sheets: pieces.ceil_div(layout.pieces_per_sheet()) }
 }
 
 pub fn Quote.cuts(self) -> List<Cut> {
-  // The workshop is given a diagram for every section and every sheet.
-  claim result.sum(cut => cut.sections) == @sections.main_count + 1
+  // The workshop is given a diagram for every piece and every sheet.
+  claim result.sum(cut => cut.per_book) == @pieces.main_count + 1
   claim result.sum(cut => cut.sheets) == @sheets
-  claim result.sum(cut => cut.sections * cut.layout.fold.pages)
-    == @job.pages + @sections.blank_pages
+  claim result.sum(cut => cut.per_book * cut.layout.fold.pages) == @job.pages + @pieces.blank_pages
   claim every cut in result { is_just_enough(cut, @job, @paper) }
 
   if @last is some(last) { [@main, last] } else { [@main] }
 }
 
-// A section of four pages is folded only at its spine. A larger one has folds that the trim opens.
+// A piece of four pages is folded only at its spine. A larger one has folds that the trim opens.
 pub fn Quote.has_closed_folds(self) -> Bool {
-  @job.trim == 0 and @sections.sizes().any(pages => pages > 4)
+  @job.trim == 0 and @pieces.sizes().any(pages => pages > 4)
 }
 
 pub fn Quote.sheets_bought(self) -> Int { @packs * @paper.pack_size }
@@ -116,7 +115,7 @@ pub fn Quote.cost(self) -> Int {
 
 // There's only one way to quote a pair of folds, so a search needs to try each pair just once.
 pub proof fn folds_decide_the_figures(quote: Quote) {
-  require quote.sections.last.pages <= quote.sections.main.pages
+  require quote.pieces.last.pages <= quote.pieces.main.pages
   claim every twin: Quote {
     if has_same_folds(quote, twin) { has_same_figures(quote, twin) }
   }
@@ -129,10 +128,10 @@ pub proof fn folds_decide_the_figures(quote: Quote) {
 }
 
 proof fn twins_agree(quote: Quote, twin: Quote) {
-  require quote.sections.last.pages <= quote.sections.main.pages and has_same_folds(quote, twin)
+  require quote.pieces.last.pages <= quote.pieces.main.pages and has_same_folds(quote, twin)
   claim has_same_figures(quote, twin)
 
-  prove quote.sections == twin.sections
+  prove quote.pieces == twin.pieces
 
   cuts_agree(quote.main, twin.main, quote.job, quote.paper)
   if quote.last is some(ours) and twin.last is some(theirs) {
@@ -142,7 +141,7 @@ proof fn twins_agree(quote: Quote, twin: Quote) {
 
 proof fn cuts_agree(cut: Cut, twin: Cut, job: Job, paper: Paper) {
   require is_just_enough(cut, job, paper) and is_just_enough(twin, job, paper)
-  require cut.layout.fold == twin.layout.fold and cut.sections == twin.sections
+  require cut.layout.fold == twin.layout.fold and cut.per_book == twin.per_book
   claim cut.sheets == twin.sheets
 
   prove cut.layout.columns == twin.layout.columns and cut.layout.rows == twin.layout.rows
@@ -151,25 +150,25 @@ proof fn cuts_agree(cut: Cut, twin: Cut, job: Job, paper: Paper) {
 spec fn has_same_folds(quote: Quote, twin: Quote) -> Bool {
   quote.job == twin.job
     and quote.paper == twin.paper
-    and quote.sections.main == twin.sections.main
-    and quote.sections.last == twin.sections.last
+    and quote.pieces.main == twin.pieces.main
+    and quote.pieces.last == twin.pieces.last
 }
 
 spec fn has_same_figures(quote: Quote, twin: Quote) -> Bool {
-  quote.sections == twin.sections and quote.sheets == twin.sheets and quote.packs == twin.packs
+  quote.pieces == twin.pieces and quote.sheets == twin.sheets and quote.packs == twin.packs
 }
 
 // The rest of this file says the same from the printer's side, in books and not in sheets.
 
-// Whether these sheets give a piece for each section of that many books.
+// Whether these sheets give every piece of that many books.
 pub spec fn can_make(quote: Quote, books: Int, main_sheets: Int, last_sheets: Int) -> Bool {
   per_sheet = quote.main.layout.pieces_per_sheet()
   match quote.last {
     some(last) => {
-      main_sheets * per_sheet >= books * quote.sections.main_count
+      main_sheets * per_sheet >= books * quote.pieces.main_count
         and last_sheets * last.layout.pieces_per_sheet() >= books
     }
-    none => (main_sheets + last_sheets) * per_sheet >= books * (quote.sections.main_count + 1)
+    none => (main_sheets + last_sheets) * per_sheet >= books * (quote.pieces.main_count + 1)
   }
 }
 

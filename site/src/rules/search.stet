@@ -8,31 +8,31 @@ pub type Outcome = offered(Quote) | refused(Refusal)
 
 // A lower rank is better. Money comes first, and then the work of folding and sewing.
 fn rank(quote: Quote) -> (Int, Int, Int, Int) {
-  (quote.packs, quote.sections.count(), quote.sections.blank_pages, quote.sheets)
+  (quote.packs, quote.pieces.count(), quote.pieces.blank_pages, quote.sheets)
 }
 
-// The best way to make the book with this fold for all of its sections, or all but the last.
+// The best way to make the book with this fold for all of its pieces, or all but the last.
 pub fn try_fold(job: Job, paper: Paper, fold: Fold) -> Outcome {
   claim never panics
   claim (result is :offered(_)) == is_workable(job, paper, fold)
-  claim if result is :offered(quote) { is_for(quote, job, paper) and quote.sections.main == fold }
+  claim if result is :offered(quote) { is_for(quote, job, paper) and quote.pieces.main == fold }
   claim if result is :offered(quote) { is_best_for_its_fold(quote) }
   claim if result is :refused(refusal) { is_reason(refusal, job, paper, fold) }
 
   main = lay_out(job, paper, fold) catch refusal { return :refused(refusal) }
   var best = quote_for(paper, main, main) else panic("a fold always holds what it leaves over")
   proof folds_decide_the_figures(best)
-  if job.has_equal_sections or best.sections.count() == 1 { return :offered(best) }
+  if job.has_equal_sections or best.pieces.count() == 1 { return :offered(best) }
 
   for tried, smaller in Fold.all {
-    // Only the last section changes as the best quote is replaced.
-    invariant is_for(best, job, paper) and best.sections.main == fold
+    // Only the last piece changes as the best quote is replaced.
+    invariant is_for(best, job, paper) and best.pieces.main == fold
 
-    // No last section that has been tried would do better.
+    // No last piece that has been tried would do better.
     invariant every rival: Quote {
-      last = rival.sections.last
+      last = rival.pieces.last
       was_tried = last == fold or Fold.all[..tried].has(last)
-      if is_for(rival, job, paper) and rival.sections.main == fold and was_tried {
+      if is_for(rival, job, paper) and rival.pieces.main == fold and was_tried {
         is_no_worse(best, rival)
       }
     }
@@ -47,10 +47,10 @@ pub fn try_fold(job: Job, paper: Paper, fold: Fold) -> Outcome {
   :offered(best)
 }
 
-// The quote is for this job and paper, and the workshop can make all of its sections. A last
-// section that differs is smaller, and comes after at least one of the others.
+// The quote is for this job and paper, and the workshop can make all of its pieces. A last
+// piece that differs is smaller, and comes after at least one of the others.
 pub spec fn is_for(quote: Quote, job: Job, paper: Paper) -> Bool {
-  (main, last) = (quote.sections.main, quote.sections.last)
+  (main, last) = (quote.pieces.main, quote.pieces.last)
   may_shrink = not job.has_equal_sections and job.pages > main.pages
   quote.job == job
     and quote.paper == paper
@@ -80,7 +80,7 @@ pub fn recommend(job: Job, paper: Paper) -> Quote? {
 
     // Nor does any way of using those folds beat it on a tie.
     invariant every rival: Quote {
-      if is_for(rival, job, paper) and Fold.all[..tried].has(rival.sections.main) {
+      if is_for(rival, job, paper) and Fold.all[..tried].has(rival.pieces.main) {
         best is some(quote) and is_no_worse(quote, rival)
       }
     }
@@ -114,7 +114,7 @@ pub spec fn is_best_buy(quote: Quote) -> Bool {
 
 pub spec fn is_best_for_its_fold(quote: Quote) -> Bool {
   every rival: Quote {
-    if is_for(rival, quote.job, quote.paper) and rival.sections.main == quote.sections.main {
+    if is_for(rival, quote.job, quote.paper) and rival.pieces.main == quote.pieces.main {
       is_no_worse(quote, rival)
     }
   }
@@ -122,7 +122,7 @@ pub spec fn is_best_for_its_fold(quote: Quote) -> Bool {
 
 // The order that README.md promises. It checks `rank`, and so mustn't call it.
 spec fn is_no_worse(quote: Quote, rival: Quote) -> Bool {
-  (ours, theirs) = (quote.sections, rival.sections)
+  (ours, theirs) = (quote.pieces, rival.pieces)
   if quote.packs != rival.packs { return quote.packs < rival.packs }
   if ours.main_count != theirs.main_count { return ours.main_count < theirs.main_count }
   if ours.blank_pages != theirs.blank_pages { return ours.blank_pages < theirs.blank_pages }
@@ -151,14 +151,14 @@ spec fn spreads_on(paper: Paper, job: Job) -> Int {
 }
 
 proof fn folios_fill_their_sheets(quote: Quote) {
-  require quote.sections.main == :folio and quote.sections.last == :folio
+  require quote.pieces.main == :folio and quote.pieces.last == :folio
   claim quote.packs == fewest_packs(quote.job, quote.paper)
 
   Layout { job, sheet, piece, columns, rows, .. } = quote.main.layout
   prove columns == (sheet.width - 2 * job.sheet_margin) / piece.width
   prove rows == (sheet.height - 2 * job.sheet_margin) / piece.height
   prove quote.main.layout.pieces_per_sheet() == spreads_on(quote.paper, quote.job)
-  prove quote.main.sections == quote.job.pages.ceil_div(4)
+  prove quote.main.per_book == quote.job.pages.ceil_div(4)
   prove quote.sheets == quote.main.pieces.ceil_div(quote.main.layout.pieces_per_sheet())
   prove quote.packs == quote.sheets.ceil_div(quote.paper.pack_size)
 }

@@ -3,7 +3,7 @@ import ./model { Way, way_of }
 import ./samples { sample_paper }
 
 fn sizes(outcome: Outcome) -> List<Int> {
-  if outcome is :offered(quote) { quote.sections.sizes() } else { [] }
+  if outcome is :offered(quote) { quote.pieces.sizes() } else { [] }
 }
 
 test "the last section shrinks to fit, unless the sections have to be equal" {
@@ -19,8 +19,8 @@ test "the last section stays whole if a smaller one would open another pack" {
 
 test "the cheapest fold is recommended, and at the same price the one with fewest sections" {
   // Folios take 693 sheets, and sections of 32 take 990.
-  expect recommend(Job {}, sample_paper(pack_size: 100))?.sections.main == Fold.folio
-  expect recommend(Job {}, sample_paper(pack_size: 1000))?.sections.sizes() == [32, 32, 24]
+  expect recommend(Job {}, sample_paper(pack_size: 100))?.pieces.main == Fold.folio
+  expect recommend(Job {}, sample_paper(pack_size: 1000))?.pieces.sizes() == [32, 32, 24]
 }
 
 test "nothing is recommended for a page that is too large for the sheet" {
@@ -38,7 +38,7 @@ test "at the same price and number of sections, fewer blank pages beat fewer she
 test "with as many blank pages too, the fold that takes fewer sheets wins" {
   // These take 110 sheets as 24 + 24, and 83 as 32 + 16.
   best = recommend(Job { pages: 48, copies: 50 }, Stock.ahuesado.paper)
-  expect best?.sections.sizes() == [32, 16] and best?.sheets == 83
+  expect best?.pieces.sizes() == [32, 16] and best?.sheets == 83
 }
 
 test "a book of one section keeps the fold that was asked for" {

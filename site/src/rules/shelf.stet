@@ -21,7 +21,7 @@ pub fn book_on(stock: Stock, job: Job, chosen: Fold?) -> Book? {
 
   recommended = try search.recommend(job, stock.paper)
   if chosen is some(fold) and search.try_fold(job, stock.paper, fold) is :offered(quote) {
-    return Book { stock, quote, has_chosen_fold: fold != recommended.sections.main }
+    return Book { stock, quote, has_chosen_fold: fold != recommended.pieces.main }
   }
 
   Book { stock, quote: recommended, has_chosen_fold: false }
@@ -31,7 +31,7 @@ pub fn book_on(stock: Stock, job: Job, chosen: Fold?) -> Book? {
 spec fn follows_choice(book: Book, chosen: Fold?) -> Bool {
   quote = book.quote
   is_as_chosen = if chosen is some(fold) and is_workable(quote.job, quote.paper, fold) {
-    quote.sections.main == fold and search.is_best_for_its_fold(quote)
+    quote.pieces.main == fold and search.is_best_for_its_fold(quote)
   } else {
     not book.has_chosen_fold
   }
@@ -99,7 +99,7 @@ fn Order.score(self, quote: Quote) -> Int {
   match self {
     :cheapest => quote.cost()
     :least_waste => measures.waste(quote)
-    :fewest_blanks => quote.sections.blank_pages
+    :fewest_blanks => quote.pieces.blank_pages
     :thinnest => measures.spine(quote)
     :thickest => -measures.spine(quote)
     :most_opaque => -quote.paper.opacity
@@ -111,7 +111,7 @@ spec fn may_precede(first: Quote, second: Quote, order: Order) -> Bool {
   (lesser, greater) = match order {
     :cheapest => (first.cost(), second.cost())
     :least_waste => (measures.waste(first), measures.waste(second))
-    :fewest_blanks => (first.sections.blank_pages, second.sections.blank_pages)
+    :fewest_blanks => (first.pieces.blank_pages, second.pieces.blank_pages)
     :thinnest => (measures.spine(first), measures.spine(second))
     :thickest => (measures.spine(second), measures.spine(first))
     :most_opaque => (Int(second.paper.opacity), Int(first.paper.opacity))

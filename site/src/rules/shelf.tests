@@ -20,9 +20,9 @@ test "books that tie are ordered by cost" {
 }
 
 test "a chosen fold gives way when the job rules it out" {
-  expect book_on(:ahuesado, Job {}, :octavo)?.quote.sections.main == Fold.octavo
+  expect book_on(:ahuesado, Job {}, :octavo)?.quote.pieces.main == Fold.octavo
   small_press = book_on(:ahuesado, Job { press: :digital }, :octavo)
-  expect small_press?.quote.sections.main == Fold.folio and small_press?.has_chosen_fold == false
+  expect small_press?.quote.pieces.main == Fold.folio and small_press?.has_chosen_fold == false
 }
 
 test "a chosen fold isn't marked while it is the best buy anyway" {

@@ -38,8 +38,8 @@ pub view Card(
       </header>
       <p class="qualities muted">{words.qualities(paper)}</p>
       <dl>
-        <div><dt>{say(:sections)}</dt><dd>{words.makeup(quote.sections)}</dd></div>
-        <div><dt>{say(:blanks)}</dt><dd>{quote.sections.blank_pages}</dd></div>
+        <div><dt>{say(:sections)}</dt><dd>{words.makeup(quote.pieces)}</dd></div>
+        <div><dt>{say(:blanks)}</dt><dd>{quote.pieces.blank_pages}</dd></div>
         <div><dt>{say(:sheets)}</dt><dd>{locale.number(quote.sheets)}</dd></div>
         <div><dt>{say(:waste)}</dt><dd>"{measures.waste(quote)}%"</dd></div>
       </dl>

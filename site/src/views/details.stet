@@ -78,7 +78,7 @@ pub view Details(
             <span>{say(:heft(paper.caliper, measures.book_grams(quote)))}</span>
           </figcaption>
         </figure>
-        <SectionWorkings sections={quote.sections}/>
+        <SectionWorkings sections={quote.pieces}/>
         <WasteWorkings quote={quote}/>
       </div>
       <div class="side">

@@ -22,7 +22,7 @@ Say is translated
 
 // A paper can have a choice that isn't its current fold, since the job may rule that out.
 pub view FoldChooser(current: Quote, has_choice: Bool, on.choose: Fold, on.follow) {
-  recommended = search.recommend(current.job, current.paper)?.sections.main
+  recommended = search.recommend(current.job, current.paper)?.pieces.main
 
   // This takes the focus when the button that clears the choice goes.
   <div class="chooser" tabindex="-1">
@@ -33,7 +33,7 @@ pub view FoldChooser(current: Quote, has_choice: Bool, on.choose: Fold, on.follo
           class="plain fold"
           data-pages={fold.pages}
           disabled={outcome is :refused(_)}
-          aria-pressed={fold == current.sections.main}
+          aria-pressed={fold == current.pieces.main}
           on.click={on.choose(fold)}
         >
           <strong>{say(:fold(fold.pages))}</strong>
@@ -41,7 +41,7 @@ pub view FoldChooser(current: Quote, has_choice: Bool, on.choose: Fold, on.follo
             :offered(quote) => {
               <span class="price">{words.pesos(quote.cost())}</span>
               <small>
-                "{say(:sheets(quote.sheets))}, "<br/>{say(:blanks(quote.sections.blank_pages))}
+                "{say(:sheets(quote.sheets))}, "<br/>{say(:blanks(quote.pieces.blank_pages))}
               </small>
             }
             :refused(refusal) => <small>{say(explain(refusal))}</small>

@@ -46,8 +46,8 @@ fn row_for(book: Book) -> Row {
     title: book.stock.title,
     opacity: quote.paper.opacity,
     spine: measures.spine(quote),
-    sections: quote.sections.count(),
-    blanks: quote.sections.blank_pages,
+    sections: quote.pieces.count(),
+    blanks: quote.pieces.blank_pages,
     sheets: quote.sheets,
     waste: measures.waste(quote),
     packs: quote.packs,

@@ -3,7 +3,7 @@ import locale
 import messages
 import ../rules/job { Job, Press }
 import ../rules/paper { Paper, Shade, Sheet }
-import ../rules/sections { Sections }
+import ../rules/pieces { Pieces }
 
 table Say                 | text: Literal? {
   white                   | `White`
@@ -61,7 +61,7 @@ pub fn press_name(press: Press) -> Text {
 pub fn job_summary(job: Job) -> Text { say(:job(job.copies, job.pages, job.width, job.height)) }
 
 // A binder's shorthand, as in "5 × 16 + 4" for five sections of 16 pages and one of 4.
-pub fn makeup(sections: Sections) -> Text {
+pub fn makeup(sections: Pieces) -> Text {
   if sections.last == sections.main { return "{sections.count()} × {sections.main.pages}" }
   "{sections.main_count} × {sections.main.pages} + {sections.last.pages}"
 }

@@ -2,7 +2,7 @@
 import messages
 import ../rules/measures
 import ../rules/quote { Cut, Quote }
-import ../rules/sections { Sections }
+import ../rules/pieces { Pieces }
 import ./diagram { Diagram, Legend }
 import ./words
 
@@ -32,7 +32,7 @@ Say is translated
 // Above this, the packs are too many to draw one by one.
 const most_packs_drawn = 60
 
-pub view SectionWorkings(sections: Sections) {
+pub view SectionWorkings(sections: Pieces) {
   <section>
     <h3 class="eyebrow">{say(:sections)}</h3>
     <p>{say(:blanks(sections.count(), 2 * sections.leaves(), sections.blank_pages))}</p>
@@ -41,7 +41,7 @@ pub view SectionWorkings(sections: Sections) {
 }
 
 // Every page of the book, in its section.
-pub view PageMap(sections: Sections) {
+pub view PageMap(sections: Pieces) {
   <div class="page-map" aria-hidden="true">
     for position, size in sections.sizes() key position {
       <div class="gathering">
@@ -78,14 +78,14 @@ view Setup(quote: Quote) {
 }
 
 view CutFigure(cut: Cut) {
-  Cut { layout, sections, pieces, sheets } = cut
+  Cut { layout, per_book, pieces, sheets } = cut
   (printed, per_sheet) = (layout.job.copies_to_print(), layout.pieces_per_sheet())
 
   <figure>
     <div class="cloth"><Diagram layout={layout}/></div>
     <figcaption>
       <strong>{say(:piece(layout.fold.pages, layout.piece.width, layout.piece.height))}</strong>
-      <p>{say(:cut(sections, printed, pieces, per_sheet, sheets))}</p>
+      <p>{say(:cut(per_book, printed, pieces, per_sheet, sheets))}</p>
     </figcaption>
   </figure>
 }

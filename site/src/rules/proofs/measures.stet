@@ -10,10 +10,10 @@ proof fn books_take_no_more_than_was_cut(quote: Quote) {
   leaves_fit_their_sheets(quote.main)
   if quote.last is some(last) {
     leaves_fit_their_sheets(last)
-    prove leaves == quote.main.sections * leaves_in(quote.main.layout) + leaves_in(last.layout)
+    prove leaves == quote.main.per_book * leaves_in(quote.main.layout) + leaves_in(last.layout)
     prove paper_in(quote, books) == paper_in_leaves(quote.main) + paper_in_leaves(last)
   } else {
-    prove leaves == quote.main.sections * leaves_in(quote.main.layout)
+    prove leaves == quote.main.per_book * leaves_in(quote.main.layout)
     prove paper_in(quote, books) == paper_in_leaves(quote.main)
   }
 }
@@ -29,11 +29,11 @@ proof fn leaves_fit_their_sheets(cut: Cut) {
   claim paper_in_leaves(cut) <= cut.sheets * cut.layout.sheet.width * cut.layout.sheet.height
 
   Layout { job, sheet, piece, columns, rows, .. } = cut.layout
-  section_area = leaves_in(cut.layout) * job.width * job.height
+  leaves_area = leaves_in(cut.layout) * job.width * job.height
   products_in_order(
     cut.pieces,
     cut.sheets * columns * rows,
-    section_area,
+    leaves_area,
     piece.width * piece.height,
   )
   products_in_order(columns * piece.width, sheet.width, rows * piece.height, sheet.height)
@@ -45,7 +45,7 @@ proof fn products_in_order(narrow: Int, wide: Int, short: Int, tall: Int) {
 }
 
 spec fn sheets_to_cut(cut: Cut, books: Int) -> Int {
-  (cut.sections * books).ceil_div(cut.layout.pieces_per_sheet())
+  (cut.per_book * books).ceil_div(cut.layout.pieces_per_sheet())
 }
 
 spec fn sheets_needed(quote: Quote, books: Int) -> Int {
@@ -83,6 +83,6 @@ proof fn sharing_works(quote: Quote, books: Int, for_main: Int, for_last: Int) {
 }
 
 proof fn rounding_up_is_enough(cut: Cut, books: Int, sheets: Int) {
-  claim (sheets * cut.layout.pieces_per_sheet() >= cut.sections * books)
+  claim (sheets * cut.layout.pieces_per_sheet() >= cut.per_book * books)
     == (sheets >= sheets_to_cut(cut, books))
 }

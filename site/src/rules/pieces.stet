@@ -1,9 +1,9 @@
-// How a book's pages are divided among its folded sections.
+// How a book's pages are divided among its folded pieces.
 import ./job { PageCount }
 import ./layout { Fold }
 
-// A run of sections with the main fold, and then the last one, which has any blank pages.
-pub type Sections {
+// A run of pieces with the main fold, and then the last one, which has any blank pages.
+pub type Pieces {
   pub readonly pages: PageCount,
   pub readonly main: Fold,
   pub readonly main_count: Int,
@@ -12,11 +12,11 @@ pub type Sections {
 }
   claim @main_count >= 0
   claim @main_count * @main.pages + @last.pages == @pages + @blank_pages
-  // No page is left out, and no section is wholly blank.
+  // No page is left out, and no piece is wholly blank.
   claim 0 <= @blank_pages < @last.pages
 
-// This is none if the last fold is too small for the pages that the main sections leave over.
-pub fn divide(pages: PageCount, main: Fold, last: Fold) -> Sections? {
+// This is none if the last fold is too small for the pages that the main pieces leave over.
+pub fn divide(pages: PageCount, main: Fold, last: Fold) -> Pieces? {
   claim if result is some(found) {
     found.pages == pages and found.main == main and found.last == last
   }
@@ -26,19 +26,19 @@ pub fn divide(pages: PageCount, main: Fold, last: Fold) -> Sections? {
   main_count = (pages - 1) / main.pages
   left_over = pages - main_count * main.pages
   if left_over > last.pages { return none }
-  Sections { pages, main, main_count, last, blank_pages: last.pages - left_over }
+  Pieces { pages, main, main_count, last, blank_pages: last.pages - left_over }
 }
 
-pub fn Sections.count(self) -> Int { @main_count + 1 }
+pub fn Pieces.count(self) -> Int { @main_count + 1 }
 
-pub fn Sections.leaves(self) -> Int {
+pub fn Pieces.leaves(self) -> Int {
   claim 2 * result == @pages + @blank_pages
 
   (@pages + @blank_pages) / 2
 }
 
-// The number of pages in each section, from the front of the book to the back.
-pub fn Sections.sizes(self) -> List<Int> {
+// The number of pages in each piece, from the front of the book to the back.
+pub fn Pieces.sizes(self) -> List<Int> {
   claim every size in result { size > 0 and size % 4 == 0 }
   claim result.size == @count() and result.sum() == @pages + @blank_pages
 
