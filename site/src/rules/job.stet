@@ -1,4 +1,5 @@
 // What the press wants to print, and how its workshop works. Lengths are whole millimeters.
+import ./binding { Binding }
 
 pub type PageSide = Int where 50 <= it <= 500
 pub type PageCount = Int where 1 <= it <= 800
@@ -27,7 +28,8 @@ pub data Job {
   // This comes off all four edges of the merchant's sheet, to square it.
   sheet_margin: Margin = 10,
   press: Press = :full_sheet,
-  // If this is false, the last section may be smaller than the others.
+  binding: Binding = :as_folded,
+  // If this is false, one piece may be smaller than the others, and so may the last section.
   has_equal_sections: Bool = false,
 }
 

@@ -1,7 +1,9 @@
 // A plan as text that needs no escaping in an address. Its parts are the job's numbers, the press,
 // the kind of sections, the chosen folds and the shortlist, as in
 // "135.205.82.300.10.5.10-full_sheet-mixed-alerce.quarto-alerce.pluma-v1". The version is last so
-// that a link which has been cut short is noticed.
+// that a link which has been cut short is noticed. A sewn or stapled book has its binding before
+// the version, as in "-sewn_16-v2".
+import ./binding { Binding }
 import ./catalog { Stock }
 import ./job { Copies, Job, Margin, PageCount, PageSide, Percent, Press }
 import ./layout { Fold }
@@ -14,13 +16,15 @@ pub fn write_plan(plan: Plan) -> Text {
   sections = if job.has_equal_sections { "equal" } else { "mixed" }
   folds = plan.folds.map((stock, fold) => "{stock.name}.{fold.name}").join(".")
   shortlist = plan.shortlist.map(stock => stock.name).join(".")
-  "{size}.{allowances}-{job.press.name}-{sections}-{folds}-{shortlist}-v1"
+  ending = if job.binding == :as_folded { "v1" } else { "{job.binding.name}-v2" }
+  "{size}.{allowances}-{job.press.name}-{sections}-{folds}-{shortlist}-{ending}"
 }
 
 // This is none if any part is wrong, since a guess could put a wrong quote before someone.
 pub fn read_plan(text: Str) -> Plan? {
-  [numbers, press, sections, folds, shortlist, "v1"] = text.split('-').list() else return none
-  var plan = Plan { job: try read_job(numbers, press, sections) }
+  parts = text.split('-').list()
+  [numbers, press, sections, folds, shortlist, ..] = parts else return none
+  var plan = Plan { job: try read_job(numbers, press, sections, try read_binding(parts[5..])) }
 
   for pair in items(folds).chunks(2) {
     [stock, fold] = pair else return none
@@ -32,7 +36,15 @@ pub fn read_plan(text: Str) -> Plan? {
   plan
 }
 
-fn read_job(numbers: Str, press: Str, sections: Str) -> Job? {
+fn read_binding(ending: [Str]) -> Binding? {
+  match ending {
+    ["v1"] => Binding.as_folded
+    [name, "v2"] => Binding.from_name(name)
+    else => none
+  }
+}
+
+fn read_job(numbers: Str, press: Str, sections: Str, binding: Binding) -> Job? {
   [width, height, pages, copies, spoilage, trim, sheet_margin] = items(numbers) else return none
   if sections is not ("equal" | "mixed") { return none }
 
@@ -45,6 +57,7 @@ fn read_job(numbers: Str, press: Str, sections: Str) -> Job? {
     trim: try Margin.of(try trim.to_int()),
     sheet_margin: try Margin.of(try sheet_margin.to_int()),
     press: try Press.from_name(press),
+    binding,
     has_equal_sections: sections == "equal",
   }
 }
@@ -68,6 +81,9 @@ expect read_plan("135.205.82.300.10.5.10-full_sheet-mixed-alerce--v1") is none
 expect read_plan("135.205.82.300.10.5.10-full_sheet-mixed--vellum-v1") is none
 expect read_plan("135.205.82.300.10.5-full_sheet-mixed---v1") is none
 expect read_plan("135.205.82.300.10.5.10-full_sheet-even---v1") is none
+expect read_plan("135.205.82.300.10.5.10-full_sheet-mixed---v2") is none
+expect read_plan("135.205.82.300.10.5.10-full_sheet-mixed---sewn_28-v2") is none
+expect read_plan("135.205.82.300.10.5.10-full_sheet-mixed---stapled-v1") is none
 
 // A round trip would still pass if the writer and the reader both changed, but bookmarks wouldn't.
 test "a link that has been bookmarked keeps its meaning" {
@@ -81,8 +97,16 @@ test "a link that has been bookmarked keeps its meaning" {
     trim: 3,
     sheet_margin: 12,
     press: :digital,
+    binding: :as_folded,
     has_equal_sections: true,
   }
 
   expect plan?.folds.get(:alerce) == Fold.quarto and plan?.shortlist == [Stock.pluma, Stock.roneo]
+}
+
+test "so does one to a sewn or a stapled book" {
+  start = "135.205.82.300.10.5.10-full_sheet-mixed--pluma"
+  expect read_plan("{start}-sewn_20-v2")
+    == Plan { job: Job { binding: :sewn_20 }, shortlist: [:pluma] }
+  expect read_plan("{start}-stapled-v2")?.job == Job { binding: :stapled }
 }
