@@ -27,7 +27,7 @@ test "a chosen fold that takes another pack is marked in the table and on the wo
 
 fn differs_from_best_buy(plan: Plan, stock: Stock) -> Bool {
   fold = plan.folds.get(stock) else return false
-  chosen = model.best_in_sections_of(fold.pages, plan.job, stock.paper) else return false
+  chosen = model.best_in_pieces_of(fold.pages, plan.job, stock.paper) else return false
   chosen != model.best_buy(plan.job, stock.paper)
 }
 

@@ -33,6 +33,18 @@ pub data Job {
   has_equal_sections: Bool = false,
 }
 
+// The pages that the pieces have to hold. Equal sewn sections are filled out with blank ones.
+pub fn Job.pages_to_hold(self) -> Int {
+  claim if @has_equal_sections and @binding.sewn_in is some(size) {
+    result % size == 0 and @pages <= result < @pages + size
+  } else {
+    result == @pages
+  }
+
+  if @has_equal_sections and @binding.sewn_in is some(size) { return @pages.ceil_div(size) * size }
+  @pages
+}
+
 // How many of each piece to print, so that the run survives its spoilage.
 pub fn Job.copies_to_print(self) -> Int {
   claim result * 100 >= @copies * (100 + @spoilage)

@@ -1,16 +1,25 @@
 // A slow model of the search, written from README.md. It shares no arithmetic or table with the
 // rules: it lays pieces down one at a time, lists every way to make the book, and sifts the list.
+import ./binding { Binding }
 import ./job { Job }
 import ./paper { Paper }
 import ./quote { Quote }
 
 // One way to make the book.
-pub data Way { sections: List<Int>, blank_pages: Int, sheets: Int, packs: Int, cost: Int }
+pub data Way {
+  pieces: List<Int>,
+  sections: List<Int>,
+  blank_pages: Int,
+  sheets: Int,
+  packs: Int,
+  cost: Int,
+}
 
 // The same figures from a real quote, to compare with the model's.
 pub fn way_of(quote: Quote) -> Way {
   Way {
-    sections: quote.pieces.sizes(),
+    pieces: quote.pieces.sizes(),
+    sections: quote.sections(),
     blank_pages: quote.pieces.blank_pages,
     sheets: quote.sheets,
     packs: quote.packs,
@@ -27,7 +36,7 @@ fn count_fitting(length: Int, side: Int, margin: Int) -> Int {
 // Each fold as its leaves across, its leaves along the spine and its heaviest paper.
 const folds = [(2, 1, 400), (2, 2, 170), (2, 3, 140), (4, 2, 130), (4, 3, 100), (4, 4, 90)]
 
-// The pages in a section and the pieces from a sheet, for each fold that works.
+// The pages in a piece and the pieces from a sheet, for each fold that works.
 fn yields(job: Job, paper: Paper) -> List<(Int, Int)> {
   sheet = paper.sheet
   (with_grain, across_grain) = match sheet.grain {
@@ -55,20 +64,42 @@ fn yields(job: Job, paper: Paper) -> List<(Int, Int)> {
   found
 }
 
-fn priced(job: Job, paper: Paper, sections: [Int], sheets: Int) -> Way {
+fn sewn_size(binding: Binding) -> Int? { (try binding.name.strip_prefix("sewn_")).to_int() }
+
+// The pieces of each section, from the outside in. Each one wraps those that came before it.
+fn nested(pieces: [Int], binding: Binding) -> List<List<Int>> {
+  var done = List<List<Int>>(), open = List<Int>()
+  for piece in pieces {
+    open.insert(0, piece)
+    if binding == :as_folded or open.sum() == sewn_size(binding) {
+      done.push(replace(edit open, []))
+    }
+  }
+
+  if not open.is_empty() { done.push(open) }
+  done
+}
+
+fn priced(job: Job, paper: Paper, pieces: [Int], sheets: Int) -> Way {
+  sections = nested(pieces, job.binding).map(section => section.sum())
   packs = (sheets + paper.pack_size - 1) / paper.pack_size
   blank_pages = sections.sum() - job.pages
-  Way { sections, blank_pages, sheets, packs, cost: packs * paper.pack_price }
+  Way { pieces, sections, blank_pages, sheets, packs, cost: packs * paper.pack_price }
 }
 
 fn all_ways(job: Job, paper: Paper) -> List<Way> {
   var books: Int = job.copies
   while (books - job.copies) * 100 < job.copies * job.spoilage { books += 1 }
 
+  sewn = sewn_size(job.binding)
+  var pages: Int = job.pages
+  while job.has_equal_sections and sewn is some(section) and pages % section != 0 { pages += 1 }
+
   working = yields(job, paper)
   var ways = List<Way>()
   for (size, per_sheet) in working {
-    var full = List<Int>(), left: Int = job.pages
+    if sewn is some(section) and section / size * size != section { continue }
+    var full = List<Int>(), left = pages
     while left > size {
       full.push(size)
       left -= size
@@ -77,7 +108,7 @@ fn all_ways(job: Job, paper: Paper) -> List<Way> {
     shared_sheets = ((full.size + 1) * books + per_sheet - 1) / per_sheet
     ways.push(priced(job, paper, full + [size], shared_sheets))
 
-    // A book of one smaller section is listed under that section's own fold.
+    // A book of one smaller piece is listed under that piece's own fold.
     if job.has_equal_sections or full.is_empty() { continue }
     for (last_size, last_per_sheet) in working {
       if not (left <= last_size < size) { continue }
@@ -97,27 +128,25 @@ fn keep_least(edit ways: List<Way>, figure: fn(Way) -> Int) {
 
 fn best_of(take ways: List<Way>) -> Way? {
   keep_least(edit ways, way => way.cost)
-  keep_least(edit ways, way => way.sections.size)
+  keep_least(edit ways, way => way.pieces.size)
   keep_least(edit ways, way => way.blank_pages)
   keep_least(edit ways, way => way.sheets)
-  keep_least(edit ways, way => way.sections[0])
+  keep_least(edit ways, way => way.pieces[0])
   expect ways.size <= 1
   ways.pop()
 }
 
 pub fn best_buy(job: Job, paper: Paper) -> Way? { best_of(all_ways(job, paper)) }
 
-pub fn best_in_sections_of(pages: Int, job: Job, paper: Paper) -> Way? {
-  best_of(all_ways(job, paper).filter(way => way.sections[0] == pages))
+pub fn best_in_pieces_of(pages: Int, job: Job, paper: Paper) -> Way? {
+  best_of(all_ways(job, paper).filter(way => way.pieces[0] == pages))
 }
 
-// The most copies that can be made in the same sections without buying another pack.
+// The most copies that can be made in the same pieces without buying another pack.
 pub fn longest_run(way: Way, job: Job, paper: Paper) -> Int {
   for copies in job.copies..10_000 {
     longer = all_ways(Job { ..job, copies: copies + 1 }, paper)
-    if longer.any(other => other.sections == way.sections and other.packs > way.packs) {
-      return copies
-    }
+    if longer.any(other => other.pieces == way.pieces and other.packs > way.packs) { return copies }
   }
 
   10_000

@@ -1,32 +1,41 @@
 // How a book's pages are divided among its folded pieces.
-import ./job { PageCount }
+import ./job { Job, PageCount }
 import ./layout { Fold }
 
-// A run of pieces with the main fold, and then the last one, which has any blank pages.
+// A run of pieces with the main fold, and then the last one, which may be smaller.
 pub type Pieces {
   pub readonly pages: PageCount,
+  // This counts any blank pages that fill out a section.
+  pub readonly pages_to_hold: Int,
   pub readonly main: Fold,
   pub readonly main_count: Int,
   pub readonly last: Fold,
   pub readonly blank_pages: Int,
 }
   claim @main_count >= 0
+  claim @last == @main or (@last.pages < @main.pages and @main_count > 0)
   claim @main_count * @main.pages + @last.pages == @pages + @blank_pages
-  // No page is left out, and no piece is wholly blank.
-  claim 0 <= @blank_pages < @last.pages
+  // No page is left out, and a piece is only added if it's needed to hold them.
+  claim @pages <= @pages_to_hold < @pages + 32
+  claim @pages_to_hold <= @pages + @blank_pages < @pages_to_hold + @last.pages
 
-// This is none if the last fold is too small for the pages that the main pieces leave over.
-pub fn divide(pages: PageCount, main: Fold, last: Fold) -> Pieces? {
+// A last fold that differs has to be smaller, follow another piece and hold what's left over.
+pub fn divide(job: Job, main: Fold, last: Fold) -> Pieces? {
   claim if result is some(found) {
-    found.pages == pages and found.main == main and found.last == last
+    found.pages == job.pages
+      and found.pages_to_hold == job.pages_to_hold()
+      and found.main == main
+      and found.last == last
   }
 
   claim if last == main { result is not none }
 
-  main_count = (pages - 1) / main.pages
-  left_over = pages - main_count * main.pages
-  if left_over > last.pages { return none }
-  Pieces { pages, main, main_count, last, blank_pages: last.pages - left_over }
+  (pages, pages_to_hold) = (job.pages, job.pages_to_hold())
+  main_count = (pages_to_hold - 1) / main.pages
+  if last != main and (last.pages > main.pages or main_count == 0) { return none }
+  held = main_count * main.pages + last.pages
+  if held < pages_to_hold { return none }
+  Pieces { pages, pages_to_hold, main, main_count, last, blank_pages: held - pages }
 }
 
 pub fn Pieces.count(self) -> Int { @main_count + 1 }
@@ -37,7 +46,7 @@ pub fn Pieces.leaves(self) -> Int {
   (@pages + @blank_pages) / 2
 }
 
-// The number of pages in each piece, from the front of the book to the back.
+// The number of pages in each piece, with any smaller one last.
 pub fn Pieces.sizes(self) -> List<Int> {
   claim every size in result { size > 0 and size % 4 == 0 }
   claim result.size == @count() and result.sum() == @pages + @blank_pages
@@ -47,8 +56,8 @@ pub fn Pieces.sizes(self) -> List<Int> {
   sizes
 }
 
-expect divide(38, :octavo, :quarto)?.sizes() == [16, 16, 8]
-expect divide(38, :octavo, :quarto)?.blank_pages == 2
-expect divide(38, :octavo, :folio) is none
-expect divide(32, :octavo, :octavo)?.sizes() == [16, 16]
-expect divide(1, :folio, :folio)?.blank_pages == 3
+expect divide(Job { pages: 38 }, :octavo, :quarto)?.sizes() == [16, 16, 8]
+expect divide(Job { pages: 38 }, :octavo, :quarto)?.blank_pages == 2
+expect divide(Job { pages: 38 }, :octavo, :folio) is none
+expect divide(Job { pages: 32 }, :octavo, :octavo)?.sizes() == [16, 16]
+expect divide(Job { pages: 1 }, :folio, :folio)?.blank_pages == 3

@@ -3,6 +3,7 @@ import ./job { Job }
 import ./layout { Layout }
 import ./paper { Paper }
 import ./pieces { Pieces }
+import ./sections { section_sizes }
 
 // Some sheets that are all cut in the same way, and the pieces they give each book and the run.
 pub data Cut { layout: Layout, per_book: Int, pieces: Int, sheets: Int }
@@ -18,7 +19,8 @@ pub type Quote {
   pub readonly sheets: Int,
   pub readonly packs: Int,
 }
-  claim @pieces.pages == @job.pages
+  claim @pieces.pages == @job.pages and @pieces.pages_to_hold == @job.pages_to_hold()
+  claim if @job.binding.sewn_in is some(size) { size % @pieces.main.pages == 0 }
   claim is_just_enough(@main, @job, @paper) and @main.layout.fold == @pieces.main
   claim match @last {
     some(last) => {
@@ -36,9 +38,9 @@ pub type Quote {
     }
   }
   claim (@packs - 1) * @paper.pack_size < @sheets <= @packs * @paper.pack_size
-  // The largest job prints 20,000 each of 200 pieces. This keeps areas and costs from
-  // overflowing.
-  claim 1 <= @packs <= @sheets <= 20_000 * 200
+  // The largest job prints 20,000 each of 204 pieces, which are 800 pages sewn in equal 24s. This
+  // keeps areas and costs from overflowing.
+  claim 1 <= @packs <= @sheets <= 20_000 * 204
 
 // The cut is for this job and paper, and would be short of pieces with one sheet fewer.
 spec fn is_just_enough(cut: Cut, job: Job, paper: Paper) -> Bool {
@@ -52,6 +54,7 @@ spec fn is_just_enough(cut: Cut, job: Job, paper: Paper) -> Bool {
 // This is none if the last layout's fold can't hold the end of the book.
 pub fn quote_for(paper: Paper, main: Layout, last: Layout) -> Quote? {
   proved require main.job == last.job and main.sheet == paper.sheet and last.sheet == paper.sheet
+  proved require main.job.binding.adds_up_from(main.fold.pages)
   claim if result is some(quote) {
     quote.job == main.job
       and quote.paper == paper
@@ -62,7 +65,7 @@ pub fn quote_for(paper: Paper, main: Layout, last: Layout) -> Quote? {
   claim if last.fold == main.fold { result is not none }
 
   job = main.job
-  divided = try pieces.divide(job.pages, main.fold, last.fold)
+  divided = try pieces.divide(job, main.fold, last.fold)
   are_alike = last.fold == main.fold
   main_cut = cut_for(main, if are_alike { divided.count() } else { divided.main_count })
   last_cut: Cut? = if are_alike { none } else { cut_for(last, 1) }
@@ -86,6 +89,19 @@ pub fn Quote.cuts(self) -> List<Cut> {
   claim every cut in result { is_just_enough(cut, @job, @paper) }
 
   if @last is some(last) { [@main, last] } else { [@main] }
+}
+
+// The number of pages in each section as it's bound, from the front of the book to the back.
+pub fn Quote.sections(self) -> List<Int> {
+  claim result == section_sizes(@pieces, @job.binding)
+  claim if @job.has_equal_sections {
+    every size in result { size == (@job.binding.sewn_in else result[0]) }
+  }
+
+  // The blank pages come last, so no section is wholly blank.
+  claim result.last() is some(size) and @pieces.blank_pages < size
+
+  section_sizes(@pieces, @job.binding)
 }
 
 // A piece of four pages is folded only at its spine. A larger one has folds that the trim opens.

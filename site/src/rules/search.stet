@@ -4,7 +4,10 @@ import ./layout { Fold, Layout, Refusal, is_reason, is_workable, lay_out }
 import ./paper { Paper }
 import ./quote { Quote, folds_decide_the_figures, quote_for }
 
-pub type Outcome = offered(Quote) | refused(Refusal)
+// Why pieces that can be cut, printed and folded still can't be bound.
+pub type BindingRefusal = does_not_add_up
+
+pub type Outcome = offered(Quote) | refused(Refusal) | unbindable(BindingRefusal)
 
 // A lower rank is better. Money comes first, and then the work of folding and sewing.
 fn rank(quote: Quote) -> (Int, Int, Int, Int) {
@@ -20,6 +23,7 @@ pub fn try_fold(job: Job, paper: Paper, fold: Fold) -> Outcome {
   claim if result is :refused(refusal) { is_reason(refusal, job, paper, fold) }
 
   main = lay_out(job, paper, fold) catch refusal { return :refused(refusal) }
+  if not job.binding.adds_up_from(fold.pages) { return :unbindable(:does_not_add_up) }
   var best = quote_for(paper, main, main) else panic("a fold always holds what it leaves over")
   proof folds_decide_the_figures(best)
   if job.has_equal_sections or best.pieces.count() == 1 { return :offered(best) }
@@ -101,7 +105,7 @@ pub fn recommend(job: Job, paper: Paper) -> Quote? {
 spec fn is_no_dearer(best: Quote?, outcome: Outcome) -> Bool {
   match outcome {
     :offered(other) => best is some(quote) and quote.packs <= other.packs
-    :refused(_) => true
+    :refused(_) | :unbindable(_) => true
   }
 }
 

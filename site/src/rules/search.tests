@@ -29,10 +29,23 @@ test "nothing is recommended for a page that is too large for the sheet" {
 
 test "at the same price and number of sections, fewer blank pages beat fewer sheets" {
   (job, paper) = (Job { width: 110, height: 170, pages: 41, copies: 50 }, Stock.ahuesado.paper)
-  expect way_with(job, paper, :duodecimo)
-    == Way { sections: [24, 24], blank_pages: 7, sheets: 55, packs: 1, cost: 38_500 }
-  expect recommend(job, paper).map(way_of)
-    == Way { sections: [32, 12], blank_pages: 3, sheets: 65, packs: 1, cost: 38_500 }
+  expect way_with(job, paper, :duodecimo) == Way {
+    pieces: [24, 24],
+    sections: [24, 24],
+    blank_pages: 7,
+    sheets: 55,
+    packs: 1,
+    cost: 38_500,
+  }
+
+  expect recommend(job, paper).map(way_of) == Way {
+    pieces: [32, 12],
+    sections: [32, 12],
+    blank_pages: 3,
+    sheets: 65,
+    packs: 1,
+    cost: 38_500,
+  }
 }
 
 test "with as many blank pages too, the fold that takes fewer sheets wins" {
@@ -52,7 +65,7 @@ fn way_with(job: Job, paper: Paper, fold: Fold) -> Way? {
 fn expect_as_modeled(job: Job, paper: Paper) {
   expect recommend(job, paper).map(way_of) == model.best_buy(job, paper)
   for fold in Fold.all {
-    expect way_with(job, paper, fold) == model.best_in_sections_of(fold.pages, job, paper)
+    expect way_with(job, paper, fold) == model.best_in_pieces_of(fold.pages, job, paper)
   }
 }
 
@@ -83,4 +96,31 @@ test "so are those of a short run, at every length up to three large sections" {
     for stock in Stock.all { expect_as_modeled(job, stock.paper) }
     expect_as_modeled(Job { ..job, copies: 1 }, sample_paper(pack_size: 1))
   }
+}
+
+test "a fold has to divide a sewn section however short the book, but a smaller piece needn't" {
+  expect try_fold(
+    Job { pages: 3, binding: :sewn_16 },
+    sample_paper(),
+    each(Fold.sexto, :sextodecimo),
+  ) is :unbindable(:does_not_add_up)
+
+  way = way_with(Job { pages: 60, binding: :sewn_32 }, sample_paper(pack_size: 1000), :octavo)
+  expect way?.pieces == [16, 16, 16, 12] and way?.sections == [32, 28]
+}
+
+test "equal sections fill out a sewn book's only section, but not a stapled book" {
+  job = Job { pages: 5, binding: :sewn_32, has_equal_sections: true }
+  expect way_with(job, sample_paper(), :quarto) == Way {
+    pieces: [8, 8, 8, 8],
+    sections: [32],
+    blank_pages: 27,
+    sheets: 330,
+    packs: 4,
+    cost: 80_000,
+  }
+
+  expect way_with(Job { ..job, binding: :stapled }, sample_paper(), :quarto)?.sections == [8]
+  expect way_with(Job { ..job, has_equal_sections: false }, sample_paper(), :quarto)?.sections
+    == [8]
 }

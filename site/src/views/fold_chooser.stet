@@ -16,6 +16,7 @@ table Say             | text: Literal? {
   against_grain       | `Fits only against the grain`
   too_large_for_press | `Too large for your press`
   too_heavy           | `Too many folds for a paper this heavy`
+  does_not_add_up     | `Doesn't add up to a section`
 }
 
 Say is translated
@@ -32,7 +33,7 @@ pub view FoldChooser(current: Quote, has_choice: Bool, on.choose: Fold, on.follo
         <button
           class="plain fold"
           data-pages={fold.pages}
-          disabled={outcome is :refused(_)}
+          disabled={outcome is not :offered(_)}
           aria-pressed={fold == current.pieces.main}
           on.click={on.choose(fold)}
         >
@@ -45,6 +46,7 @@ pub view FoldChooser(current: Quote, has_choice: Bool, on.choose: Fold, on.follo
               </small>
             }
             :refused(refusal) => <small>{say(explain(refusal))}</small>
+            :unbindable(:does_not_add_up) => <small>{say(:does_not_add_up)}</small>
           }
           if recommended == fold { <span class="best">{say(:recommended)}</span> }
         </button>
