@@ -65,6 +65,8 @@
   "site/src/views/fold_chooser.Say.too_large_for_press: Too large for your press": "No cabe en tu prensa",
   "site/src/views/fold_chooser.Say.too_heavy: Too many folds for a paper this heavy": "Demasiados dobleces para este gramaje",
   "site/src/views/fold_chooser.Say.does_not_add_up: Doesn't add up to a section": "No suma un cuadernillo exacto",
+  "site/src/views/fold_chooser.Say.too_thick_to_sew: Too thick to sew": "Demasiado grueso para coser",
+  "site/src/views/fold_chooser.Say.too_thick_to_staple: Too thick to staple": "Demasiado grueso para corchetear",
   "site/src/views/job_form.Say.book: The book": "El libro",
   "site/src/views/job_form.Say.width: Page width": "Ancho de página",
   "site/src/views/job_form.Say.height: Page height": "Alto de página",

@@ -1,15 +1,16 @@
 // How a book's folded pieces are held together.
 
-// Only a sewn book has a set number of pages to a section.
-pub table Binding | sewn_in: Int? {
-  as_folded       | none
-  sewn_8          | 8
-  sewn_12         | 12
-  sewn_16         | 16
-  sewn_20         | 20
-  sewn_24         | 24
-  sewn_32         | 32
-  stapled         | none
+// Only a sewn book has a set number of pages to a section. The limit on a section's thickness is in
+// tenths of a millimeter.
+pub table Binding | sewn_in: Int? | thickest: Int? {
+  as_folded       | none          | none
+  sewn_8          | 8             | 30
+  sewn_12         | 12            | 30
+  sewn_16         | 16            | 30
+  sewn_20         | 20            | 30
+  sewn_24         | 24            | 30
+  sewn_32         | 32            | 30
+  stapled         | none          | 50
 }
 
 // Whether a section can be made up of whole pieces that each have this many pages.

@@ -20,7 +20,7 @@ pub fn spine(quote: Quote) -> Int {
   // There are two pages to a leaf, and 100 microns to a tenth.
   claim is_nearest(result, bound_pages(quote) * quote.paper.caliper, 2 * 100)
 
-  divide_rounding(quote.pieces.leaves() * quote.paper.caliper, 100)
+  quote.paper.thickness(quote.pieces.leaves())
 }
 
 // The area of one book's leaves, in square millimeters.

@@ -87,6 +87,11 @@ fn priced(job: Job, paper: Paper, pieces: [Int], sheets: Int) -> Way {
   Way { pieces, sections, blank_pages, sheets, packs, cost: packs * paper.pack_price }
 }
 
+fn can_bind(pages: Int, binding: Binding, paper: Paper) -> Bool {
+  tenths = (F64(pages * paper.caliper) / 200.0).round()
+  binding == :as_folded or tenths <= 30.0 or (binding == :stapled and tenths <= 50.0)
+}
+
 fn all_ways(job: Job, paper: Paper) -> List<Way> {
   var books: Int = job.copies
   while (books - job.copies) * 100 < job.copies * job.spoilage { books += 1 }
@@ -118,7 +123,7 @@ fn all_ways(job: Job, paper: Paper) -> List<Way> {
     }
   }
 
-  ways
+  ways.filter(way => way.sections.all(section => can_bind(section, job.binding, paper)))
 }
 
 fn keep_least(edit ways: List<Way>, figure: fn(Way) -> Int) {

@@ -26,3 +26,6 @@ pub data Paper {
   // In Chilean pesos, with tax.
   pack_price: PackPrice,
 }
+
+// To the nearest tenth of a millimeter, with halves going up.
+pub fn Paper.thickness(self, leaves: Int) -> Int { (leaves * @caliper + 50) / 100 }

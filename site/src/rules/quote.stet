@@ -1,9 +1,9 @@
 // What it takes to print a job with a given pair of layouts: the sheets, the packs and their cost.
 import ./job { Job }
-import ./layout { Layout }
+import ./layout { Fold, Layout }
 import ./paper { Paper }
 import ./pieces { Pieces }
-import ./sections { section_sizes }
+import ./sections { can_be_bound, is_thin_enough, is_too_thick, section_sizes }
 
 // Some sheets that are all cut in the same way, and the pieces they give each book and the run.
 pub data Cut { layout: Layout, per_book: Int, pieces: Int, sheets: Int }
@@ -21,6 +21,7 @@ pub type Quote {
 }
   claim @pieces.pages == @job.pages and @pieces.pages_to_hold == @job.pages_to_hold()
   claim if @job.binding.sewn_in is some(size) { size % @pieces.main.pages == 0 }
+  claim can_be_bound(@job.pages + @pieces.blank_pages, @job.binding, @paper)
   claim is_just_enough(@main, @job, @paper) and @main.layout.fold == @pieces.main
   claim match @last {
     some(last) => {
@@ -51,7 +52,8 @@ spec fn is_just_enough(cut: Cut, job: Job, paper: Paper) -> Bool {
     and (cut.sheets - 1) * per_sheet < cut.pieces <= cut.sheets * per_sheet
 }
 
-// This is none if the last layout's fold can't hold the end of the book.
+// This is none if the last layout's fold can't end the book, or the book would be too thick to
+// bind.
 pub fn quote_for(paper: Paper, main: Layout, last: Layout) -> Quote? {
   proved require main.job == last.job and main.sheet == paper.sheet and last.sheet == paper.sheet
   proved require main.job.binding.adds_up_from(main.fold.pages)
@@ -62,10 +64,12 @@ pub fn quote_for(paper: Paper, main: Layout, last: Layout) -> Quote? {
       and quote.pieces.last == last.fold
   }
 
-  claim if last.fold == main.fold { result is not none }
+  claim (result is not none) == makes_a_book(main.job, paper, main.fold, last.fold)
 
   job = main.job
   divided = try pieces.divide(job, main.fold, last.fold)
+  if is_too_thick(divided, job.binding, paper) { return none }
+
   are_alike = last.fold == main.fold
   main_cut = cut_for(main, if are_alike { divided.count() } else { divided.main_count })
   last_cut: Cut? = if are_alike { none } else { cut_for(last, 1) }
@@ -73,6 +77,15 @@ pub fn quote_for(paper: Paper, main: Layout, last: Layout) -> Quote? {
   sheets = main_cut.sheets + (last_cut?.sheets else 0)
   packs = sheets.ceil_div(paper.pack_size)
   Quote { job, paper, pieces: divided, main: main_cut, last: last_cut, sheets, packs }
+}
+
+// The pieces hold the book, any smaller one isn't alone, and they're thin enough to bind.
+pub spec fn makes_a_book(job: Job, paper: Paper, main: Fold, last: Fold) -> Bool {
+  wanted = job.pages_to_hold()
+  pages = (wanted - 1) / main.pages * main.pages + last.pages
+  (last == main or (last.pages < main.pages < wanted))
+    and pages >= wanted
+    and can_be_bound(pages, job.binding, paper)
 }
 
 // Sheets are cut before they are printed, so pieces with the same fold can share one.
@@ -97,6 +110,8 @@ pub fn Quote.sections(self) -> List<Int> {
   claim if @job.has_equal_sections {
     every size in result { size == (@job.binding.sewn_in else result[0]) }
   }
+
+  claim every size in result { is_thin_enough(size, @job.binding, @paper) }
 
   // The blank pages come last, so no section is wholly blank.
   claim result.last() is some(size) and @pieces.blank_pages < size

@@ -2,10 +2,10 @@
 import ./job { Job }
 import ./layout { Fold, Layout, Refusal, is_reason, is_workable, lay_out }
 import ./paper { Paper }
-import ./quote { Quote, folds_decide_the_figures, quote_for }
+import ./quote { Quote, folds_decide_the_figures, makes_a_book, quote_for }
 
 // Why pieces that can be cut, printed and folded still can't be bound.
-pub type BindingRefusal = does_not_add_up
+pub type BindingRefusal = does_not_add_up | too_thick_to_sew | too_thick_to_staple
 
 pub type Outcome = offered(Quote) | refused(Refusal) | unbindable(BindingRefusal)
 
@@ -17,48 +17,79 @@ fn rank(quote: Quote) -> (Int, Int, Int, Int) {
 // The best way to make the book with this fold for all of its pieces, or all but the last.
 pub fn try_fold(job: Job, paper: Paper, fold: Fold) -> Outcome {
   claim never panics
-  claim (result is :offered(_)) == is_workable(job, paper, fold)
+  claim (result is :offered(_)) == is_usable(job, paper, fold)
+  claim if job.binding == :as_folded { (result is :offered(_)) == is_workable(job, paper, fold) }
   claim if result is :offered(quote) { is_for(quote, job, paper) and quote.pieces.main == fold }
   claim if result is :offered(quote) { is_best_for_its_fold(quote) }
   claim if result is :refused(refusal) { is_reason(refusal, job, paper, fold) }
+  claim if result is :unbindable(refusal) { is_binding_reason(refusal, job, paper, fold) }
 
   main = lay_out(job, paper, fold) catch refusal { return :refused(refusal) }
   if not job.binding.adds_up_from(fold.pages) { return :unbindable(:does_not_add_up) }
-  var best = quote_for(paper, main, main) else panic("a fold always holds what it leaves over")
-  proof folds_decide_the_figures(best)
-  if job.has_equal_sections or best.pieces.count() == 1 { return :offered(best) }
 
-  for tried, smaller in Fold.all {
+  var best: Quote? = none
+  for tried, ending in Fold.all {
     // Only the last piece changes as the best quote is replaced.
-    invariant is_for(best, job, paper) and best.pieces.main == fold
+    invariant if best is some(quote) { is_for(quote, job, paper) and quote.pieces.main == fold }
+    invariant (best is not none)
+      == any earlier in Fold.all[..tried] { is_a_way(job, paper, fold, earlier) }
 
     // No last piece that has been tried would do better.
     invariant every rival: Quote {
-      last = rival.pieces.last
-      was_tried = last == fold or Fold.all[..tried].has(last)
+      was_tried = Fold.all[..tried].has(rival.pieces.last)
       if is_for(rival, job, paper) and rival.pieces.main == fold and was_tried {
-        is_no_worse(best, rival)
+        best is some(quote) and is_no_worse(quote, rival)
       }
     }
 
-    if smaller.pages >= fold.pages { continue }
-    last = lay_out(job, paper, smaller) catch _ { continue }
+    if ending.pages > fold.pages or (job.has_equal_sections and ending != fold) { continue }
+    last = lay_out(job, paper, ending) catch _ { continue }
     other = quote_for(paper, main, last) else continue
     proof folds_decide_the_figures(other)
-    if rank(other) < rank(best) { best = other }
+    if best is some(quote) and rank(quote) <= rank(other) { continue }
+    best = other
   }
 
-  :offered(best)
+  if best is some(quote) { return :offered(quote) }
+  :unbindable(if job.binding == :stapled { :too_thick_to_staple } else { :too_thick_to_sew })
 }
 
-// The quote is for this job and paper, and the workshop can make all of its pieces. A last
-// piece that differs is smaller, and comes after at least one of the others.
+// There's some way to make and bind the book with this as its main fold.
+pub spec fn is_usable(job: Job, paper: Paper, fold: Fold) -> Bool {
+  adds_up(job, fold) and any last in Fold.all { is_a_way(job, paper, fold, last) }
+}
+
+spec fn adds_up(job: Job, fold: Fold) -> Bool {
+  if job.binding.sewn_in is some(size) { size % fold.pages == 0 } else { true }
+}
+
+spec fn is_a_way(job: Job, paper: Paper, main: Fold, last: Fold) -> Bool {
+  may_pair(job, paper, main, last) and makes_a_book(job, paper, main, last)
+}
+
+// The refusal is true, and none that comes before it applies.
+spec fn is_binding_reason(refusal: BindingRefusal, job: Job, paper: Paper, fold: Fold) -> Bool {
+  is_always_too_thick = adds_up(job, fold)
+    and every last in Fold.all { not is_a_way(job, paper, fold, last) }
+  is_workable(job, paper, fold) and match refusal {
+    :does_not_add_up => not adds_up(job, fold)
+    :too_thick_to_sew => is_always_too_thick and job.binding.sewn_in is not none
+    :too_thick_to_staple => is_always_too_thick and job.binding == :stapled
+  }
+}
+
+// The quote is for this job and paper, and its folds are allowed.
 pub spec fn is_for(quote: Quote, job: Job, paper: Paper) -> Bool {
-  (main, last) = (quote.pieces.main, quote.pieces.last)
-  may_shrink = not job.has_equal_sections and job.pages > main.pages
   quote.job == job
     and quote.paper == paper
-    and is_workable(job, paper, main)
+    and may_pair(job, paper, quote.pieces.main, quote.pieces.last)
+}
+
+// The workshop can make both kinds of piece. A last piece that differs is smaller, and comes after
+// at least one of the others.
+spec fn may_pair(job: Job, paper: Paper, main: Fold, last: Fold) -> Bool {
+  may_shrink = not job.has_equal_sections and job.pages > main.pages
+  is_workable(job, paper, main)
     and is_workable(job, paper, last)
     and (last == main or (may_shrink and last.pages < main.pages))
 }
@@ -66,7 +97,7 @@ pub spec fn is_for(quote: Quote, job: Job, paper: Paper) -> Bool {
 // This is none only if no fold works on the paper.
 pub fn recommend(job: Job, paper: Paper) -> Quote? {
   claim never panics
-  claim (result is none) == every fold in Fold.all { not is_workable(job, paper, fold) }
+  claim (result is none) == every fold in Fold.all { not is_usable(job, paper, fold) }
   claim if result is some(quote) { is_for(quote, job, paper) }
   claim if result is some(quote) { is_best_buy(quote) }
   claim if result is some(quote) { quote.packs <= fewest_packs(job, paper) }
@@ -137,7 +168,7 @@ spec fn is_no_worse(quote: Quote, rival: Quote) -> Bool {
 // However a book is folded, it takes a spread for every four pages. Here every sheet is filled with
 // them, so no mix of folds, on a sheet or in the book, could do with fewer packs.
 spec fn fewest_packs(job: Job, paper: Paper) -> Int {
-  spreads = job.pages.ceil_div(4) * job.copies_to_print()
+  spreads = job.pages_to_hold().ceil_div(4) * job.copies_to_print()
   spreads.ceil_div(spreads_on(paper, job)).ceil_div(paper.pack_size)
 }
 
@@ -162,7 +193,7 @@ proof fn folios_fill_their_sheets(quote: Quote) {
   prove columns == (sheet.width - 2 * job.sheet_margin) / piece.width
   prove rows == (sheet.height - 2 * job.sheet_margin) / piece.height
   prove quote.main.layout.pieces_per_sheet() == spreads_on(quote.paper, quote.job)
-  prove quote.main.per_book == quote.job.pages.ceil_div(4)
+  prove quote.main.per_book == quote.job.pages_to_hold().ceil_div(4)
   prove quote.sheets == quote.main.pieces.ceil_div(quote.main.layout.pieces_per_sheet())
   prove quote.packs == quote.sheets.ceil_div(quote.paper.pack_size)
 }

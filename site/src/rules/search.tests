@@ -1,3 +1,4 @@
+import ./binding { Binding }
 import ./catalog { Stock }
 import ./model { Way, way_of }
 import ./samples { sample_paper }
@@ -123,4 +124,41 @@ test "equal sections fill out a sewn book's only section, but not a stapled book
   expect way_with(Job { ..job, binding: :stapled }, sample_paper(), :quarto)?.sections == [8]
   expect way_with(Job { ..job, has_equal_sections: false }, sample_paper(), :quarto)?.sections
     == [8]
+}
+
+test "a section that's shown at its limit can be bound, and one that rounds above it can't" {
+  // Ten leaves come to 3.04 or 3.05 mm, and to 5.04 or 5.05.
+  (binding, caliper, refusal) = each(
+    (Binding.sewn_20, 304, BindingRefusal.too_thick_to_sew),
+    (Binding.stapled, 504, BindingRefusal.too_thick_to_staple),
+  )
+  job = Job { pages: 17, binding }
+  expect try_fold(job, Paper { ..sample_paper(), caliper }, :folio) is :offered(_)
+  expect try_fold(job, Paper { ..sample_paper(), caliper: caliper + 1 }, :folio)
+    == :unbindable(refusal)
+}
+
+test "a short sewn book is measured by the section that it has" {
+  (job, alpaca) = (Job { pages: 20, binding: :sewn_32 }, Stock.alpaca.paper)
+  expect sizes(try_fold(job, alpaca, :folio)) == [4, 4, 4, 4, 4]
+  expect try_fold(Job { ..job, has_equal_sections: true }, alpaca, :folio)
+    is :unbindable(:too_thick_to_sew)
+}
+
+test "a fold whose cheapest way is too thick is offered with a dearer one" {
+  // Six pieces of 16 share three sheets, but come to 5.3 mm. A piece of 4 needs a fourth sheet.
+  job = Job { pages: 84, copies: 1, spoilage: 0 }
+  paper = Paper { ..sample_paper(pack_size: 1), caliper: 110 }
+  (folded, stapled) =
+    (way_with(job, paper, :octavo), way_with(Job { ..job, binding: :stapled }, paper, :octavo))
+  expect folded?.blank_pages == 12 and folded?.packs == 3
+  expect stapled?.sections == [84] and stapled?.packs == 4
+}
+
+test "a book that's short enough to staple is as the model finds, in every binding" {
+  (binding, has_equal_sections) = (each(Binding.all), each(false, true))
+  for pages in 1..=170 by 3 {
+    job = Job { pages, copies: 50, binding, has_equal_sections }
+    for stock in Stock.all { expect_as_modeled(job, stock.paper) }
+  }
 }

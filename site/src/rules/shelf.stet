@@ -1,7 +1,7 @@
 // The catalog as the books that it would make, and how they are narrowed down and put in order.
 import ./catalog { Stock }
 import ./job { Job }
-import ./layout { Fold, is_workable }
+import ./layout { Fold }
 import ./measures
 import ./paper { Shade }
 import ./quote { Quote }
@@ -30,7 +30,7 @@ pub fn book_on(stock: Stock, job: Job, chosen: Fold?) -> Book? {
 // A book is the best that its chosen fold allows, and is the best buy unless it's marked as chosen.
 spec fn follows_choice(book: Book, chosen: Fold?) -> Bool {
   quote = book.quote
-  is_as_chosen = if chosen is some(fold) and is_workable(quote.job, quote.paper, fold) {
+  is_as_chosen = if chosen is some(fold) and search.is_usable(quote.job, quote.paper, fold) {
     quote.pieces.main == fold and search.is_best_for_its_fold(quote)
   } else {
     not book.has_chosen_fold
@@ -48,7 +48,7 @@ pub fn books_for(job: Job, folds: Map<Stock, Fold>) -> List<Book> {
   // No paper that could make the book is missing.
   claim every stock in Stock.all {
     every fold in Fold.all {
-      if is_workable(job, stock.paper, fold) {
+      if search.is_usable(job, stock.paper, fold) {
         any book in result { book.stock == stock }
       }
     }

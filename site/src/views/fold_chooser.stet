@@ -2,7 +2,7 @@
 import messages
 import ../rules/layout { Fold, Refusal }
 import ../rules/quote { Quote }
-import ../rules/search
+import ../rules/search { BindingRefusal }
 import ./words
 
 table Say             | text: Literal? {
@@ -17,6 +17,8 @@ table Say             | text: Literal? {
   too_large_for_press | `Too large for your press`
   too_heavy           | `Too many folds for a paper this heavy`
   does_not_add_up     | `Doesn't add up to a section`
+  too_thick_to_sew    | `Too thick to sew`
+  too_thick_to_staple | `Too thick to staple`
 }
 
 Say is translated
@@ -46,7 +48,7 @@ pub view FoldChooser(current: Quote, has_choice: Bool, on.choose: Fold, on.follo
               </small>
             }
             :refused(refusal) => <small>{say(explain(refusal))}</small>
-            :unbindable(:does_not_add_up) => <small>{say(:does_not_add_up)}</small>
+            :unbindable(refusal) => <small>{say(explain_binding(refusal))}</small>
           }
           if recommended == fold { <span class="best">{say(:recommended)}</span> }
         </button>
@@ -63,4 +65,10 @@ table explain(refusal: Refusal) -> Say {
   :against_grain       => :against_grain
   :too_large_for_press => :too_large_for_press
   :too_heavy           => :too_heavy
+}
+
+table explain_binding(refusal: BindingRefusal) -> Say {
+  :does_not_add_up     => :does_not_add_up
+  :too_thick_to_sew    => :too_thick_to_sew
+  :too_thick_to_staple => :too_thick_to_staple
 }
