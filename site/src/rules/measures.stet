@@ -2,6 +2,7 @@
 import ./job { Copies, Job }
 import ./layout { Layout }
 import ./quote { Cut, Quote, can_make, the_paper_never_runs_out }
+import ./sections { largest_section }
 
 part proofs/measures
 
@@ -21,6 +22,17 @@ pub fn spine(quote: Quote) -> Int {
   claim is_nearest(result, bound_pages(quote) * quote.paper.caliper, 2 * 100)
 
   quote.paper.thickness(quote.pieces.leaves())
+}
+
+// How much narrower the middle pages of the largest section come out, in tenths of a millimeter.
+pub fn creep(quote: Quote) -> Int {
+  claim never panics
+
+  // It's a leaf for every four pages after the first four.
+  claim quote.sections().max() is some(pages)
+    and is_nearest(result, (pages - 4) * quote.paper.caliper, 4 * 100)
+
+  quote.paper.thickness(largest_section(quote.pieces, quote.job.binding) / 4 - 1)
 }
 
 // The area of one book's leaves, in square millimeters.

@@ -9,6 +9,13 @@ test "blank pages add to the spine and the weight" {
   expect (spine(padded), book_grams(padded)) == (48, 106)
 }
 
+test "the creep goes by the largest section that the book has" {
+  expect creep(sample_quote(Job { binding: :sewn_32 }, :octavo, :folio)) == 7
+  expect creep(sample_quote(Job { pages: 9, binding: :sewn_32 }, :folio, :folio)) == 2
+  expect creep(sample_quote(Job { pages: 4, binding: :stapled }, :folio, :folio)) == 0
+  expect creep(sample_quote(Job { binding: :stapled }, :octavo, :octavo)) == 23
+}
+
 test "waste is all the cut paper that isn't in a finished book" {
   // 858 sheets are 726.7 m², of which 300 books take 348.7 and 30 spoiled ones take 34.9.
   found = sample_quote(Job {}, :octavo, :folio)

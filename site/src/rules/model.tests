@@ -80,6 +80,25 @@ fn nested(pieces: [Int], binding: Binding) -> List<List<Int>> {
   done
 }
 
+// Leafs through the book, in to the middle of each section and out again, numbering its pages.
+pub fn pages_on_pieces(pieces: [Int], binding: Binding) -> List<List<List<Int>>> {
+  var book = List<List<List<Int>>>(), page = 0
+  for section in nested(pieces, binding) {
+    var numbered = section.map(_ => List<Int>())
+    inward = List.filled_by(section.size, depth => depth)
+    for depth in inward + inward.reversed() {
+      for _ in 0..section[depth] / 2 {
+        page += 1
+        numbered[depth].push(page)
+      }
+    }
+
+    book.push(numbered)
+  }
+
+  book
+}
+
 fn priced(job: Job, paper: Paper, pieces: [Int], sheets: Int) -> Way {
   sections = nested(pieces, job.binding).map(section => section.sum())
   packs = (sheets + paper.pack_size - 1) / paper.pack_size
