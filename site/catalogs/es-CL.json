@@ -67,6 +67,7 @@
   "site/src/views/fold_chooser.Say.does_not_add_up: Doesn't add up to a section": "No suma un cuadernillo exacto",
   "site/src/views/fold_chooser.Say.too_thick_to_sew: Too thick to sew": "Demasiado grueso para coser",
   "site/src/views/fold_chooser.Say.too_thick_to_staple: Too thick to staple": "Demasiado grueso para corchetear",
+  "site/src/views/fold_chooser.Say.pieces: {pages}-page pieces": "Piezas de {pages} páginas",
   "site/src/views/job_form.Say.book: The book": "El libro",
   "site/src/views/job_form.Say.width: Page width": "Ancho de página",
   "site/src/views/job_form.Say.height: Page height": "Alto de página",
@@ -80,6 +81,7 @@
   "site/src/views/job_form.Say.trim_hint: Each page is trimmed at its head, foot and fore edge, and each sheet on all four sides.": "Cada página se refila en la cabeza, el pie y el frente. Cada pliego se escuadra por sus cuatro lados.",
   "site/src/views/job_form.Say.press: Press": "Prensa",
   "site/src/views/job_form.Say.range: Use a whole number from {least} to {most}.": "Usa un número entero de {least} a {most}, sin puntos.",
+  "site/src/views/job_form.Say.binding: Binding": "Encuadernación",
   "site/src/views/ledger.Say.spine: Spine": "Lomo",
   "site/src/views/ledger.Say.sections: Sections": "Cuadernillos",
   "site/src/views/ledger.Say.blanks: Blank pages": "En blanco",
@@ -112,6 +114,10 @@
   "site/src/views/words.Say.short_grain: {size} cm, short grain": "{size} cm, fibra corta",
   "site/src/views/words.Say.qualities: {shade} · {grams} g/m² · {opacity}% opaque": "{shade} · {grams} g/m² · {opacity}% de opacidad",
   "site/src/views/words.Say.job: {copies, plural, one {# copy} other {# copies}} of {pages, plural, one {# page} other {# pages}}, {width} × {height} mm": "{copies, plural, one {# ejemplar} other {# ejemplares}} de {pages, plural, one {# página} other {# páginas}}, {width} × {height} mm",
+  "site/src/views/words.Say.as_folded: As folded": "Tal como se pliega",
+  "site/src/views/words.Say.sewn: Sewn in {pages}s": "Cosida en cuadernillos de {pages}",
+  "site/src/views/words.Say.stapled: Stapled": "Corcheteada",
+  "site/src/views/words.Say.nested: nested from {pieces}": "con piezas encartadas: {pieces}",
   "site/src/views/workings.Say.sections: The sections": "Los cuadernillos",
   "site/src/views/workings.Say.blanks: {sections, plural, one {# section holds} other {# sections hold}} {pages} pages, {blanks, plural, =0 {with none left blank} other {with # left blank at the end}}.": "{sections, plural, one {# cuadernillo lleva} other {# cuadernillos llevan}} {pages} páginas, {blanks, plural, =0 {ninguna en blanco} other {con # en blanco al final}}.",
   "site/src/views/workings.Say.waste: The waste: {percent}%": "La pérdida: {percent}%",
@@ -130,6 +136,7 @@
   "site/src/views/workings.Say.sheet_trim: Sheet trim: {length} mm on all four sides.": "Escuadre: {length} mm por los cuatro lados.",
   "site/src/views/workings.Say.press: Press: {press}.": "Prensa: {press}.",
   "site/src/views/workings.Say.slit: The folds stay closed, and must be slit by hand.": "Los dobleces quedan cerrados y hay que cortarlos a mano.",
+  "site/src/views/workings.Say.printed_pieces: Print {printed, number} of each piece: {copies, number} for the run and {spoiled, number} for spoilage.": "Imprime {printed, number} de cada pieza: {copies, number} para el tiraje y {spoiled, number} de merma.",
   "deps/extra/data_table/data_table.Say.table_search: Search": "Buscar",
   "deps/extra/data_table/data_table.Say.table_filter: Filter by {column}": "Filtrar por {column}",
   "deps/extra/data_table/data_table.Say.table_filter_in_use: Filter by {column} ({count, number})": "Filtrar por {column} ({count, number})",

@@ -42,7 +42,7 @@ pub view BookPicture(book: Book, thickest: Int) {
 // Each section is a band whose thickness follows its pages, with its fold toward the spine.
 view FootEdge(quote: Quote, thickest: Int) {
   <div class="foot-edge" style.height="{100 * measures.spine(quote) / thickest}%">
-    for position, pages in quote.pieces.sizes() key position {
+    for position, pages in quote.sections() key position {
       <div class="folded" style.flex-grow={pages}></div>
     }
   </div>

@@ -24,15 +24,13 @@ h3 { margin: 0; font-size: 1.3rem }
 p { margin: 0 }
 .qualities { margin-bottom: auto; font-size: 0.8rem }
 
-dl {
-  display: flex;
-  justify-content: space-between;
-  gap: 0.5rem;
-  margin: 0.7rem 0;
-  padding: 0.55rem 0;
-  border-block: 1px solid var(--border);
-}
+.figures { margin: 0.7rem 0; padding: 0.55rem 0; border-block: 1px solid var(--border) }
+.nested { font-size: 0.8rem; line-height: 1.2rem }
 
+/* A card with nothing nested leaves that line empty, so that its figures line up with the others'. */
+:global(ul):has(.nested) .figures:not(:has(.nested)) { padding-bottom: calc(0.55rem + 1.2rem) }
+
+dl { display: flex; justify-content: space-between; gap: 0.5rem; margin: 0 }
 dl div { display: grid; align-content: space-between }
 dt { color: var(--muted-foreground); font-size: 0.72rem; font-weight: 400 }
 dd { margin: 0; font-weight: 600; white-space: nowrap }

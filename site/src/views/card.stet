@@ -37,12 +37,15 @@ pub view Card(
         <small class="muted">{stock.merchant.title}</small>
       </header>
       <p class="qualities muted">{words.qualities(paper)}</p>
-      <dl>
-        <div><dt>{say(:sections)}</dt><dd>{words.makeup(quote.pieces)}</dd></div>
-        <div><dt>{say(:blanks)}</dt><dd>{quote.pieces.blank_pages}</dd></div>
-        <div><dt>{say(:sheets)}</dt><dd>{locale.number(quote.sheets)}</dd></div>
-        <div><dt>{say(:waste)}</dt><dd>"{measures.waste(quote)}%"</dd></div>
-      </dl>
+      <div class="figures">
+        <dl>
+          <div><dt>{say(:sections)}</dt><dd>{words.makeup(quote.sections())}</dd></div>
+          <div><dt>{say(:blanks)}</dt><dd>{quote.pieces.blank_pages}</dd></div>
+          <div><dt>{say(:sheets)}</dt><dd>{locale.number(quote.sheets)}</dd></div>
+          <div><dt>{say(:waste)}</dt><dd>"{measures.waste(quote)}%"</dd></div>
+        </dl>
+        if words.nested_from(quote) is some(pieces) { <p class="nested muted">{pieces}</p> }
+      </div>
       <footer>
         <p>
           <strong class="cost">{words.pesos(quote.cost())}</strong>

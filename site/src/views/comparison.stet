@@ -34,7 +34,7 @@ pub view Comparison(books: [Book], spine_scale: Int, on.open: Stock, on.toggle: 
           view below() {
             <BookPicture book={book} thickest={spine_scale}/>
             <SheetPicture quote={book.quote}/>
-            <div class="pages"><PageMap sections={book.quote.pieces}/></div>
+            <div class="pages"><PageMap quote={book.quote}/></div>
           }
         </Card>
       }

@@ -78,7 +78,7 @@ pub view Details(
             <span>{say(:heft(paper.caliper, measures.book_grams(quote)))}</span>
           </figcaption>
         </figure>
-        <SectionWorkings sections={quote.pieces}/>
+        <SectionWorkings quote={quote}/>
         <WasteWorkings quote={quote}/>
       </div>
       <div class="side">

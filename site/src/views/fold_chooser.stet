@@ -8,6 +8,7 @@ import ./words
 table Say             | text: Literal? {
   folds               | `Folds tried`
   fold(pages: Int)    | `{pages}-page sections`
+  pieces(pages: Int)  | `{pages}-page pieces`
   recommended         | `Best buy`
   follow              | `Follow the best buy`
   sheets(count: Int)  | `{count, plural, one {# sheet} other {# sheets}}`
@@ -26,6 +27,7 @@ Say is translated
 // A paper can have a choice that isn't its current fold, since the job may rule that out.
 pub view FoldChooser(current: Quote, has_choice: Bool, on.choose: Fold, on.follow) {
   recommended = search.recommend(current.job, current.paper)?.pieces.main
+  is_nested = current.job.binding != :as_folded
 
   // This takes the focus when the button that clears the choice goes.
   <div class="chooser" tabindex="-1">
@@ -39,7 +41,9 @@ pub view FoldChooser(current: Quote, has_choice: Bool, on.choose: Fold, on.follo
           aria-pressed={fold == current.pieces.main}
           on.click={on.choose(fold)}
         >
-          <strong>{say(:fold(fold.pages))}</strong>
+          <strong>
+            {say(if is_nested { :pieces(fold.pages) } else { :fold(fold.pages) })}
+          </strong>
           match outcome {
             :offered(quote) => {
               <span class="price">{words.pesos(quote.cost())}</span>

@@ -2,6 +2,7 @@
 // numbers are tied to a draft, so that any other entry stays in its field until it's corrected.
 import editing { Draft }
 import messages
+import ../rules/binding { Binding }
 import ../rules/job { Job, Press }
 import ./words
 
@@ -11,6 +12,7 @@ table Say                      | text: Literal? {
   height                       | `Page height`
   pages                        | `Pages`
   copies                       | `Copies`
+  binding                      | `Binding`
   equal_sections               | `Keep all sections equal`
   workshop                     | `The workshop`
   spoilage                     | `Spoilage`
@@ -88,6 +90,14 @@ pub view BookFields(edit entries: Draft<Job>, edit job: Job) {
         />
       </Field>
     </div>
+    <label>
+      {say(:binding)}
+      <select value={edit @job.binding}>
+        for choice in Binding.all {
+          <option value={choice.name}>{words.binding_name(choice)}</option>
+        }
+      </select>
+    </label>
     <label>
       <input type="checkbox" role="switch" checked={edit @job.has_equal_sections}/>
       {say(:equal_sections)}

@@ -46,7 +46,7 @@ fn row_for(book: Book) -> Row {
     title: book.stock.title,
     opacity: quote.paper.opacity,
     spine: measures.spine(quote),
-    sections: quote.pieces.count(),
+    sections: quote.sections().size,
     blanks: quote.pieces.blank_pages,
     sheets: quote.sheets,
     waste: measures.waste(quote),

@@ -1,9 +1,10 @@
 // Names and figures that several views show, in the reader's language.
 import locale
 import messages
+import ../rules/binding { Binding }
 import ../rules/job { Job, Press }
 import ../rules/paper { Paper, Shade, Sheet }
-import ../rules/pieces { Pieces }
+import ../rules/quote { Quote }
 
 table Say                 | text: Literal? {
   white                   | `White`
@@ -15,6 +16,10 @@ table Say                 | text: Literal? {
   half_sheet              | `Small offset`
   digital                 | `Digital`
   risograph               | `Risograph`
+  as_folded               | `As folded`
+  sewn(pages: Int)        | `Sewn in {pages}s`
+  stapled                 | `Stapled`
+  nested(pieces: Text)    | `nested from {pieces}`
   long_grain(size: Text)  | `{size} cm, long grain`
   short_grain(size: Text) | `{size} cm, short grain`
   qualities(shade: Text, grams: Int, opacity: Int) | `{shade} · {grams} g/m² · {opacity}% opaque`
@@ -58,10 +63,23 @@ pub fn press_name(press: Press) -> Text {
   "{kind}, {press.short_side} × {press.long_side} mm"
 }
 
+pub fn binding_name(binding: Binding) -> Text {
+  if binding.sewn_in is some(pages) { return say(:sewn(pages)) }
+  say(if binding == :stapled { :stapled } else { :as_folded })
+}
+
 pub fn job_summary(job: Job) -> Text { say(:job(job.copies, job.pages, job.width, job.height)) }
 
-// A binder's shorthand, as in "5 × 16 + 4" for five sections of 16 pages and one of 4.
-pub fn makeup(sections: Pieces) -> Text {
-  if sections.last == sections.main { return "{sections.count()} × {sections.main.pages}" }
-  "{sections.main_count} × {sections.main.pages} + {sections.last.pages}"
+// A binder's shorthand, as in "5 × 16 + 4" for five sections or pieces of 16 pages and one of 4.
+pub fn makeup(sizes: [Int]) -> Text {
+  require sizes.size > 0
+
+  (main, last) = (sizes[0], sizes[sizes.size - 1])
+  if last == main { "{sizes.size} × {main}" } else { "{sizes.size - 1} × {main} + {last}" }
+}
+
+// This is none if each piece is a section by itself.
+pub fn nested_from(quote: Quote) -> Text? {
+  pieces = quote.pieces.sizes()
+  if pieces == quote.sections() { none } else { say(:nested(makeup(pieces))) }
 }

@@ -2,7 +2,6 @@
 import messages
 import ../rules/measures
 import ../rules/quote { Cut, Quote }
-import ../rules/pieces { Pieces }
 import ./diagram { Diagram, Legend }
 import ./words
 
@@ -11,6 +10,7 @@ table Say                                    | text: Literal? {
   blanks(sections: Int, pages: Int, blanks: Int) | `{sections, plural, one {# section holds} other {# sections hold}} {pages} pages, {blanks, plural, =0 {with none left blank} other {with # left blank at the end}}.`
   cutting                                    | `The cutting`
   printed(printed: Int, copies: Int, spoiled: Int) | `Print {printed, number} of each section: {copies, number} for the run and {spoiled, number} for spoilage.`
+  printed_pieces(printed: Int, copies: Int, spoiled: Int) | `Print {printed, number} of each piece: {copies, number} for the run and {spoiled, number} for spoilage.`
   page_trim(length: Int)                     | `Page trim: {length} mm at the head, foot and fore edge.`
   sheet_trim(length: Int)                    | `Sheet trim: {length} mm on all four sides.`
   press(press: Text)                         | `Press: {press}.`
@@ -32,21 +32,25 @@ Say is translated
 // Above this, the packs are too many to draw one by one.
 const most_packs_drawn = 60
 
-pub view SectionWorkings(sections: Pieces) {
+pub view SectionWorkings(quote: Quote) {
+  (sections, pieces) = (quote.sections(), quote.pieces)
+
   <section>
     <h3 class="eyebrow">{say(:sections)}</h3>
-    <p>{say(:blanks(sections.count(), 2 * sections.leaves(), sections.blank_pages))}</p>
-    <PageMap sections={sections}/>
+    <p>{say(:blanks(sections.size, 2 * pieces.leaves(), pieces.blank_pages))}</p>
+    <PageMap quote={quote}/>
   </section>
 }
 
 // Every page of the book, in its section.
-pub view PageMap(sections: Pieces) {
+pub view PageMap(quote: Quote) {
+  sections = quote.sections()
+
   <div class="page-map" aria-hidden="true">
-    for position, size in sections.sizes() key position {
+    for position, size in sections key position {
       <div class="gathering">
         for page in 1..=size {
-          <i class.blank={position * sections.main.pages + page > sections.pages}></i>
+          <i class.blank={position * sections[0] + page > quote.job.pages}></i>
         }
       </div>
     }
@@ -58,7 +62,11 @@ pub view CutWorkings(quote: Quote) {
 
   <section>
     <h3 class="eyebrow">{say(:cutting)}</h3>
-    <p>{say(:printed(printed, copies, printed - copies))}</p>
+    if quote.job.binding == :as_folded {
+      <p>{say(:printed(printed, copies, printed - copies))}</p>
+    } else {
+      <p>{say(:printed_pieces(printed, copies, printed - copies))}</p>
+    }
     <Setup quote={quote}/>
     <div class="cuts">
       for cut in quote.cuts() key cut.layout.fold { <CutFigure cut={cut}/> }

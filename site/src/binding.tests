@@ -1,0 +1,117 @@
+import test_tabs { BrowserTab, css, open_tab }
+
+with test_tabs
+
+fn open_bound(binding: Str) -> BrowserTab {
+  tab = open_tab("/")
+  tab.type("Binding", binding)
+  tab
+}
+
+// Its mark if it has one, its sections, blank pages and sheets, any nesting, and its packs.
+fn card(tab: BrowserTab, stock: Str) -> List<Text> {
+  tab.texts(css("[data-stock={stock}] :is(.chosen, dl > :not(:last-child) dd, .nested, .packs)"))
+}
+
+test "a sewn book's sections are those that are sewn, in every view and drawing" {
+  tab = open_bound("Sewn in 16s")
+  figures: List<Text> = ["5 × 16 + 4", "2", "693", "nested from 21 × 4", "3 packs of 250"]
+  expect card(tab, "ahuesado") == figures
+  expect tab.texts(css("[data-stock=ahuesado] .cost")) == ["CLP 115,500"]
+  expect tab.count(css("[data-stock=ahuesado] .folded")) == 6
+
+  tab.click("Compare Ahuesado")
+  tab.click("Compare (1)")
+  expect card(tab, "ahuesado") == figures
+  expect (tab.count(css(".gathering")), tab.count(css(".gathering:first-child i"))) == (6, 16)
+  expect (tab.count(css(".blank")), tab.count(css(".gathering:last-child .blank"))) == (2, 2)
+
+  tab.click("Table")
+  expect tab.texts(css("tbody tr", showing: "Ahuesado"))
+    == ["Ahuesado 90% 4.5 mm 6 2 693 41% 3 CLP 115,500"]
+  tab.click("Ahuesado")
+  expect tab.is_visible("6 sections hold 84 pages, with 2 left blank at the end.")
+}
+
+test "wording that means a piece says so, unless the book is as folded" {
+  (binding, word) = each(("As folded", "section"), ("Sewn in 16s", "piece"), ("Stapled", "piece"))
+  tab = open_bound(binding)
+  tab.click("Ahuesado")
+  expect tab.texts(css("[data-pages='4'] strong")) == ["4-page {word}s"]
+  expect tab.is_visible("Print 330 of each {word}: 300 for the run and 30 for spoilage.")
+}
+
+test "a fold that can't be bound says why, unless an earlier refusal applies" {
+  (binding, paper, pages, reason) = each(
+    ("Sewn in 16s", "Ahuesado", 12, "Doesn't add up to a section"),
+    ("Sewn in 16s", "Ahuesado", 24, "Doesn't add up to a section"),
+    ("Sewn in 16s", "Ahuesado", 32, "Doesn't add up to a section"),
+    ("Sewn in 32s", "Alerce", 32, "Too many folds for a paper this heavy"),
+    ("Sewn in 16s", "Alerce", 32, "Too many folds for a paper this heavy"),
+    ("Stapled", "Alameda", 32, "Too thick to staple"),
+  )
+  tab = open_bound(binding)
+  tab.click(paper)
+  expect tab.texts(css("[data-pages='{pages}']:disabled small")) == [reason]
+}
+
+test "a fold whose blank pages make its section too thick can't be sewn" {
+  // On Miel de Ulmo, 28 pages are 2.8 mm and 32 are 3.2. A piece of 12 doesn't fit this press.
+  tab = open_tab("/?plan=135.240.28.300.10.5.10-half_sheet-mixed---sewn_32-v2")
+  tab.click("Miel de Ulmo")
+  expect tab.texts(css("[data-pages='16']:disabled small")) == ["Too thick to sew"]
+}
+
+test "equal sewn sections are filled out, even with wholly blank pieces" {
+  tab = open_bound("Sewn in 16s")
+  tab.click("Keep all sections equal")
+  expect card(tab, "ahuesado") == ["6 × 16", "14", "990", "4 packs of 250"]
+  expect tab.texts(css("[data-stock=ahuesado] .spine")) == ["5.2 mm"]
+
+  tab.click("Ahuesado")
+  tab.click(css("[data-pages='4']"))
+  tab.click("Close")
+  expect card(tab, "ahuesado")
+    == ["Your fold", "6 × 16", "14", "792", "nested from 24 × 4", "4 packs of 250"]
+  expect tab.texts(css("[data-stock=ahuesado] .spine")) == ["5.2 mm"]
+}
+
+test "the best buy is the best of the ways that are thin enough to staple" {
+  tab = open_tab("/")
+  spine = css("[data-stock=alameda] .spine")
+  expect card(tab, "alameda")[0] == "2 × 32 + 24" and tab.texts(spine) == ["5.1 mm"]
+  tab.type("Binding", "Stapled")
+  expect card(tab, "alameda") == ["1 × 84", "2", "867", "nested from 5 × 16 + 4", "4 packs of 250"]
+  expect tab.texts(spine) == ["4.9 mm"]
+}
+
+test "a pressed fold outlasts a change of binding, and gives way while it's refused" {
+  tab = open_tab("/")
+  tab.type("Copies", "400")
+  tab.click("Bond Puerto")
+  tab.click(css("[data-pages='32']"))
+  tab.click("Close")
+
+  tab.type("Binding", "Sewn in 16s")
+  expect card(tab, "bond_puerto")
+    == ["5 × 16 + 4", "2", "924", "nested from 21 × 4", "2 packs of 500"]
+  tab.click("Bond Puerto")
+  expect tab.is_enabled("Follow the best buy")
+  tab.click("Close")
+
+  tab.type("Binding", "Stapled")
+  expect card(tab, "bond_puerto")
+    == ["Your fold", "1 × 88", "6", "1,320", "nested from 2 × 32 + 24", "3 packs of 500"]
+}
+
+test "the note about slitting goes by the pieces, and not the sections" {
+  tab = open_bound("Sewn in 16s")
+  tab.type("Page trim", "0")
+  expect card(tab, "alerce")[0] == "5 × 16 + 4" and card(tab, "alpaca")[0] == "5 × 16 + 4"
+  expect card(tab, "alpaca")[3] == "nested from 21 × 4"
+  for (paper, is_closed) in [("Alerce", true), ("Alpaca", false)] {
+    tab.click(paper)
+    expect tab.is_visible("The folds stay closed, and must be slit by hand.") == is_closed
+    tab.click("Close")
+  }
+}
