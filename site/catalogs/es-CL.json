@@ -101,6 +101,9 @@
   "site/src/views/results.Say.none_match: No paper passes all of your filters.": "Ningún papel cumple todos tus filtros.",
   "site/src/views/results.Say.show_all: Show every paper": "Mostrar todos los papeles",
   "site/src/views/results.Say.unusable: No fold of this page fits with the grain on {papers}.": "Ningún plegado de esta página cabe a favor de la fibra en {papers}.",
+  "site/src/views/results.Say.none_bind: No paper can make this book with this binding. Try another binding.": "Ningún papel sirve para este libro con esta encuadernación. Prueba con otra encuadernación.",
+  "site/src/views/results.Say.too_thick_to_sew: Too thick to sew: {papers}.": "Queda demasiado grueso para coser en {papers}.",
+  "site/src/views/results.Say.too_thick_to_staple: Too thick to staple: {papers}.": "Queda demasiado grueso para corchetear en {papers}.",
   "site/src/views/words.Say.white: White": "Blanco",
   "site/src/views/words.Say.natural: Natural": "Natural",
   "site/src/views/words.Say.ivory: Ivory": "Marfil",

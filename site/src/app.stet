@@ -94,6 +94,7 @@ view Page() {
         }
       </hgroup>
       <Results
+        job={@plan.job}
         books={@books}
         filter={edit @filter}
         shortlist={@plan.shortlist}

@@ -115,3 +115,35 @@ test "the note about slitting goes by the pieces, and not the sections" {
     tab.click("Close")
   }
 }
+
+test "the catalog names the papers that are too thick to sew" {
+  tab = open_bound("Sewn in 32s")
+  expect tab.texts(css(".count, .unusable"))
+    == ["18 of 21 papers", "Too thick to sew: Miel de Ulmo, Trapo, and Alpaca."]
+}
+
+test "it names them apart from a paper that doesn't fit, even one that's thick too" {
+  tab = open_bound("Sewn in 32s")
+  tab.type("Page width", "240")
+  expect tab.texts(css(".unusable")) == [
+    "No fold of this page fits with the grain on Trapo.",
+    "Too thick to sew: Miel de Ulmo and Alpaca.",
+  ]
+}
+
+test "fewer papers can be stapled as the book grows, until another binding is suggested" {
+  tab = open_bound("Stapled")
+  expect tab.count(css(".paper-card")) == 9
+  expect tab.texts(css("[data-stock=papaya] .spine")) == ["5.0 mm"]
+  tab.type("Pages", "160")
+  expect tab.texts(css("h3")) == ["Volantín"]
+  tab.type("Pages", "161")
+  expect tab.texts(css(".count, .empty"))
+    == ["0 of 21 papers", "No paper can make this book with this binding. Try another binding."]
+  expect tab.count(css(".unusable")) == 1
+}
+
+test "another binding isn't suggested when no paper fits anyway" {
+  tab = open_tab("/?plan=230.440.161.300.10.5.10-risograph-mixed---stapled-v2")
+  expect tab.has_text(css(".empty"), "Try a smaller page") and tab.count(css(".unusable")) == 0
+}

@@ -132,8 +132,8 @@ pub fn Layout.pieces_per_sheet(self) -> Int {
   @columns * @rows
 }
 
-// The page gives one reason for all the papers that it leaves out while it offers others: that no
-// fold fits with the grain. The press or the weight is never what rules such a paper out.
+// While some paper can be folded, the page gives one reason for all those that can't: that no fold
+// fits with the grain. The press or the weight is never what rules such a paper out.
 pub proof fn a_paper_is_left_out_only_for_its_sheet(job: Job, left_out: Paper, offered: Paper) {
   require every fold: Fold { not is_workable(job, left_out, fold) }
   require any fold: Fold { is_workable(job, offered, fold) }

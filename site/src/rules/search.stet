@@ -133,6 +133,16 @@ pub fn recommend(job: Job, paper: Paper) -> Quote? {
   best
 }
 
+// Folios fit wherever another fold does, add up to any section, and make the thinnest book. So
+// they tell whether a paper is left out for its thickness.
+pub fn is_left_out_as_too_thick(job: Job, paper: Paper) -> Bool {
+  claim never panics
+  claim result
+    == (recommend(job, paper) is none and any fold in Fold.all { is_workable(job, paper, fold) })
+
+  try_fold(job, paper, :folio) is :unbindable(:too_thick_to_sew | :too_thick_to_staple)
+}
+
 spec fn is_no_dearer(best: Quote?, outcome: Outcome) -> Bool {
   match outcome {
     :offered(other) => best is some(quote) and quote.packs <= other.packs

@@ -2,7 +2,10 @@
 import locale
 import messages
 import widgets/tabs
+import ../rules/binding { Binding }
 import ../rules/catalog { Stock }
+import ../rules/job { Job }
+import ../rules/search
 import ../rules/shelf { Book, Filter, Order }
 import ./book_picture { BookPicture }
 import ./card { Card }
@@ -11,17 +14,20 @@ import ./diagram { Legend, SheetPicture }
 import ./filters { OrderSelect }
 import ./ledger { Ledger }
 
-table Say                       | text: Literal? {
-  views                         | `Views`
-  books                         | `Books`
-  diagrams                      | `Cutting`
-  ledger                        | `Table`
-  comparison(count: Int)        | `Compare ({count})`
-  count(shown: Int, total: Int) | `{shown} of {total} papers`
-  none_fit                      | `No paper can make this book with the grain along its spine. Try a smaller page, less trim or a larger press.`
-  none_match                    | `No paper passes all of your filters.`
-  show_all                      | `Show every paper`
-  unusable(papers: Text)        | `No fold of this page fits with the grain on {papers}.`
+table Say                           | text: Literal? {
+  views                             | `Views`
+  books                             | `Books`
+  diagrams                          | `Cutting`
+  ledger                            | `Table`
+  comparison(count: Int)            | `Compare ({count})`
+  count(shown: Int, total: Int)     | `{shown} of {total} papers`
+  none_fit                          | `No paper can make this book with the grain along its spine. Try a smaller page, less trim or a larger press.`
+  none_bind                         | `No paper can make this book with this binding. Try another binding.`
+  none_match                        | `No paper passes all of your filters.`
+  show_all                          | `Show every paper`
+  unusable(papers: Text)            | `No fold of this page fits with the grain on {papers}.`
+  too_thick_to_sew(papers: Text)    | `Too thick to sew: {papers}.`
+  too_thick_to_staple(papers: Text) | `Too thick to staple: {papers}.`
 }
 
 Say is translated
@@ -38,6 +44,7 @@ fn tab_name(tab: Tab, compared: Int) -> Text {
 }
 
 pub view Results(
+  job: Job,
   books: [Book],
   shortlist: [Stock],
   edit filter: Filter,
@@ -49,6 +56,7 @@ pub view Results(
   live shown = shelf.browse(books, @filter, @order)
   live compared = shelf.browse(books, Filter {}, @order).filter(book => shortlist.has(book.stock))
   live spine_scale = shelf.spine_scale(books)
+  live too_thick = Stock.all.filter(stock => search.is_left_out_as_too_thick(job, stock.paper))
 
   <div class="toolbar">
     <tabs.Tabs
@@ -67,10 +75,14 @@ pub view Results(
       if @tab != :ledger { <OrderSelect order={edit @order}/> }
     </div>
   </div>
-  <Unusable books={books}/>
+  <Unusable books={books} too_thick={@too_thick} binding={job.binding}/>
   <tabs.Panel id="views" class="panel">
     if books.is_empty() {
-      <div class="empty"><p>{say(:none_fit)}</p></div>
+      <div class="empty">
+        <p>
+          {say(if @too_thick.is_empty() { :none_fit } else { :none_bind })}
+        </p>
+      </div>
     } else if @tab == :comparison {
       <Comparison
         books={@compared}
@@ -108,12 +120,22 @@ pub view Results(
   </tabs.Panel>
 }
 
-view Unusable(books: [Book]) {
-  left_out = Stock.all.filter(stock => not books.any(book => book.stock == stock))
+view Unusable(books: [Book], too_thick: [Stock], binding: Binding) {
+  unfit = Stock.all.filter(
+    stock => not too_thick.has(stock) and not books.any(book => book.stock == stock)
+  )
 
-  if books.is_empty() or left_out.is_empty() { return }
-
-  <p class="unusable alert">
-    {say(:unusable(locale.list(left_out.map(stock => Text(stock.title)))))}
-  </p>
+  if 0 < unfit.size < Stock.all.size {
+    <p class="unusable alert">{say(:unusable(titles(unfit)))}</p>
+  }
+  if not too_thick.is_empty() {
+    papers = titles(too_thick)
+    <p class="unusable alert">
+      {say(
+        if binding == :stapled { :too_thick_to_staple(papers) } else { :too_thick_to_sew(papers) }
+      )}
+    </p>
+  }
 }
+
+fn titles(stocks: [Stock]) -> Text { locale.list(stocks.map(stock => Text(stock.title))) }
