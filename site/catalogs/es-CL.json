@@ -120,7 +120,7 @@
   "site/src/views/words.Say.as_folded: As folded": "Tal como se pliega",
   "site/src/views/words.Say.sewn: Sewn in {pages}s": "Cosida en cuadernillos de {pages}",
   "site/src/views/words.Say.stapled: Stapled": "Corcheteada",
-  "site/src/views/words.Say.nested: nested from {pieces}": "con piezas encartadas: {pieces}",
+  "site/src/views/words.Say.nested: nested from {pieces}": "encartando {pieces}",
   "site/src/views/workings.Say.sections: The sections": "Los cuadernillos",
   "site/src/views/workings.Say.blanks: {sections, plural, one {# section holds} other {# sections hold}} {pages} pages, {blanks, plural, =0 {with none left blank} other {with # left blank at the end}}.": "{sections, plural, one {# cuadernillo lleva} other {# cuadernillos llevan}} {pages} páginas, {blanks, plural, =0 {ninguna en blanco} other {con # en blanco al final}}.",
   "site/src/views/workings.Say.waste: The waste: {percent}%": "La pérdida: {percent}%",
@@ -140,6 +140,13 @@
   "site/src/views/workings.Say.press: Press: {press}.": "Prensa: {press}.",
   "site/src/views/workings.Say.slit: The folds stay closed, and must be slit by hand.": "Los dobleces quedan cerrados y hay que cortarlos a mano.",
   "site/src/views/workings.Say.printed_pieces: Print {printed, number} of each piece: {copies, number} for the run and {spoiled, number} for spoilage.": "Imprime {printed, number} de cada pieza: {copies, number} para el tiraje y {spoiled, number} de merma.",
+  "site/src/views/workings.Say.binding: Binding: {binding}.": "Encuadernación: {binding}.",
+  "site/src/views/workings.Say.makeup: Sections: {sections}.": "Cuadernillos: {sections}.",
+  "site/src/views/workings.Say.creep: Creep: {length}. The middle pages come out that much narrower.": "Desplazamiento: {length}. Es el ancho que pierden las páginas centrales.",
+  "site/src/views/piece_pages.Say.title: The pages on each piece": "Las páginas de cada pieza",
+  "site/src/views/piece_pages.Say.order: From the outside in. Blank pages are numbered too.": "De afuera hacia adentro. Las páginas en blanco también se numeran.",
+  "site/src/views/piece_pages.Say.section: Section {number}": "Cuadernillo {number}",
+  "site/src/views/piece_pages.Say.pair: {before} with {after}": "{before} con {after}",
   "deps/extra/data_table/data_table.Say.table_search: Search": "Buscar",
   "deps/extra/data_table/data_table.Say.table_filter: Filter by {column}": "Filtrar por {column}",
   "deps/extra/data_table/data_table.Say.table_filter_in_use: Filter by {column} ({count, number})": "Filtrar por {column} ({count, number})",

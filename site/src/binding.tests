@@ -102,6 +102,8 @@ test "a pressed fold outlasts a change of binding, and gives way while it's refu
   tab.type("Binding", "Stapled")
   expect card(tab, "bond_puerto")
     == ["Your fold", "1 × 88", "6", "1,320", "nested from 2 × 32 + 24", "3 packs of 500"]
+  tab.click("Bond Puerto")
+  expect pieces_of(tab, 1) == ["1–12 with 77–88", "13–28 with 61–76", "29–60"]
 }
 
 test "the note about slitting goes by the pieces, and not the sections" {
@@ -146,4 +148,87 @@ test "fewer papers can be stapled as the book grows, until another binding is su
 test "another binding isn't suggested when no paper fits anyway" {
   tab = open_tab("/?plan=230.440.161.300.10.5.10-risograph-mixed---stapled-v2")
   expect tab.has_text(css(".empty"), "Try a smaller page") and tab.count(css(".unusable")) == 0
+}
+
+fn pieces_of(tab: BrowserTab, section: Int) -> List<Text> {
+  tab.texts(css(".bound-section:nth-of-type({section}) li"))
+}
+
+fn expect_workings(tab: BrowserTab, binding: Str, sections: Str, creep: Str) {
+  expect tab.texts(css(".binding li")) == [
+    "Binding: {binding}.",
+    "Sections: {sections}.",
+    "Creep: {creep}. The middle pages come out that much narrower.",
+  ]
+}
+
+test "the open paper gives the binding, the creep and the pages on each piece" {
+  tab = open_bound("Sewn in 16s")
+  tab.click("Ahuesado")
+  expect_workings(tab, "Sewn in 16s", "5 × 16 + 4, nested from 21 × 4", "0.3 mm")
+  expect tab.texts(css("dialog h4")) == List.filled_by(6, index => "Section {index + 1}")
+  expect pieces_of(tab, 1) == ["1–2 with 15–16", "3–4 with 13–14", "5–6 with 11–12", "7–10"]
+  expect pieces_of(tab, 6) == ["81–84"]
+
+  for step in ["Close", "Keep all sections equal", "Ahuesado"] { tab.click(step) }
+  expect_workings(tab, "Sewn in 16s", "6 × 16", "0.3 mm")
+  expect pieces_of(tab, 6) == ["81–96"]
+
+  tab.click("Close")
+  tab.type("Binding", "As folded")
+  tab.click("Ahuesado")
+  expect tab.count(css(".binding, .piece-pages, .nested")) == 0
+}
+
+test "a smaller piece is listed outside the last section, and a half in the creep goes up" {
+  tab = open_bound("Sewn in 32s")
+  expect card(tab, "alerce")
+    == ["2 × 32 + 20", "2", "867", "nested from 5 × 16 + 4", "7 packs of 125"]
+  tab.click("Alerce")
+  expect_workings(tab, "Sewn in 32s", "2 × 32 + 20, nested from 5 × 16 + 4", "1.1 mm")
+  expect pieces_of(tab, 1) == ["1–8 with 25–32", "9–24"]
+  expect pieces_of(tab, 3) == ["65–66 with 83–84", "67–82"]
+}
+
+test "a smaller piece wraps the whole of a stapled book" {
+  tab = open_bound("Stapled")
+  tab.click("Alameda")
+  expect_workings(tab, "Stapled", "1 × 84, nested from 5 × 16 + 4", "2.3 mm")
+  expect pieces_of(tab, 1) == [
+    "1–2 with 83–84", "3–10 with 75–82", "11–18 with 67–74", "19–26 with 59–66", "27–34 with 51–58",
+    "35–50",
+  ]
+}
+
+fn expect_chapbook(tab: BrowserTab) {
+  expect tab.value("Binding") == "stapled"
+  expect card(tab, "ahuesado") == ["1 × 48", "0", "165", "nested from 12 × 4", "1 pack of 250"]
+  expect tab.texts(css(".unusable, [data-stock=ahuesado] .spine"))
+    == ["Too thick to staple: Trapo and Alpaca.", "2.6 mm"]
+  tab.click("Ahuesado")
+  expect_workings(tab, "Stapled", "1 × 48, nested from 12 × 4", "1.2 mm")
+  pieces = pieces_of(tab, 1)
+  expect pieces.size == 12 and pieces[0] == "1–2 with 47–48" and pieces[11] == "23–26"
+}
+
+test "a stapled chapbook is the same after a reload, by its link and as the kept plan" {
+  tab = open_tab("/?plan=148.210.48.100.10.5.10-risograph-mixed---v1")
+  tab.type("Binding", "Stapled")
+  expect_chapbook(tab)
+  tab.reload()
+  expect_chapbook(tab)
+  expect_chapbook(open_tab(tab.address(), browser: "phone"))
+  expect_chapbook(open_tab("/"))
+}
+
+test "a bound book's order keeps its form" {
+  tab = open_bound("Sewn in 16s")
+  tab.click("Ahuesado")
+  tab.click("Copy the order")
+  expect tab.copied() == """
+    Papelera Cerro Arriba, Valparaíso
+    Ahuesado, 80 g/m², 77 × 110 cm, long grain
+    3 packs of 250 sheets: CLP\u{a0}115,500
+    For 300 copies of 82 pages, 135 × 205 mm
+    """
 }

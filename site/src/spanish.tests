@@ -83,3 +83,35 @@ test "each cut has its sheets and its pages in Spanish" {
   expect tab.texts(css("[data-stock=alerce] figcaption b"))
     == ["825 pliegos cortados para 16 páginas", "42 pliegos cortados para 4 páginas"]
 }
+
+test "a sewn book's sections, creep and pieces are given in Spanish" {
+  tab = open_tab("/")
+  tab.type("Binding", "Sewn in 32s")
+  tab.click("Español")
+  expect tab.texts(css(".unusable"))
+    == ["Queda demasiado grueso para coser en Miel de Ulmo, Trapo y Alpaca."]
+  tab.click("Alerce")
+  expect tab.texts(css("[data-pages='12'] > *, .binding li, .bound-section:last-child :is(h4, li)"))
+    == [
+      "Piezas de 12 páginas",
+      "No suma un cuadernillo exacto",
+      "Encuadernación: Cosida en cuadernillos de 32.",
+      "Cuadernillos: 2 × 32 + 20, encartando 5 × 16 + 4.",
+      "Desplazamiento: 1,1 mm. Es el ancho que pierden las páginas centrales.",
+      "Cuadernillo 3",
+      "65–66 con 83–84",
+      "67–82",
+    ]
+  expect tab.is_visible("Imprime 330 de cada pieza: 300 para el tiraje y 30 de merma.")
+}
+
+test "what's too thick to staple is said in Spanish" {
+  tab = open_tab("/?lang=es-CL")
+  tab.type("Encuadernación", "Corcheteada")
+  tab.click("Alameda")
+  expect tab.texts(css("[data-pages='32'] small")) == ["Demasiado grueso para corchetear"]
+  tab.click("Cerrar")
+  tab.type("Páginas", "161")
+  expect tab.has_text(css(".unusable"), "Queda demasiado grueso para corchetear en Bond Puerto,")
+  expect tab.has_text(css(".empty"), "Prueba con otra encuadernación.")
+}

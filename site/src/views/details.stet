@@ -10,6 +10,7 @@ import ./copy_button { CopyButton }
 import ./corrections { Corrections }
 import ./fold_chooser { FoldChooser }
 import ./fold_mark { FoldMark }
+import ./piece_pages { PiecePages }
 import ./words
 import ./workings { CutWorkings, PackWorkings, SectionWorkings, WasteWorkings }
 
@@ -86,6 +87,7 @@ pub view Details(
         <PackWorkings quote={quote}/>
       </div>
     </div>
+    if quote.job.binding != :as_folded { <PiecePages quote={quote}/> }
   </dialog.Dialog>
 }
 

@@ -15,8 +15,8 @@ p, figure { margin: 0 }
 .gathering i { width: 7px; height: 10px; background: var(--offcut) }
 .gathering .blank { border: 1px solid var(--primary-text); background: none }
 
-.setup { margin: 0; padding: 0; list-style: none }
-.setup li { margin: 0 }
+.setup, .binding { margin: 0; padding: 0; list-style: none }
+.setup li, .binding li { margin: 0 }
 
 .cuts { display: grid; grid-template-columns: repeat(auto-fit, minmax(13rem, 1fr)); gap: 1rem }
 .cloth { border-radius: var(--radius) }

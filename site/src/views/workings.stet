@@ -8,6 +8,9 @@ import ./words
 table Say                                    | text: Literal? {
   sections                                   | `The sections`
   blanks(sections: Int, pages: Int, blanks: Int) | `{sections, plural, one {# section holds} other {# sections hold}} {pages} pages, {blanks, plural, =0 {with none left blank} other {with # left blank at the end}}.`
+  binding(binding: Text)                     | `Binding: {binding}.`
+  makeup(sections: Text)                     | `Sections: {sections}.`
+  creep(length: Text)                        | `Creep: {length}. The middle pages come out that much narrower.`
   cutting                                    | `The cutting`
   printed(printed: Int, copies: Int, spoiled: Int) | `Print {printed, number} of each section: {copies, number} for the run and {spoiled, number} for spoilage.`
   printed_pieces(printed: Int, copies: Int, spoiled: Int) | `Print {printed, number} of each piece: {copies, number} for the run and {spoiled, number} for spoilage.`
@@ -39,7 +42,19 @@ pub view SectionWorkings(quote: Quote) {
     <h3 class="eyebrow">{say(:sections)}</h3>
     <p>{say(:blanks(sections.size, 2 * pieces.leaves(), pieces.blank_pages))}</p>
     <PageMap quote={quote}/>
+    if quote.job.binding != :as_folded { <BindingWorkings quote={quote}/> }
   </section>
+}
+
+view BindingWorkings(quote: Quote) {
+  sections = words.makeup(quote.sections())
+  makeup = if words.nested_from(quote) is some(pieces) { "{sections}, {pieces}" } else { sections }
+
+  <ul class="binding">
+    <li>{say(:binding(words.binding_name(quote.job.binding)))}</li>
+    <li>{say(:makeup(makeup))}</li>
+    <li>{say(:creep(words.millimeters(measures.creep(quote))))}</li>
+  </ul>
 }
 
 // Every page of the book, in its section.
