@@ -71,6 +71,45 @@ test "a sheet with two cuts and both warnings fits one page" {
   expect tab.bounding_box(css("dialog")).height <= 979.0
 }
 
+test "the longest stapled book's page map stays in its column, on a phone and in print" {
+  set_time_limit(120s)
+  tab = open_tab("/?lang=es-CL&plan=135.205.160.300.10.5.10-risograph-mixed--volantin-stapled-v2")
+  tab.resize(360, 740)
+  tab.click("Comparar (1)")
+  expect not tab.overflows_horizontally(css(".page-map"))
+    and not tab.overflows_horizontally(css("html"))
+  tab.click("Volantín")
+  expect not tab.overflows_horizontally(css("dialog"))
+
+  tab.resize(718, 979)
+  tab.set_printing(true)
+  page_map = tab.bounding_box(css("dialog .gathering"))
+  expect page_map.x + page_map.width < tab.bounding_box(css(".cuts")).x
+}
+
+test "a sewn book's sheet has its cost on the first page, and its pieces after that" {
+  set_time_limit(120s)
+  tab = open_tab("/?lang=es-CL&plan=135.205.82.300.10.0.10-full_sheet-mixed---sewn_32-v2")
+  tab.type("Ejemplares", "")
+  tab.click("Alerce")
+  tab.resize(718, 979)
+  tab.set_printing(true)
+  expect tab.texts(css("dialog .alert")).size == 2 and tab.count(css(".cuts figure")) == 2
+  expect tab.texts(css(".binding li")).size == 3 and tab.texts(css(".piece-pages li")).size == 6
+
+  (sheet, sides) = (tab.bounding_box(css("dialog")), tab.bounding_box(css(".sides:has(.total)")))
+  expect sides.y + sides.height <= sheet.y + 979.0
+  expect sides.y + sides.height <= tab.bounding_box(css(".piece-pages")).y
+}
+
+test "the largest sewn book lists every one of its pieces" {
+  set_time_limit(120s)
+  tab = open_tab("/?plan=50.50.800.10000.100.0.0-full_sheet-equal-ahuesado.folio--sewn_24-v2")
+  tab.click("Ahuesado")
+  pieces = tab.texts(css(".piece-pages li"))
+  expect pieces.size == 204 and pieces[198] == "793–794 with 815–816"
+}
+
 test "a field's hint doesn't move the controls below it" {
   set_time_limit(120s)
   tab = open_tab("/")

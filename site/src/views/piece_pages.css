@@ -13,9 +13,7 @@ p { margin: 0.55rem 0 }
 h4 { margin: 0; font: inherit; font-weight: 600 }
 
 ol {
-  display: grid;
-  grid-template-columns: repeat(auto-fill, minmax(9.5rem, 1fr));
-  gap: 0.1rem 0.5rem;
+  columns: 9rem;
   margin: 0;
   padding: 0;
   font-variant-numeric: tabular-nums;

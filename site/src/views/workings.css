@@ -3,15 +3,16 @@ p, figure { margin: 0 }
 
 .page-map { display: flex; flex-wrap: wrap; align-content: start; gap: 5px }
 
+/* A stapled book's one section can take several lines. */
 .gathering {
-  display: grid;
-  grid-auto-flow: column;
-  grid-template-rows: auto auto;
+  display: flex;
+  flex-wrap: wrap;
   gap: 1px;
   padding-left: 1px;
   border-left: 2px solid var(--muted-foreground);
 }
 
+.leaf { display: grid; gap: 1px }
 .gathering i { width: 7px; height: 10px; background: var(--offcut) }
 .gathering .blank { border: 1px solid var(--primary-text); background: none }
 

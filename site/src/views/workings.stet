@@ -64,8 +64,11 @@ pub view PageMap(quote: Quote) {
   <div class="page-map" aria-hidden="true">
     for position, size in sections key position {
       <div class="gathering">
-        for page in 1..=size {
-          <i class.blank={position * sections[0] + page > quote.job.pages}></i>
+        for leaf in 0..size / 2 {
+          front = position * sections[0] + 2 * leaf + 1
+          <span class="leaf">
+            for page in [front, front + 1] { <i class.blank={page > quote.job.pages}></i> }
+          </span>
         }
       </div>
     }
