@@ -21,6 +21,7 @@ pub type Quote {
 }
   claim @pieces.pages == @job.pages and @pieces.pages_to_hold == @job.pages_to_hold()
   claim if @job.binding.sewn_in is some(size) { size % @pieces.main.pages == 0 }
+  claim if @job.has_equal_sections { @pieces.last == @pieces.main }
   claim can_be_bound(@job.pages + @pieces.blank_pages, @job.binding, @paper)
   claim is_just_enough(@main, @job, @paper) and @main.layout.fold == @pieces.main
   claim match @last {
@@ -57,6 +58,7 @@ spec fn is_just_enough(cut: Cut, job: Job, paper: Paper) -> Bool {
 pub fn quote_for(paper: Paper, main: Layout, last: Layout) -> Quote? {
   proved require main.job == last.job and main.sheet == paper.sheet and last.sheet == paper.sheet
   proved require main.job.binding.adds_up_from(main.fold.pages)
+  proved require if main.job.has_equal_sections { last.fold == main.fold }
   claim if result is some(quote) {
     quote.job == main.job
       and quote.paper == paper

@@ -56,6 +56,7 @@ pub fn try_fold(job: Job, paper: Paper, fold: Fold) -> Outcome {
 
 // There's some way to make and bind the book with this as its main fold.
 pub spec fn is_usable(job: Job, paper: Paper, fold: Fold) -> Bool {
+  opaque
   adds_up(job, fold) and any last in Fold.all { is_a_way(job, paper, fold, last) }
 }
 
@@ -108,6 +109,9 @@ pub fn recommend(job: Job, paper: Paper) -> Quote? {
     // The best so far is one that `try_fold` offered.
     invariant if best is some(quote) { is_for(quote, job, paper) }
 
+    // Its fold is one that has been tried, and so is smaller than those still to come.
+    invariant if best is some(quote) { Fold.all[..tried].has(quote.pieces.main) }
+
     // The best so far is no dearer than any fold that has been tried.
     invariant every earlier in Fold.all[..tried] {
       is_no_dearer(best, try_fold(job, paper, earlier))
@@ -121,25 +125,27 @@ pub fn recommend(job: Job, paper: Paper) -> Quote? {
     }
 
     :offered(other) = try_fold(job, paper, fold) else continue
+    prove if best is some(quote) { quote.pieces.main.pages < fold.pages }
     if best is some(quote) and rank(quote) <= rank(other) { continue }
     best = other
   }
 
   // The best buy is no dearer than folios, which leave no room for another spread.
   proof {
+    folios_are_usable_if_any_fold_is(job, paper)
     if try_fold(job, paper, :folio) is :offered(folios) { folios_fill_their_sheets(folios) }
   }
 
   best
 }
 
-// Folios fit wherever another fold does, add up to any section, and make the thinnest book. So
-// they tell whether a paper is left out for its thickness.
+// The paper can be folded for this book, but no way of making it can be bound.
 pub fn is_left_out_as_too_thick(job: Job, paper: Paper) -> Bool {
   claim never panics
   claim result
     == (recommend(job, paper) is none and any fold in Fold.all { is_workable(job, paper, fold) })
 
+  proof folios_are_usable_if_any_fold_is(job, paper)
   try_fold(job, paper, :folio) is :unbindable(:too_thick_to_sew | :too_thick_to_staple)
 }
 
@@ -206,4 +212,17 @@ proof fn folios_fill_their_sheets(quote: Quote) {
   prove quote.main.per_book == quote.job.pages_to_hold().ceil_div(4)
   prove quote.sheets == quote.main.pieces.ceil_div(quote.main.layout.pieces_per_sheet())
   prove quote.packs == quote.sheets.ceil_div(quote.paper.pack_size)
+}
+
+// Folios fit wherever another fold does, add up to any section, and make the thinnest book.
+proof fn folios_are_usable_if_any_fold_is(job: Job, paper: Paper) {
+  claim every fold in Fold.all {
+    if is_usable(job, paper, fold) { is_usable(job, paper, :folio) }
+  }
+
+  prove every main: Fold {
+    every last: Fold {
+      if is_a_way(job, paper, main, last) { is_a_way(job, paper, :folio, :folio) }
+    }
+  }
 }
