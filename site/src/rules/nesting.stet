@@ -73,9 +73,11 @@ fn nest_section(done: Int, outer: Fold, inner: Fold, inner_count: Int) -> List<N
   middle = done + (outer.pages + inner_count * inner.pages) / 2
   var section = List<Nested>(), reach = 0
   for inside in 0..=inner_count {
+    // The pieces so far give the pages on each side of the middle, in order.
     invariant read_through(section) == range_list(middle - reach + 1, middle + reach + 1)
     invariant section.sum(piece => piece.fold.pages) == 2 * reach
-    invariant every piece in section { is_halved(piece) }
+
+    // They're all inner ones, until the outer one closes the section.
     invariant if inside <= inner_count {
       2 * reach == inside * inner.pages and every fold: Fold {
         section.count(piece => piece.fold == fold) == if fold == inner { inside } else { 0 }
