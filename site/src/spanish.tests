@@ -115,3 +115,9 @@ test "what's too thick to staple is said in Spanish" {
   expect tab.has_text(css(".unusable"), "Queda demasiado grueso para corchetear en Bond Puerto,")
   expect tab.has_text(css(".empty"), "Prueba con otra encuadernación.")
 }
+
+test "so is a fold that's too thick to sew" {
+  tab = open_tab("/?lang=es-CL&plan=135.240.28.300.10.5.10-half_sheet-mixed---sewn_32-v2")
+  tab.click("Miel de Ulmo")
+  expect tab.texts(css("[data-pages='16'] small")) == ["Demasiado grueso para coser"]
+}
