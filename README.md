@@ -13,9 +13,10 @@ It's written in Stet, whose pages are experimental, and it has only been tried i
 
 ## Using it
 
-1. Enter the page size, the pages and the copies. The workshop's spoilage, trim and press are below.
+1. Enter the page size, the pages, the copies and the binding. The workshop's spoilage, trim and press
+   are below.
 2. Filter by shade, opacity and spine. See what's left as books, as cutting diagrams or in a table.
-   A book with a smaller last section has two cuts. Each cut gives its pages and its sheets.
+   A book with one smaller piece has two cuts. Each cut gives its pages and its sheets.
 3. Tick **Compare** on a few papers to stand them side by side, with their figures above their pictures.
 4. Open a paper to see the six folds that were tried, why any was refused, and the sums from pages to
    packs. There you can choose another fold, copy the order or print a sheet for the workshop. The
@@ -33,15 +34,22 @@ These are proved, for every job that can be entered and any paper. The files are
 - **The grain runs along the spine,** on every page of every layout. The spine's fold halves each
   spread, and no other crease comes nearer to a page than its trim (layout, cutting).
 - **Every section holds a multiple of four pages.** The sections add up to the book's pages and its
-  blank ones, and no section is wholly blank (sections).
+  blank ones, and no section is wholly blank. They have the sizes that the binding asks for, and as
+  folded they're the pieces (pieces, sections, quote).
+- **Nested and gathered as listed, the pieces give every page once, in order.** They're just the pieces
+  that the quoted sheets are cut for, and any smaller one wraps the last section (nesting).
+- **No sewn section is over 3.0 mm thick, and no stapled book over 5.0,** to the nearest tenth and with
+  the blank pages counted (quote).
 - **The packs cover the run and its spoilage, and none is unnecessary.** With the quote's cutting
   diagrams, one pack fewer would fall short, however its sheets were shared between them (quote).
 - **A fold is refused just when it can't be made, and the reason is true:** its piece fits the sheet
-  neither way, fits only against the grain, doesn't fit the press, or the paper is too heavy. The
-  first of those that applies is given. If a paper is left out while others are offered, no fold fits
-  its sheet with the grain (layout, search).
-- **Each fold has its best last section, and the best buy is the best of all.** No other way of making
-  the book on that paper takes fewer packs, or wins a tie on sections, blank pages, sheets or the
+  neither way, fits only against the grain, doesn't fit the press, the paper is too heavy, it doesn't
+  add up to a section, or every way of using it is too thick. The first of those that applies is given
+  (layout, search).
+- **A paper counts as too thick just when it can be folded, but makes no book.** If a paper can't be
+  folded while another can, no fold fits its sheet with the grain (layout, search).
+- **Each fold has its best last piece, and the best buy is the best of all.** No other way of making
+  the book on that paper takes fewer packs, or wins a tie on pieces, blank pages, sheets or the
   smaller fold. The ways that count are those allowed by the decisions below (search).
 - **Mixing folds couldn't save the best buy a pack.** One pack fewer would fall short even if every
   sheet were filled with rows of spreads, and the book had the fewest blank pages it could (search).
@@ -51,16 +59,16 @@ These are proved, for every job that can be entered and any paper. The files are
 - **The cost is the price of those packs:** never less than the sheets are worth, or a whole pack more.
   The cost per copy is right to the peso, and "the same packs would cover" gives the longest run that
   they do with the same folds, up to 10,000 copies (quote, measures).
-- **The spine, the weight and the waste are right** to the nearest tenth of a millimeter, gram and
-  percent, with the blank pages counted. No share of the paper is negative (measures).
+- **The spine, the creep, the weight and the waste are right** to the nearest tenth of a millimeter,
+  gram and percent, with the blank pages counted. No share of the paper is negative (measures).
 - **The filters leave just the papers of the chosen shades, opacity and spine,** with a figure that's
   shown at a limit within it. They come in the order that's named, and the cheaper of two that tie is
   first (shelf).
 
-The proofs take the catalog, the presses' sizes and each fold's heaviest paper as given. Quoting,
-measuring, filtering and sorting are proved never to panic, and so is placing the shapes on a sheet.
-That the views don't is only tested, up to the largest job. The ranges of what's typed or linked are
-checked as the page runs.
+The proofs take the catalog, the presses' sizes, the sewn sections' sizes and each fold's heaviest paper
+as given. Quoting, nesting, measuring, filtering and sorting are proved never to panic, and so is
+placing the shapes on a sheet. That the views don't is only tested, up to the largest job. The ranges of
+what's typed or linked are checked as the page runs.
 
 The proofs stop where the views begin, and the rest is only tested:
 
@@ -68,19 +76,21 @@ The proofs stop where the views begin, and the rest is only tested:
   crease, for both cuts of each paper and for each fold. In Chromium they measure a sheet of each grain,
   on screen and with the print styles.
 - **That the page shows the proved figures.** One job is typed in, and every card and row is compared
-  with the slow model below. One paper's sums, the copied order and the four refusals are read back in
+  with the slow model below. One paper's sums, the copied order and the refusals are read back in
   both languages. The filters' controls and the comparison are tried on worked examples.
+- **What's shown of a sewn or stapled book.** Its sections, pieces, creep and list of pages, and the
+  papers that are left out, are read back for worked examples.
 - **The trims, the press and when folds must be slit.** Worked examples are read back from the sheet.
 - **That every view shows "Your fold",** with each fold chosen for every paper. That a choice outlasts
   a change of job, a reload and a link, until its button clears it, is tried on worked examples.
 - **The table's order.** It sorts its own rows, and each column of figures is tried both ways, with the
   cheaper of a tie first.
-- **That the claims mean what's written here.** A separate, slow model checks the sections, blank
-  pages, sheets, packs and cost of the best buy and of each fold that can be chosen, on generated jobs
-  and papers (model.tests).
+- **That the claims mean what's written here.** A separate, slow model checks the pieces, sections,
+  blank pages, sheets, packs and cost of the best buy and of each fold that can be chosen, on generated
+  jobs and papers in every binding. It checks each piece's pages for books of up to 100 (model.tests).
 - **Links.** They're written and read back for generated plans, and refused when they're cut short. One
-  is kept in a test, so that bookmarks keep their meaning. Looking at one leaves the browser's own
-  plan as it was.
+  for each kind of binding is kept in a test, so that bookmarks keep their meaning. Looking at one
+  leaves the browser's own plan as it was.
 - **That an order or a link is for the job in the fields.** Each field gets each kind of wrong entry,
   alone and in generated runs of typing, and then nothing may be copied or printed by the page's buttons.
 - Damaged links, two tabs, a phone's screen, printing and random use.
