@@ -220,4 +220,17 @@ pub proof fn the_paper_never_runs_out(quote: Quote) {
 pub proof fn no_pack_stays_sealed(quote: Quote, books: Int, main_sheets: Int, last_sheets: Int) {
   require covers_spoilage(quote.job, books) and can_make(quote, books, main_sheets, last_sheets)
   claim main_sheets + last_sheets > (quote.packs - 1) * quote.paper.pack_size
+
+  if quote.last is some(last) {
+    no_sheet_is_spare(quote.main, quote, books, main_sheets)
+    no_sheet_is_spare(last, quote, books, last_sheets)
+  } else {
+    no_sheet_is_spare(quote.main, quote, books, main_sheets + last_sheets)
+  }
+}
+
+proof fn no_sheet_is_spare(cut: Cut, quote: Quote, books: Int, sheets: Int) {
+  require is_just_enough(cut, quote.job, quote.paper) and covers_spoilage(quote.job, books)
+  require cut.per_book >= 0 and sheets * cut.layout.pieces_per_sheet() >= books * cut.per_book
+  claim sheets >= cut.sheets
 }
