@@ -117,6 +117,23 @@ A sheet is cut into *pieces*, and each piece is folded. The binding says how the
   each piece. The creep is a leaf's thickness for every four pages of the largest section after its
   first four, and takes no extra paper. The pages follow the cost, and in print may take further pages.
 
+## Sheets on hand
+
+The open paper's **Sheets on hand** counts that paper's whole, uncut sheets on the press's own shelf.
+
+- It takes a whole number from 0 to 10,000, and empty means 0. They're used first, and whole packs are
+  bought for the rest. The cost, the cost per copy and the order count only those packs. "Sheets" and
+  the waste count every sheet that's cut.
+- The card, the table's row and the sums give them. The sheets left over and the longest run count them.
+- If they cover the run, there's nothing to buy. The order can't be copied, but the sheet can be printed.
+- The best buy goes by the packs to buy, so sheets on hand can change it. Ties go as always, so of two
+  folds that both need no pack, the one with fewer pieces wins even if it cuts more of the sheets on hand.
+- Any other entry is refused. The open paper names it, has the last good number's figures, and can't be
+  ordered or printed by its buttons. Closing it puts that number back. As in the other fields, that's the
+  number from before the edit began, and not the "1000" on the way to "10001".
+- The numbers belong to the plan, so they go into its link, and outlast any change of job. Only typing
+  changes them, and ordering or printing doesn't use them up. Older links and kept plans have none.
+
 ## What was decided where the brief is silent
 
 - Pieces hold 4, 8, 12, 16, 24 or 32 pages, with one way to fold each, and heavier papers take fewer
