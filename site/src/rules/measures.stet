@@ -78,7 +78,8 @@ pub fn waste(quote: Quote) -> Int {
   100 - usage(quote).books
 }
 
-// The longest run, up to the largest that can be entered, that the same packs and folds cover.
+// The longest run, up to the largest that can be entered, that the same packs and folds cover,
+// along with the sheets on hand.
 pub fn most_copies(quote: Quote) -> Copies {
   claim never panics
   claim result >= quote.job.copies and packs_cover(quote, result)
@@ -86,7 +87,8 @@ pub fn most_copies(quote: Quote) -> Copies {
 
   proof the_paper_never_runs_out(quote)
   var copies = quote.job.copies
-  while Copies.of(copies + 1) is some(more) and sheets_for(quote, more) <= quote.sheets_bought() {
+  while Copies.of(copies + 1) is some(more)
+      and sheets_for(quote, more) <= quote.sheets_available() {
     // The run only grows to a length that has been checked.
     invariant packs_cover(quote, copies)
 
@@ -97,10 +99,10 @@ pub fn most_copies(quote: Quote) -> Copies {
 }
 
 fn sheets_for(quote: Quote, copies: Copies) -> Int {
-  claim (result <= quote.sheets_bought()) == packs_cover(quote, copies)
+  claim (result <= quote.sheets_available()) == packs_cover(quote, copies)
 
   printed = Job { ..quote.job, copies }.copies_to_print()
-  proof each_cut_needs_its_own_sheets(quote, printed, quote.sheets_bought())
+  proof each_cut_needs_its_own_sheets(quote, printed, quote.sheets_available())
   for_last = if quote.last is some(last) { sheets_for_cut(last, printed) } else { 0 }
   sheets_for_cut(quote.main, printed) + for_last
 }
@@ -129,7 +131,7 @@ spec fn is_share(percent: Int, quote: Quote, books: Int) -> Bool {
 
 spec fn packs_cover(quote: Quote, copies: Copies) -> Bool {
   books = Job { ..quote.job, copies }.copies_to_print()
-  are_enough(quote.packs * quote.paper.pack_size, quote, books)
+  are_enough(quote.paper.on_hand + quote.packs * quote.paper.pack_size, quote, books)
 }
 
 // There's some way to share the sheets between the quote's cuts that gives that many books.

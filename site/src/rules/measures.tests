@@ -1,4 +1,5 @@
 import ./catalog { Stock }
+import ./paper { SheetsOnHand }
 import ./samples { sample_quote }
 import ./search
 
@@ -35,4 +36,18 @@ test "the longest run takes the same packs, and one more copy takes another" (co
   expect sample_quote(Job { copies: most }, :octavo, :folio).packs == found.packs
   one_more = Copies.of(most + 1) else return
   expect sample_quote(Job { copies: one_more }, :octavo, :folio).packs > found.packs
+}
+
+test "sheets on hand lower the cost of a copy, but are wasted like any others" {
+  found = sample_quote(Job {}, :octavo, :folio, on_hand: 500)
+  expect (waste(found), cost_per_copy(found)) == (52, 267)
+}
+
+test "the longest run counts the sheets on hand" (copies: Copies, on_hand: SheetsOnHand) {
+  found = sample_quote(Job { copies }, :octavo, :folio, on_hand: on_hand)
+  most = most_copies(found)
+  expect sample_quote(Job { copies: most }, :octavo, :folio, on_hand: on_hand).packs == found.packs
+  one_more = Copies.of(most + 1) else return
+  expect sample_quote(Job { copies: one_more }, :octavo, :folio, on_hand: on_hand).packs
+    > found.packs
 }

@@ -101,7 +101,8 @@ pub fn pages_on_pieces(pieces: [Int], binding: Binding) -> List<List<List<Int>>>
 
 fn priced(job: Job, paper: Paper, pieces: [Int], sheets: Int) -> Way {
   sections = nested(pieces, job.binding).map(section => section.sum())
-  packs = (sheets + paper.pack_size - 1) / paper.pack_size
+  from_the_shelf = min(sheets, Int(paper.on_hand))
+  packs = (sheets - from_the_shelf + paper.pack_size - 1) / paper.pack_size
   blank_pages = sections.sum() - job.pages
   Way { pieces, sections, blank_pages, sheets, packs, cost: packs * paper.pack_price }
 }

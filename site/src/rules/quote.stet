@@ -17,6 +17,7 @@ pub type Quote {
   // This is none if the last piece is folded like the others, and so shares their sheets.
   pub readonly last: Cut?,
   pub readonly sheets: Int,
+  // Those to buy, once the sheets on hand have been used.
   pub readonly packs: Int,
 }
   claim @pieces.pages == @job.pages and @pieces.pages_to_hold == @job.pages_to_hold()
@@ -39,10 +40,11 @@ pub type Quote {
         and @sheets == @main.sheets
     }
   }
-  claim (@packs - 1) * @paper.pack_size < @sheets <= @packs * @paper.pack_size
+  claim @sheets <= @paper.on_hand + @packs * @paper.pack_size
+  claim @packs == 0 or @paper.on_hand + (@packs - 1) * @paper.pack_size < @sheets
   // The largest job prints 20,000 each of 204 pieces, which are 800 pages sewn in equal 24s. This
   // keeps areas and costs from overflowing.
-  claim 1 <= @packs <= @sheets <= 20_000 * 204
+  claim 0 <= @packs <= @sheets and 1 <= @sheets <= 20_000 * 204
 
 // The cut is for this job and paper, and would be short of pieces with one sheet fewer.
 spec fn is_just_enough(cut: Cut, job: Job, paper: Paper) -> Bool {
@@ -77,7 +79,7 @@ pub fn quote_for(paper: Paper, main: Layout, last: Layout) -> Quote? {
   last_cut: Cut? = if are_alike { none } else { cut_for(last, 1) }
 
   sheets = main_cut.sheets + (last_cut?.sheets else 0)
-  packs = sheets.ceil_div(paper.pack_size)
+  packs = max(0, sheets - paper.on_hand).ceil_div(paper.pack_size)
   Quote { job, paper, pieces: divided, main: main_cut, last: last_cut, sheets, packs }
 }
 
@@ -126,22 +128,30 @@ pub fn Quote.has_closed_folds(self) -> Bool {
   @job.trim == 0 and @pieces.sizes().any(pages => pages > 4)
 }
 
-pub fn Quote.sheets_bought(self) -> Int { @packs * @paper.pack_size }
+pub fn Quote.has_nothing_to_buy(self) -> Bool {
+  claim result == (@sheets <= @paper.on_hand)
+
+  @packs == 0
+}
+
+// What's on the shelf once the packs have come.
+pub fn Quote.sheets_available(self) -> Int { @paper.on_hand + @packs * @paper.pack_size }
 
 pub fn Quote.spare_sheets(self) -> Int {
-  claim @sheets + result == @packs * @paper.pack_size
-  claim 0 <= result < @paper.pack_size
+  claim @sheets + result == @paper.on_hand + @packs * @paper.pack_size
+  claim result >= 0 and (@packs == 0 or result < @paper.pack_size)
 
-  @sheets_bought() - @sheets
+  @sheets_available() - @sheets
 }
 
 pub fn Quote.cost(self) -> Int {
   claim result == @packs * @paper.pack_price
 
-  // The press never budgets less than its sheets are worth, or a whole pack more.
+  // The press never budgets less than the sheets that it lacks are worth, or a whole pack more.
+  spec lacking = if @sheets > @paper.on_hand { @sheets - @paper.on_hand } else { 0 }
   spec price = @paper.pack_price
   spec size = @paper.pack_size
-  claim (result - price) * size < @sheets * price <= result * size
+  claim (result - price) * size < lacking * price <= result * size
 
   @packs * @paper.pack_price
 }
@@ -212,14 +222,15 @@ spec fn covers_spoilage(job: Job, books: Int) -> Bool {
 pub proof fn the_paper_never_runs_out(quote: Quote) {
   spec books = quote.job.copies_to_print()
   claim covers_spoilage(quote.job, books)
-  claim 0 <= quote.main.sheets <= quote.sheets_bought()
-  claim can_make(quote, books, quote.main.sheets, quote.sheets_bought() - quote.main.sheets)
+  claim 0 <= quote.main.sheets <= quote.sheets_available()
+  claim can_make(quote, books, quote.main.sheets, quote.sheets_available() - quote.main.sheets)
 }
 
 // However the sheets are shared between the two cuts, the run can't be made from fewer packs.
 pub proof fn no_pack_stays_sealed(quote: Quote, books: Int, main_sheets: Int, last_sheets: Int) {
   require covers_spoilage(quote.job, books) and can_make(quote, books, main_sheets, last_sheets)
-  claim main_sheets + last_sheets > (quote.packs - 1) * quote.paper.pack_size
+  claim quote.packs == 0
+    or main_sheets + last_sheets > quote.paper.on_hand + (quote.packs - 1) * quote.paper.pack_size
 
   if quote.last is some(last) {
     no_sheet_is_spare(quote.main, quote, books, main_sheets)

@@ -1,7 +1,7 @@
 // Papers with round numbers, for tests whose answers are worked out by hand.
 import ./job { Job }
 import ./layout { Fold, lay_out }
-import ./paper { Axis, Grams, PackSize, Paper, Sheet }
+import ./paper { Axis, Grams, PackSize, Paper, Sheet, SheetsOnHand }
 import ./quote { Quote, quote_for }
 
 pub fn sample_paper(
@@ -20,8 +20,8 @@ pub fn sample_paper(
   }
 }
 
-pub fn sample_quote(job: Job, main: Fold, last: Fold) -> Quote {
-  paper = sample_paper()
+pub fn sample_quote(job: Job, main: Fold, last: Fold, on_hand: SheetsOnHand = 0) -> Quote {
+  paper = sample_paper().with_on_hand(on_hand)
   quote_for(paper, lay_out(job, paper, main), lay_out(job, paper, last))
     else panic("the last fold is too small")
 }

@@ -185,7 +185,8 @@ spec fn is_no_worse(quote: Quote, rival: Quote) -> Bool {
 // them, so no mix of folds, on a sheet or in the book, could do with fewer packs.
 spec fn fewest_packs(job: Job, paper: Paper) -> Int {
   spreads = job.pages_to_hold().ceil_div(4) * job.copies_to_print()
-  spreads.ceil_div(spreads_on(paper, job)).ceil_div(paper.pack_size)
+  sheets = spreads.ceil_div(spreads_on(paper, job))
+  if sheets <= paper.on_hand { 0 } else { (sheets - paper.on_hand).ceil_div(paper.pack_size) }
 }
 
 // The spreads that fit on a sheet in rows, each with its trim and with its spine along the grain.
@@ -211,7 +212,7 @@ proof fn folios_fill_their_sheets(quote: Quote) {
   prove quote.main.layout.pieces_per_sheet() == spreads_on(quote.paper, quote.job)
   prove quote.main.per_book == quote.job.pages_to_hold().ceil_div(4)
   prove quote.sheets == quote.main.pieces.ceil_div(quote.main.layout.pieces_per_sheet())
-  prove quote.packs == quote.sheets.ceil_div(quote.paper.pack_size)
+  prove quote.packs == max(0, quote.sheets - quote.paper.on_hand).ceil_div(quote.paper.pack_size)
 }
 
 // Folios fit wherever another fold does, add up to any section, and make the thinnest book.

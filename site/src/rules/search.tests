@@ -1,6 +1,7 @@
 import ./binding { Binding }
 import ./catalog { Stock }
 import ./model { Way, way_of }
+import ./paper { SheetsOnHand }
 import ./samples { sample_paper }
 
 fn sizes(outcome: Outcome) -> List<Int> {
@@ -22,6 +23,13 @@ test "the cheapest fold is recommended, and at the same price the one with fewes
   // Folios take 693 sheets, and sections of 32 take 990.
   expect recommend(Job {}, sample_paper(pack_size: 100))?.pieces.main == Fold.folio
   expect recommend(Job {}, sample_paper(pack_size: 1000))?.pieces.sizes() == [32, 32, 24]
+}
+
+test "the best buy goes by the packs that are left to buy" {
+  // Bond Puerto comes in 500s. Folios take 693 sheets, and sections of 32 take 990.
+  (on_hand, sheets, packs) = each((192, 990, 2), (193, 693, 1), (693, 693, 0), (990, 990, 0))
+  best = recommend(Job {}, Stock.bond_puerto.paper.with_on_hand(SheetsOnHand(on_hand)))
+  expect best?.sheets == sheets and best?.packs == packs
 }
 
 test "nothing is recommended for a page that is too large for the sheet" {
@@ -86,6 +94,16 @@ test "so are those of a book of a usual size, on every paper" (
 
 test "so are those on a paper that isn't in the catalog" (job: Job, paper: Paper) {
   expect_as_modeled(job, paper)
+  expect_as_modeled(job, paper.with_on_hand(0))
+}
+
+test "so are those of a usual run, as the sheets on hand grow to cover every fold" {
+  job = Job { binding: each(Binding.as_folded, :sewn_32, :stapled) }
+  for sheets in 0..=2400 by 23 {
+    for stock in Stock.all {
+      expect_as_modeled(job, stock.paper.with_on_hand(SheetsOnHand(sheets)))
+    }
+  }
 }
 
 // Most folds of a short run take one pack, so the ties decide. A single copy, on paper sold by the
