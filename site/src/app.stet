@@ -41,7 +41,7 @@ var opened: Stock? = none
 var last_good_job = @plan.job
 
 live to_correct = labels_to_correct(@entries)
-live books = shelf.books_for(@plan.job, @plan.folds)
+live books = shelf.books_for(@plan.job, @plan.folds, @plan.on_hand)
 live spine_scale = shelf.spine_scale(@books)
 
 task warn_of_damaged_link {

@@ -2,11 +2,13 @@
 // the kind of sections, the chosen folds and the shortlist, as in
 // "135.205.82.300.10.5.10-full_sheet-mixed-alerce.quarto-alerce.pluma-v1". The version is last so
 // that a link which has been cut short is noticed. A sewn or stapled book has its binding before
-// the version, as in "-sewn_16-v2".
+// the version, as in "-sewn_16-v2". A plan with sheets on hand has its binding and then those, as
+// in "-as_folded-alerce.117.pluma.40-v3".
 import ./binding { Binding }
 import ./catalog { Stock }
 import ./job { Copies, Job, Margin, PageCount, PageSide, Percent, Press }
 import ./layout { Fold }
+import ./paper { SheetsOnHand }
 import ./plan { Plan }
 
 pub fn write_plan(plan: Plan) -> Text {
@@ -16,15 +18,23 @@ pub fn write_plan(plan: Plan) -> Text {
   sections = if job.has_equal_sections { "equal" } else { "mixed" }
   folds = plan.folds.map((stock, fold) => "{stock.name}.{fold.name}").join(".")
   shortlist = plan.shortlist.map(stock => stock.name).join(".")
-  ending = if job.binding == :as_folded { "v1" } else { "{job.binding.name}-v2" }
-  "{size}.{allowances}-{job.press.name}-{sections}-{folds}-{shortlist}-{ending}"
+  "{size}.{allowances}-{job.press.name}-{sections}-{folds}-{shortlist}-{write_ending(plan)}"
+}
+
+// It's the oldest version that can hold the plan.
+fn write_ending(plan: Plan) -> Text {
+  binding = plan.job.binding
+  on_hand = plan.on_hand.map((stock, sheets) => "{stock.name}.{sheets}").join(".")
+  if not on_hand.is_empty() { return "{binding.name}-{on_hand}-v3" }
+  if binding == :as_folded { "v1" } else { "{binding.name}-v2" }
 }
 
 // This is none if any part is wrong, since a guess could put a wrong quote before someone.
 pub fn read_plan(text: Str) -> Plan? {
   parts = text.split('-').list()
   [numbers, press, sections, folds, shortlist, ..] = parts else return none
-  var plan = Plan { job: try read_job(numbers, press, sections, try read_binding(parts[5..])) }
+  (binding, on_hand) = try read_ending(parts[5..])
+  var plan = Plan { job: try read_job(numbers, press, sections, binding) }
 
   for pair in items(folds).chunks(2) {
     [stock, fold] = pair else return none
@@ -33,13 +43,20 @@ pub fn read_plan(text: Str) -> Plan? {
 
   for name in items(shortlist) { plan.shortlist.push(try Stock.from_name(name)) }
 
+  for pair in items(on_hand).chunks(2) {
+    [stock, sheets] = pair else return none
+    plan.on_hand[try Stock.from_name(stock)] = try SheetsOnHand.of(try sheets.to_int())
+  }
+
   plan
 }
 
-fn read_binding(ending: [Str]) -> Binding? {
+// The binding, and the part that lists the sheets on hand.
+fn read_ending(ending: [Str]) -> (Binding, Str)? {
   match ending {
-    ["v1"] => Binding.as_folded
-    [name, "v2"] => Binding.from_name(name)
+    ["v1"] => (Binding.as_folded, "")
+    [name, "v2"] => (try Binding.from_name(name), "")
+    [name, on_hand, "v3"] => (try Binding.from_name(name), on_hand)
     else => none
   }
 }
@@ -109,4 +126,23 @@ test "so does one to a sewn or a stapled book" {
   expect read_plan("{start}-sewn_20-v2")
     == Plan { job: Job { binding: :sewn_20 }, shortlist: [:pluma] }
   expect read_plan("{start}-stapled-v2")?.job == Job { binding: :stapled }
+}
+
+test "so does one with sheets on hand" {
+  plan = read_plan("135.205.82.300.10.5.10-full_sheet-mixed---sewn_32-alerce.117.pluma.10000-v3")
+  expect plan?.job == Job { binding: :sewn_32 } and plan?.on_hand.size == 2
+  expect plan?.on_hand.get(:alerce) == 117 and plan?.on_hand.get(:pluma) == 10_000
+}
+
+test "a link with a wrong count of sheets is refused" {
+  on_hand = each("alerce.10001", "alerce.-1", "alerce.2.5", "alerce.many", "alerce", "vellum.5")
+  expect read_plan("135.205.82.300.10.5.10-full_sheet-mixed---as_folded-{on_hand}-v3") is none
+}
+
+test "a plan whose sheets on hand are set back to none has its old link" {
+  var plan = Plan {}
+  plan.set_on_hand(:alerce, 117)
+  expect write_plan(plan) == "135.205.82.300.10.5.10-full_sheet-mixed---as_folded-alerce.117-v3"
+  plan.set_on_hand(:alerce, 0)
+  expect write_plan(plan) == "135.205.82.300.10.5.10-full_sheet-mixed---v1"
 }

@@ -2,8 +2,15 @@
 import ./catalog { Stock }
 import ./job { Job }
 import ./layout { Fold }
+import ./paper { SheetsOnHand }
 
-pub data Plan { job: Job = Job {}, folds: Map<Stock, Fold> = Map(), shortlist: List<Stock> = [] }
+pub data Plan {
+  job: Job = Job {},
+  folds: Map<Stock, Fold> = Map(),
+  shortlist: List<Stock> = [],
+  // A paper that isn't here has no sheets on hand.
+  on_hand: Map<Stock, SheetsOnHand> = Map(),
+}
 
 // The fold is kept even if it's the best buy, since another job may have another best buy.
 pub fn Plan.choose_fold(edit self, stock: Stock, fold: Fold) {
@@ -22,7 +29,7 @@ pub fn Plan.follow_best_buy(edit self, stock: Stock) {
 
 // No other paper's fold is lost, and nor is anything else.
 spec fn differs_only_in_fold(plan: Plan, earlier: Plan, stock: Stock) -> Bool {
-  plan.job == earlier.job and plan.shortlist == earlier.shortlist and every other: Stock {
+  identical(plan, Plan { ..earlier, folds: plan.folds }) and every other: Stock {
     other == stock or plan.folds.get(other) == earlier.folds.get(other)
   }
 }
@@ -39,4 +46,16 @@ pub fn Plan.toggle_shortlisted(edit self, stock: Stock) {
   } else {
     @shortlist.push(stock)
   }
+}
+
+// A paper with none is dropped, so that the plan and its link are as if it had never had any.
+pub fn Plan.set_on_hand(edit self, stock: Stock, sheets: SheetsOnHand) {
+  claim (@on_hand.get(stock) else 0) == sheets and @on_hand.has(stock) == (sheets > 0)
+  claim every other: Stock {
+    other == stock or @on_hand.get(other) == (old @on_hand).get(other)
+  }
+
+  claim identical(self, Plan { ..old self, on_hand: @on_hand })
+
+  if sheets == 0 { _ = @on_hand.swap_remove(stock) } else { @on_hand[stock] = sheets }
 }

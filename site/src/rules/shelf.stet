@@ -3,24 +3,25 @@ import ./catalog { Stock }
 import ./job { Job }
 import ./layout { Fold }
 import ./measures
-import ./paper { Shade }
+import ./paper { Paper, Shade, SheetsOnHand }
 import ./quote { Quote }
 import ./search
 
 pub data Book { key stock: Stock, quote: Quote, has_chosen_fold: Bool }
 
 // A fold that someone chose is used while it works for the job, and otherwise the recommended one.
-pub fn book_on(stock: Stock, job: Job, chosen: Fold?) -> Book? {
-  claim (result is none) == (search.recommend(job, stock.paper) is none)
+pub fn book_on(stock: Stock, job: Job, chosen: Fold?, on_hand: SheetsOnHand = 0) -> Book? {
+  claim (result is none) == (search.recommend(job, stock.paper.with_on_hand(on_hand)) is none)
   claim if result is some(book) {
-    book.stock == stock and search.is_for(book.quote, job, stock.paper)
+    book.stock == stock and search.is_for(book.quote, job, stock.paper.with_on_hand(on_hand))
   }
 
   claim if result is some(book) { follows_choice(book, chosen) }
   claim if result is some(book) and book.has_chosen_fold { not search.is_best_buy(book.quote) }
 
-  recommended = try search.recommend(job, stock.paper)
-  if chosen is some(fold) and search.try_fold(job, stock.paper, fold) is :offered(quote) {
+  paper = stock.paper.with_on_hand(on_hand)
+  recommended = try search.recommend(job, paper)
+  if chosen is some(fold) and search.try_fold(job, paper, fold) is :offered(quote) {
     return Book { stock, quote, has_chosen_fold: fold != recommended.pieces.main }
   }
 
@@ -39,10 +40,17 @@ spec fn follows_choice(book: Book, chosen: Fold?) -> Bool {
   is_as_chosen and (book.has_chosen_fold or search.is_best_buy(quote))
 }
 
-pub fn books_for(job: Job, folds: Map<Stock, Fold>) -> List<Book> {
+pub fn books_for(
+  job: Job,
+  folds: Map<Stock, Fold>,
+  on_hand: Map<Stock, SheetsOnHand>,
+) -> List<Book> {
   claim never panics
+
+  // Each paper counts its own sheets on hand, and no other paper's.
   claim every book in result {
-    search.is_for(book.quote, job, book.stock.paper) and follows_choice(book, folds.get(book.stock))
+    paper = Paper { ..book.stock.paper, on_hand: on_hand.get(book.stock) else 0 }
+    search.is_for(book.quote, job, paper) and follows_choice(book, folds.get(book.stock))
   }
 
   // No paper that could make the book is missing.
@@ -54,7 +62,9 @@ pub fn books_for(job: Job, folds: Map<Stock, Fold>) -> List<Book> {
     }
   }
 
-  Stock.all.filter_map(stock => book_on(stock, job, folds.get(stock)))
+  Stock.all.filter_map(
+    stock => book_on(stock, job, folds.get(stock), on_hand: on_hand.get(stock) else 0)
+  )
 }
 
 // With no shades, any will do. The limits on the spine are in tenths of a millimeter.

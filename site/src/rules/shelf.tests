@@ -1,5 +1,5 @@
 fn stocks(filter: Filter, order: Order = :cheapest) -> List<Stock> {
-  browse(books_for(Job {}, Map()), filter, order).map(book => book.stock)
+  browse(books_for(Job {}, Map(), Map()), filter, order).map(book => book.stock)
 }
 
 test "a book has to pass every part of the filter" {
@@ -28,4 +28,18 @@ test "a chosen fold gives way when the job rules it out" {
 test "a chosen fold isn't marked while it is the best buy anyway" {
   expect book_on(:ahuesado, Job {}, :sextodecimo)?.has_chosen_fold == true
   expect book_on(:ahuesado, Job { copies: 50 }, :sextodecimo)?.has_chosen_fold == false
+}
+
+test "a paper with none on hand has the same book, whatever there is of the others" (
+  job: Job,
+  folds: Map<Stock, Fold>,
+  on_hand: Map<Stock, SheetsOnHand>,
+) {
+  expect books_for(job, folds, on_hand).filter(book => not on_hand.has(book.stock))
+    == books_for(job, folds, Map()).filter(book => not on_hand.has(book.stock))
+}
+
+test "a chosen fold is marked once the sheets on hand make another the best buy" {
+  expect book_on(:bond_puerto, Job {}, :sextodecimo, on_hand: 192)?.has_chosen_fold == false
+  expect book_on(:bond_puerto, Job {}, :sextodecimo, on_hand: 193)?.has_chosen_fold == true
 }
