@@ -121,6 +121,7 @@
   "site/src/views/words.Say.sewn: Sewn in {pages}s": "Cosida en cuadernillos de {pages}",
   "site/src/views/words.Say.stapled: Stapled": "Corcheteada",
   "site/src/views/words.Say.nested: nested from {pieces}": "encartando {pieces}",
+  "site/src/views/words.Say.on_hand: {sheets, number} on hand": "{sheets, plural, one {# guardado} other {# guardados}}",
   "site/src/views/workings.Say.sections: The sections": "Los cuadernillos",
   "site/src/views/workings.Say.blanks: {sections, plural, one {# section holds} other {# sections hold}} {pages} pages, {blanks, plural, =0 {with none left blank} other {with # left blank at the end}}.": "{sections, plural, one {# cuadernillo lleva} other {# cuadernillos llevan}} {pages} páginas, {blanks, plural, =0 {ninguna en blanco} other {con # en blanco al final}}.",
   "site/src/views/workings.Say.waste: The waste: {percent}%": "La pérdida: {percent}%",
@@ -143,6 +144,9 @@
   "site/src/views/workings.Say.binding: Binding: {binding}.": "Encuadernación: {binding}.",
   "site/src/views/workings.Say.makeup: Sections: {sections}.": "Cuadernillos: {sections}.",
   "site/src/views/workings.Say.creep: Creep: {length}. The middle pages come out that much narrower.": "Desplazamiento: {length}. Es el ancho que pierden las páginas centrales.",
+  "site/src/views/workings.Say.topping_up: For {sheets, plural, one {# sheet} other {# sheets}}, with {on_hand, number} on hand, buy {packs, plural, one {# pack} other {# packs}} of {size} at {price}. That leaves {spare, plural, =0 {no sheet} one {# sheet} other {# sheets}} over.": "Para {sheets, plural, one {# pliego} other {# pliegos}}, con {on_hand, plural, one {# guardado} other {# guardados}}, compra {packs, plural, one {# paquete} other {# paquetes}} de {size} a {price}. {spare, plural, =0 {No sobra ningún pliego} one {Sobra # pliego} other {Sobran # pliegos}}.",
+  "site/src/views/workings.Say.covered: For {sheets, plural, one {# sheet} other {# sheets}}, with {on_hand, number} on hand, there's nothing to buy. That leaves {spare, plural, =0 {no sheet} one {# sheet} other {# sheets}} over.": "Para {sheets, plural, one {# pliego} other {# pliegos}}, con {on_hand, plural, one {# guardado} other {# guardados}}, no hay nada que comprar. {spare, plural, =0 {No sobra ningún pliego} one {Sobra # pliego} other {Sobran # pliegos}}.",
+  "site/src/views/workings.Say.stretch_on_hand: With these folds, the sheets would cover {copies, number} copies.": "Con estos plegados, los pliegos alcanzarían para {copies, number} ejemplares.",
   "site/src/views/piece_pages.Say.title: The pages on each piece": "Las páginas de cada pieza",
   "site/src/views/piece_pages.Say.order: From the outside in. Blank pages are numbered too.": "De afuera hacia adentro. Las páginas en blanco también se numeran.",
   "site/src/views/piece_pages.Say.section: Section {number}": "Cuadernillo {number}",

@@ -22,7 +22,8 @@ header { align-items: baseline }
 footer { align-items: center }
 h3 { margin: 0; font-size: 1.3rem }
 p { margin: 0 }
-.qualities { margin-bottom: auto; font-size: 0.8rem }
+.about { margin-bottom: auto; font-size: 0.8rem }
+.on-hand { color: var(--primary-text); font-weight: 600 }
 
 .figures { margin: 0.7rem 0; padding: 0.55rem 0; border-block: 1px solid var(--border) }
 .nested { font-size: 0.8rem; line-height: 1.2rem }

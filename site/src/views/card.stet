@@ -36,7 +36,10 @@ pub view Card(
         <h3><button class="plain opener" on.click={on.open()}>{stock.title}</button></h3>
         <small class="muted">{stock.merchant.title}</small>
       </header>
-      <p class="qualities muted">{words.qualities(paper)}</p>
+      <div class="about">
+        <p class="qualities muted">{words.qualities(paper)}</p>
+        if words.on_hand(paper) is some(sheets) { <p class="on-hand">{sheets}</p> }
+      </div>
       <div class="figures">
         <dl>
           <div><dt>{say(:sections)}</dt><dd>{words.makeup(quote.sections())}</dd></div>

@@ -52,7 +52,7 @@ pub view Details(
         </button>
         <CopyButton
           class="primary"
-          disabled={is_outdated}
+          disabled={is_outdated or quote.has_nothing_to_buy()}
           label={say(:copy_order)}
           text={order_text(book)}
         />

@@ -8,3 +8,4 @@
 
 /* The mark goes under the name. Beside it, it would push the cost off a laptop's screen. */
 .ledger :global(.chosen) { position: static; display: block; width: fit-content }
+.on-hand { display: block }

@@ -79,6 +79,9 @@ pub view Ledger(books: [Book], on.open: Stock) {
           <button class="link" on.click={on.open(row.stock)}>{row.title}</button>
           if books.first_where(book => book.stock == row.stock) is some(book) {
             <FoldMark book={book}/>
+            if words.on_hand(book.quote.paper) is some(sheets) {
+              <small class="on-hand muted">{sheets}</small>
+            }
           }
         }
         "opacity" => "{row.opacity}%"

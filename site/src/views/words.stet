@@ -20,6 +20,7 @@ table Say                 | text: Literal? {
   sewn(pages: Int)        | `Sewn in {pages}s`
   stapled                 | `Stapled`
   nested(pieces: Text)    | `nested from {pieces}`
+  on_hand(sheets: Int)    | `{sheets, number} on hand`
   long_grain(size: Text)  | `{size} cm, long grain`
   short_grain(size: Text) | `{size} cm, short grain`
   qualities(shade: Text, grams: Int, opacity: Int) | `{shade} · {grams} g/m² · {opacity}% opaque`
@@ -44,6 +45,10 @@ pub fn shade_name(shade: Shade) -> Text {
 
 pub fn qualities(paper: Paper) -> Text {
   say(:qualities(shade_name(paper.shade), paper.grams, paper.opacity))
+}
+
+pub fn on_hand(paper: Paper) -> Text? {
+  if paper.on_hand == 0 { none } else { say(:on_hand(paper.on_hand)) }
 }
 
 // Merchants give a sheet's size in centimeters, with the short side first.

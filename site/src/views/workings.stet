@@ -1,6 +1,7 @@
 // A quote step by step, from the book's pages to the packs, so that it can be checked by hand.
 import messages
 import ../rules/measures
+import ../rules/paper { Paper }
 import ../rules/quote { Cut, Quote }
 import ./diagram { Diagram, Legend }
 import ./words
@@ -26,6 +27,9 @@ table Say                                    | text: Literal? {
   offcuts(percent: Int)                      | `{percent}% trim and offcuts`
   packs                                      | `The packs`
   buying(sheets: Int, packs: Int, size: Int, price: Text, spare: Int) | `For {sheets, plural, one {# sheet} other {# sheets}}, buy {packs, plural, one {# pack} other {# packs}} of {size} at {price}. That leaves {spare, plural, =0 {no sheet} one {# sheet} other {# sheets}} over.`
+  topping_up(sheets: Int, on_hand: Int, packs: Int, size: Int, price: Text, spare: Int) | `For {sheets, plural, one {# sheet} other {# sheets}}, with {on_hand, number} on hand, buy {packs, plural, one {# pack} other {# packs}} of {size} at {price}. That leaves {spare, plural, =0 {no sheet} one {# sheet} other {# sheets}} over.`
+  covered(sheets: Int, on_hand: Int, spare: Int) | `For {sheets, plural, one {# sheet} other {# sheets}}, with {on_hand, number} on hand, there's nothing to buy. That leaves {spare, plural, =0 {no sheet} one {# sheet} other {# sheets}} over.`
+  stretch_on_hand(copies: Int)               | `With these folds, the sheets would cover {copies, number} copies.`
   stretch(copies: Int)                       | `With these folds, the same packs would cover {copies, number} copies.`
   per_copy(price: Text)                      | `{price} a copy`
 }
@@ -135,25 +139,47 @@ pub view WasteWorkings(quote: Quote) {
 }
 
 pub view PackWorkings(quote: Quote) {
-  (size, price) = (quote.paper.pack_size, words.pesos(quote.paper.pack_price))
+  (size, from_packs) = (quote.paper.pack_size, quote.sheets - quote.paper.on_hand)
   most_copies = measures.most_copies(quote)
 
   <section>
     <h3 class="eyebrow">{say(:packs)}</h3>
-    <p>{say(:buying(quote.sheets, quote.packs, size, price, quote.spare_sheets()))}</p>
-    if quote.packs <= most_packs_drawn {
+    <p>{say(purchase(quote))}</p>
+    if 0 < quote.packs <= most_packs_drawn {
       <div class="pack-row">
         for pack in 0..quote.packs {
           <div class="pack">
-            <i style.width="{100 * min(size, quote.sheets - pack * size) / size}%"></i>
+            <i style.width="{100 * min(size, from_packs - pack * size) / size}%"></i>
           </div>
         }
       </div>
     }
-    if most_copies > quote.job.copies { <p>{say(:stretch(most_copies))}</p> }
+    if most_copies > quote.job.copies {
+      <p>
+        {say(
+          if quote.has_nothing_to_buy() {
+            :stretch_on_hand(most_copies)
+          } else {
+            :stretch(most_copies)
+          }
+        )}
+      </p>
+    }
     <div class="total">
       <strong>{words.pesos(quote.cost())}</strong>
       <span class="muted">{say(:per_copy(words.pesos(measures.cost_per_copy(quote))))}</span>
     </div>
   </section>
+}
+
+fn purchase(quote: Quote) -> Say {
+  (sheets, packs, spare) = (quote.sheets, quote.packs, quote.spare_sheets())
+  Paper { on_hand, pack_size, pack_price, .. } = quote.paper
+  price = words.pesos(pack_price)
+  if quote.has_nothing_to_buy() { return :covered(sheets, on_hand, spare) }
+  if on_hand > 0 {
+    return :topping_up(sheets, on_hand, packs, pack_size, price, spare)
+  }
+
+  :buying(sheets, packs, pack_size, price, spare)
 }
