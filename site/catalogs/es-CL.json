@@ -29,6 +29,7 @@
   "site/src/views/details.Say.copy_order: Copy the order": "Copiar el pedido",
   "site/src/views/details.Say.heft: {microns} µm a leaf · {grams, number} g a book": "{microns} µm por hoja · {grams, number} g por libro",
   "site/src/views/details.Say.run: For {job}": "Para {job}",
+  "site/src/views/details.Say.nothing_to_buy: There's nothing to buy.": "No hay nada que comprar.",
   "site/src/views/diagram.Say.spine: Spine": "Lomo",
   "site/src/views/diagram.Say.pieces: {count, plural, one {# piece} other {# pieces}} of {pages} pages from each sheet": "{count, plural, one {# pieza} other {# piezas}} de {pages} páginas por pliego",
   "site/src/views/diagram.Say.sheets: {count, plural, one {# sheet} other {# sheets}} cut for {pages} pages": "{count, plural, one {# pliego cortado} other {# pliegos cortados}} para {pages} páginas",
@@ -147,6 +148,7 @@
   "site/src/views/workings.Say.topping_up: For {sheets, plural, one {# sheet} other {# sheets}}, with {on_hand, number} on hand, buy {packs, plural, one {# pack} other {# packs}} of {size} at {price}. That leaves {spare, plural, =0 {no sheet} one {# sheet} other {# sheets}} over.": "Para {sheets, plural, one {# pliego} other {# pliegos}}, con {on_hand, plural, one {# guardado} other {# guardados}}, compra {packs, plural, one {# paquete} other {# paquetes}} de {size} a {price}. {spare, plural, =0 {No sobra ningún pliego} one {Sobra # pliego} other {Sobran # pliegos}}.",
   "site/src/views/workings.Say.covered: For {sheets, plural, one {# sheet} other {# sheets}}, with {on_hand, number} on hand, there's nothing to buy. That leaves {spare, plural, =0 {no sheet} one {# sheet} other {# sheets}} over.": "Para {sheets, plural, one {# pliego} other {# pliegos}}, con {on_hand, plural, one {# guardado} other {# guardados}}, no hay nada que comprar. {spare, plural, =0 {No sobra ningún pliego} one {Sobra # pliego} other {Sobran # pliegos}}.",
   "site/src/views/workings.Say.stretch_on_hand: With these folds, the sheets would cover {copies, number} copies.": "Con estos plegados, los pliegos alcanzarían para {copies, number} ejemplares.",
+  "site/src/views/on_hand_field.Say.label: Sheets on hand": "Pliegos guardados",
   "site/src/views/piece_pages.Say.title: The pages on each piece": "Las páginas de cada pieza",
   "site/src/views/piece_pages.Say.order: From the outside in. Blank pages are numbered too.": "De afuera hacia adentro. Las páginas en blanco también se numeran.",
   "site/src/views/piece_pages.Say.section: Section {number}": "Cuadernillo {number}",

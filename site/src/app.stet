@@ -105,12 +105,14 @@ view Page() {
     </main>
     if @books.first_where(book => book.stock == @opened) is some(book) {
       <Details
+        key={book.stock}
         book={book}
         spine_scale={@spine_scale}
         to_correct={@to_correct}
         has_choice={@plan.folds.has(book.stock)}
         on.choose={@plan.choose_fold(book.stock, value)}
         on.follow={@plan.follow_best_buy(book.stock)}
+        on.count={@plan.set_on_hand(book.stock, value)}
         on.close={@opened = none}
       />
     }

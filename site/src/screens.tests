@@ -71,6 +71,34 @@ test "a sheet with two cuts and both warnings fits one page" {
   expect tab.bounding_box(css("dialog")).height <= 979.0
 }
 
+test "so does one with sheets on hand, which has them in its sums and not in a field" {
+  set_time_limit(120s)
+  tab = open_tab("/?lang=es-CL&plan=135.205.82.300.10.0.10-full_sheet-mixed---v1")
+  tab.type("Ejemplares", "")
+  tab.click("Alerce")
+  tab.type("Pliegos guardados", "116")
+  tab.resize(718, 979)
+  tab.set_printing(true)
+  expect tab.texts(css("dialog .alert")).size == 2 and tab.count(css(".cuts figure")) == 2
+  expect tab.has_text(css("dialog"), "con 116 guardados")
+    and not tab.is_visible("Pliegos guardados")
+  expect tab.bounding_box(css("dialog")).height <= 979.0
+}
+
+test "the most sheets on hand fit a phone and don't widen the table, in the extreme jobs" {
+  set_time_limit(120s)
+  numbers = each("50.50.1.1.0.0.0", "300.500.800.10000.100.30.30")
+  tab = open_tab("/?plan={numbers}-full_sheet-mixed---v1")
+  tab.resize(1280, 800)
+  tab.click("Table")
+  width = tab.bounding_box(css(".ledger table")).width
+  tab.click("Ahuesado")
+  tab.type("Sheets on hand", "10000")
+  expect tab.is_visible("10,000 on hand") and tab.bounding_box(css(".ledger table")).width == width
+  tab.resize(360, 740)
+  expect tab.count(css(".total")) == 1 and not tab.overflows_horizontally(css("dialog"))
+}
+
 test "the longest stapled book's page map stays in its column, on a phone and in print" {
   set_time_limit(120s)
   tab = open_tab("/?lang=es-CL&plan=135.205.160.300.10.5.10-risograph-mixed--volantin-stapled-v2")

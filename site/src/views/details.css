@@ -11,6 +11,8 @@
   padding-right: 2.75rem;
 }
 
+.heading > :first-child { flex-grow: 1 }
+.actions small { display: block; margin-top: 0.3rem }
 .heading h2 { margin: 0; font-size: 2rem; line-height: 1.1 }
 .heading p { margin: 0.2rem 0 0 }
 .heading span { white-space: nowrap }

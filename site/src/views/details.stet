@@ -1,15 +1,18 @@
 // Everything about one paper, in a dialog that also prints as a sheet for the workshop.
+import editing { Draft }
 import icons { Icon }
 import messages
 import widgets/dialog
 import ../rules/layout { Fold }
 import ../rules/measures
+import ../rules/paper { SheetsOnHand }
 import ../rules/shelf { Book }
 import ./book_picture { BookPicture }
 import ./copy_button { CopyButton }
 import ./corrections { Corrections }
 import ./fold_chooser { FoldChooser }
 import ./fold_mark { FoldMark }
+import ./on_hand_field { OnHandField, label_to_correct }
 import ./piece_pages { PiecePages }
 import ./words
 import ./workings { CutWorkings, PackWorkings, SectionWorkings, WasteWorkings }
@@ -18,6 +21,7 @@ table Say                        | text: Literal? {
   close                          | `Close`
   print                          | `Print`
   copy_order                     | `Copy the order`
+  nothing_to_buy                 | `There's nothing to buy.`
   packs(count: Int, size: Int)   | `{count, plural, one {# pack} other {# packs}} of {size} sheets`
   run(job: Text)                 | `For {job}`
   heft(microns: Int, grams: Int) | `{microns} µm a leaf · {grams, number} g a book`
@@ -32,10 +36,15 @@ pub view Details(
   has_choice: Bool,
   on.choose: Fold,
   on.follow,
+  on.count: SheetsOnHand,
   on.close,
 ) {
+  // A refused entry is only here, so it goes when the paper is closed.
+  var entry = Draft.of(book.quote.paper.on_hand)
+
   (stock, quote, paper) = (book.stock, book.quote, book.quote.paper)
-  is_outdated = not to_correct.is_empty()
+  wrong_entries = to_correct + label_to_correct(@entry)
+  is_outdated = not wrong_entries.is_empty()
 
   <dialog.Dialog class="details" aria-label={stock.title} on.close={on.close()}>
     <div class="heading">
@@ -46,22 +55,26 @@ pub view Details(
           <span>{words.sheet_name(paper.sheet)}</span>
         </p>
       </div>
-      <div class="row actions">
-        <button disabled={is_outdated} on.click={Window.print()}>
-          <Icon name={icons.printer}/>{say(:print)}
-        </button>
-        <CopyButton
-          class="primary"
-          disabled={is_outdated or quote.has_nothing_to_buy()}
-          label={say(:copy_order)}
-          text={order_text(book)}
-        />
+      <OnHandField entry={edit @entry} sheets={paper.on_hand} on.count={on.count(value)}/>
+      <div class="actions">
+        <div class="row">
+          <button disabled={is_outdated} on.click={Window.print()}>
+            <Icon name={icons.printer}/>{say(:print)}
+          </button>
+          <CopyButton
+            class="primary"
+            disabled={is_outdated or quote.has_nothing_to_buy()}
+            label={say(:copy_order)}
+            text={order_text(book)}
+          />
+        </div>
+        if quote.has_nothing_to_buy() { <small class="muted">{say(:nothing_to_buy)}</small> }
       </div>
       <button class="icon ghost close" autofocus aria-label={say(:close)} on.click={on.close()}>
         <Icon name={icons.x}/>
       </button>
     </div>
-    if is_outdated { <Corrections class="alert" labels={to_correct}/> }
+    if is_outdated { <Corrections class="alert" labels={wrong_entries}/> }
     <FoldChooser
       current={quote}
       has_choice={has_choice}

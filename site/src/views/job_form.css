@@ -9,7 +9,7 @@ section { display: grid; gap: 0.7rem; align-content: start }
 }
 
 .fields.three { grid-template-columns: repeat(3, minmax(0, 1fr)) }
-.field input { width: 100%; min-width: 0; font-variant-numeric: tabular-nums }
+.field :global(input) { width: 100%; min-width: 0; font-variant-numeric: tabular-nums }
 
 /* The hint floats. If it took up room, its going would move a control from under a click. */
 .field small {
@@ -25,5 +25,5 @@ section { display: grid; gap: 0.7rem; align-content: start }
 }
 
 /* Several entries can be wrong at once, and their hints would lie on top of each other. */
-.field:has([aria-invalid="true"]:focus) small { display: block }
-.field:has([aria-invalid="true"]) .input { border-color: var(--destructive) }
+.field:has(:global([aria-invalid="true"]:focus)) small { display: block }
+.field:has(:global([aria-invalid="true"])) .input { border-color: var(--destructive) }

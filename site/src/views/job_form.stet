@@ -149,8 +149,8 @@ pub view WorkshopFields(edit entries: Draft<Job>, edit job: Job) {
   </section>
 }
 
-// The Job's types decide what is accepted. The style sheet shows the range while an entry isn't.
-view Field(label: Str, unit: Str = "", range: (Int, Int), children: view()) {
+// The entries' types decide what is accepted. The style sheet shows the range while an entry isn't.
+pub view Field(label: Str, unit: Str = "", range: (Int, Int), children: view()) {
   <label class="field">
     {label}
     <span class="input">
