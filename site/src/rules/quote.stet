@@ -1,7 +1,7 @@
 // What it takes to print a job with a given pair of layouts: the sheets, the packs and their cost.
 import ./job { Job }
 import ./layout { Fold, Layout }
-import ./paper { Paper }
+import ./paper { Paper, SheetsOnHand }
 import ./pieces { Pieces }
 import ./sections { can_be_bound, is_thin_enough, is_too_thick, section_sizes }
 
@@ -199,6 +199,22 @@ spec fn has_same_folds(quote: Quote, twin: Quote) -> Bool {
 
 spec fn has_same_figures(quote: Quote, twin: Quote) -> Bool {
   quote.pieces == twin.pieces and quote.sheets == twin.sheets and quote.packs == twin.packs
+}
+
+// With more sheets on hand, the same pieces can still be made, and from no more packs.
+pub proof fn the_same_folds_need_no_more_packs(quote: Quote, more: SheetsOnHand) {
+  require more >= quote.paper.on_hand
+  claim any twin: Quote { is_restocked(twin, quote, more) }
+
+  packs = max(0, quote.sheets - more).ceil_div(quote.paper.pack_size)
+  prove is_restocked(Quote { ..quote, paper: quote.paper.with_on_hand(more), packs }, quote, more)
+}
+
+spec fn is_restocked(twin: Quote, quote: Quote, more: SheetsOnHand) -> Bool {
+  twin.job == quote.job
+    and twin.paper == quote.paper.with_on_hand(more)
+    and twin.pieces == quote.pieces
+    and twin.packs <= quote.packs
 }
 
 // The rest of this file says the same from the printer's side, in books and not in sheets.

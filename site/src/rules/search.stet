@@ -1,7 +1,7 @@
 // Tries every fold on a paper, and picks the one to recommend.
 import ./job { Job }
 import ./layout { Fold, Layout, Refusal, is_reason, is_workable, lay_out }
-import ./paper { Paper }
+import ./paper { Paper, SheetsOnHand }
 import ./quote { Quote, folds_decide_the_figures, makes_a_book, quote_for }
 
 // Why pieces that can be cut, printed and folded still can't be bound.
@@ -225,5 +225,11 @@ proof fn folios_are_usable_if_any_fold_is(job: Job, paper: Paper) {
     every last: Fold {
       if is_a_way(job, paper, main, last) { is_a_way(job, paper, :folio, :folio) }
     }
+  }
+}
+
+pub proof fn sheets_on_hand_change_no_refusal(job: Job, paper: Paper, sheets: SheetsOnHand) {
+  claim every fold: Fold {
+    is_usable(job, paper.with_on_hand(sheets), fold) == is_usable(job, paper, fold)
   }
 }

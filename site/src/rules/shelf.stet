@@ -4,7 +4,7 @@ import ./job { Job }
 import ./layout { Fold }
 import ./measures
 import ./paper { Paper, Shade, SheetsOnHand }
-import ./quote { Quote }
+import ./quote { Quote, the_same_folds_need_no_more_packs }
 import ./search
 
 pub data Book { key stock: Stock, quote: Quote, has_chosen_fold: Bool }
@@ -16,9 +16,11 @@ pub fn book_on(stock: Stock, job: Job, chosen: Fold?, on_hand: SheetsOnHand = 0)
     book.stock == stock and search.is_for(book.quote, job, stock.paper.with_on_hand(on_hand))
   }
 
+  claim (result is none) == every fold in Fold.all { not search.is_usable(job, stock.paper, fold) }
   claim if result is some(book) { follows_choice(book, chosen) }
   claim if result is some(book) and book.has_chosen_fold { not search.is_best_buy(book.quote) }
 
+  proof search.sheets_on_hand_change_no_refusal(job, stock.paper, on_hand)
   paper = stock.paper.with_on_hand(on_hand)
   recommended = try search.recommend(job, paper)
   if chosen is some(fold) and search.try_fold(job, paper, fold) is :offered(quote) {
@@ -65,6 +67,27 @@ pub fn books_for(
   Stock.all.filter_map(
     stock => book_on(stock, job, folds.get(stock), on_hand: on_hand.get(stock) else 0)
   )
+}
+
+// Whether or not a fold is chosen, finding more sheets never raises the cost or loses the paper.
+pub proof fn more_on_hand_never_costs_more(
+  stock: Stock,
+  job: Job,
+  chosen: Fold?,
+  fewer: SheetsOnHand,
+  more: SheetsOnHand,
+) {
+  require fewer <= more
+  claim if book_on(stock, job, chosen, on_hand: fewer) is some(before) {
+    book_on(stock, job, chosen, on_hand: more) is some(after)
+      and after.quote.cost() <= before.quote.cost()
+  }
+
+  search.sheets_on_hand_change_no_refusal(job, stock.paper, fewer)
+  search.sheets_on_hand_change_no_refusal(job, stock.paper, more)
+  if book_on(stock, job, chosen, on_hand: fewer) is some(before) {
+    the_same_folds_need_no_more_packs(before.quote, more)
+  }
 }
 
 // With no shades, any will do. The limits on the spine are in tenths of a millimeter.
