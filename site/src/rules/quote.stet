@@ -250,6 +250,8 @@ pub proof fn no_pack_stays_sealed(quote: Quote, books: Int, main_sheets: Int, la
 
   if quote.last is some(last) {
     no_sheet_is_spare(quote.main, quote, books, main_sheets)
+
+    // The smaller piece has sheets of its own, so it needs the same step.
     no_sheet_is_spare(last, quote, books, last_sheets)
   } else {
     no_sheet_is_spare(quote.main, quote, books, main_sheets + last_sheets)
