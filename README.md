@@ -19,11 +19,11 @@ It's written in Stet, whose pages are experimental, and it has only been tried i
    A book with one smaller piece has two cuts. Each cut gives its pages and its sheets.
 3. Tick **Compare** on a few papers to stand them side by side, with their figures above their pictures.
 4. Open a paper to see the six folds that were tried, why any was refused, and the sums from pages to
-   packs. There you can choose another fold, copy the order or print a sheet for the workshop. The
-   order's last line names the run that it's for.
-5. **Copy link** to send the book, the chosen folds and the shortlist, or bookmark one link for each
-   run. Without a link, the page opens with the one plan that was changed last, so bookmark yours
-   before you change someone else's. The filters aren't kept.
+   packs. There you can enter its sheets on hand, choose another fold, copy the order or print a sheet
+   for the workshop. The order's last line names the run that it's for.
+5. **Copy link** to send the book, the chosen folds, the sheets on hand and the shortlist, or bookmark
+   one link for each run. Without a link, the page opens with the one plan that was changed last, so
+   bookmark yours before you change someone else's. The filters aren't kept.
 
 ## The rules
 
@@ -40,8 +40,12 @@ These are proved, for every job that can be entered and any paper. The files are
   that the quoted sheets are cut for, and any smaller one wraps the last section (nesting).
 - **No sewn section is over 3.0 mm thick, and no stapled book over 5.0,** to the nearest tenth and with
   the blank pages counted (quote).
-- **The packs cover the run and its spoilage, and none is unnecessary.** With the quote's cutting
-  diagrams, one pack fewer would fall short, however its sheets were shared between them (quote).
+- **The sheets on hand and the packs cover the run and its spoilage, and no pack is unnecessary.** With
+  the quote's cutting diagrams, one pack fewer would fall short, however the sheets were shared between
+  them. There's nothing to buy just when the sheets on hand cover those that are cut (quote).
+- **More sheets on hand never make a catalog paper cost more,** with or without a chosen fold, and never
+  leave it out. Each paper is quoted with its own sheets on hand, and no other's. Setting them changes
+  nothing else in the plan, and choosing a fold or ticking a paper leaves them alone (shelf, plan).
 - **A fold is refused just when it can't be made, and the reason is true:** its piece fits the sheet
   neither way, fits only against the grain, doesn't fit the press, the paper is too heavy, it doesn't
   add up to a section, or every way of using it is too thick. The first of those that applies is given
@@ -56,9 +60,10 @@ These are proved, for every job that can be entered and any paper. The files are
 - **Every paper that can make the book is listed,** with its chosen fold if that works, and otherwise
   with the best buy. A book is marked "Your fold" just when it isn't the best buy. Choosing a fold
   always keeps it. Choosing a fold, clearing one or ticking a paper changes no other paper (shelf, plan).
-- **The cost is the price of those packs:** never less than the sheets are worth, or a whole pack more.
-  The cost per copy is right to the peso, and "the same packs would cover" gives the longest run that
-  they do with the same folds, up to 10,000 copies (quote, measures).
+- **The cost is the price of those packs:** never less than the sheets that aren't on hand are worth, or
+  a whole pack more. The cost per copy is right to the peso. The sheets left over count those on hand,
+  and so does "the same packs would cover", which gives the longest run with the same folds, up to
+  10,000 copies (quote, measures).
 - **The spine, the creep, the weight and the waste are right** to the nearest tenth of a millimeter,
   gram and percent, with the blank pages counted. No share of the paper is negative (measures).
 - **The filters leave just the papers of the chosen shades, opacity and spine,** with a figure that's
@@ -80,6 +85,9 @@ The proofs stop where the views begin, and the rest is only tested:
   both languages. The filters' controls and the comparison are tried on worked examples.
 - **What's shown of a sewn or stapled book.** Its sections, pieces, creep and list of pages, and the
   papers that are left out, are read back for worked examples.
+- **What's shown of the sheets on hand, and how they're typed and kept.** The card, the row, the sums
+  and the order are read back for worked examples. So are refused entries, and that the numbers outlast
+  an order, printing, a change of job, a reload and a link.
 - **The trims, the press and when folds must be slit.** Worked examples are read back from the sheet.
 - **That every view shows "Your fold",** with each fold chosen for every paper. That a choice outlasts
   a change of job, a reload and a link, until its button clears it, is tried on worked examples.
@@ -87,10 +95,11 @@ The proofs stop where the views begin, and the rest is only tested:
   cheaper of a tie first.
 - **That the claims mean what's written here.** A separate, slow model checks the pieces, sections,
   blank pages, sheets, packs and cost of the best buy and of each fold that can be chosen, on generated
-  jobs and papers in every binding. It checks each piece's pages for books of up to 100 (model.tests).
+  jobs and papers in every binding, with and without sheets on hand. It checks each piece's pages for
+  books of up to 100 (model.tests).
 - **Links.** They're written and read back for generated plans, and refused when they're cut short. One
-  for each kind of binding is kept in a test, so that bookmarks keep their meaning. Looking at one
-  leaves the browser's own plan as it was.
+  for each kind of binding, and one with sheets on hand, is kept in a test, so that bookmarks keep their
+  meaning. Looking at one leaves the browser's own plan as it was.
 - **That an order or a link is for the job in the fields.** Each field gets each kind of wrong entry,
   alone and in generated runs of typing, and then nothing may be copied or printed by the page's buttons.
 - Damaged links, two tabs, a phone's screen, printing and random use.
@@ -132,7 +141,8 @@ The open paper's **Sheets on hand** counts that paper's whole, uncut sheets on t
   ordered or printed by its buttons. Closing it puts that number back. As in the other fields, that's the
   number from before the edit began, and not the "1000" on the way to "10001".
 - The numbers belong to the plan, so they go into its link, and outlast any change of job. Only typing
-  changes them, and ordering or printing doesn't use them up. Older links and kept plans have none.
+  changes them, and ordering or printing doesn't use them up. Older links and kept plans have none, so
+  changing the plan of an older link makes one with none the plan that the browser keeps.
 
 ## What was decided where the brief is silent
 
@@ -153,7 +163,7 @@ The open paper's **Sheets on hand** counts that paper's whole, uncut sheets on t
 - There's no least trim, and no room is added for a gripper. The open paper and its printed sheet give
   both trims and the press. If the page trim is 0 and any piece has more than 4 pages, they also say
   that the folds stay closed, and must be slit by hand.
-- An entry that's refused or empty stays in its field, and the catalog uses that field's last good
+- A job's entry that's refused or empty stays in its field, and the catalog uses that field's last good
   number. Until it's corrected, **Copy the order**, **Print** and **Copy link** can't be used, and the
   catalog and the open paper name it, on screen and in print. A reload or a change of language puts the
   last good number back in the field.
