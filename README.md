@@ -28,21 +28,23 @@ It's written in Stet, whose pages are experimental, and it has only been tried i
 ## The rules
 
 These are proved, for every job that can be entered and any paper. The files are in site/src/rules.
+A sheet is cut into *pieces*, which are folded and bound as *sections*. A *spread* is two leaves that
+meet at the spine, and the *best buy* is the way of folding that the page recommends for a paper.
 
 - **Every offered layout fits its sheet.** Its pieces lie inside the sheet's margins and don't
   overlap, and every page has its own trim at the head, foot and fore edge (layout, cutting).
 - **The grain runs along the spine,** on every page of every layout. The spine's fold halves each
   spread, and no other crease comes nearer to a page than its trim (layout, cutting).
 - **Every section holds a multiple of four pages.** The sections add up to the book's pages and its
-  blank ones, and no section is wholly blank. They have the sizes that the binding asks for, and as
-  folded they're the pieces (pieces, sections, quote).
+  blank ones, and no section is wholly blank. They have the sizes that the binding asks for. In a
+  book that's bound "As folded", each piece is a section (pieces, sections, quote).
 - **Nested and gathered as listed, the pieces give every page once, in order.** They're just the pieces
   that the quoted sheets are cut for, and any smaller one wraps the last section (nesting).
 - **No sewn section is over 3.0 mm thick, and no stapled book over 5.0,** to the nearest tenth and with
   the blank pages counted (quote).
 - **The sheets on hand and the packs cover the run and its spoilage, and no pack is unnecessary.** With
-  the quote's cutting diagrams, one pack fewer would fall short, however the sheets were shared between
-  them. There's nothing to buy just when the sheets on hand cover those that are cut (quote).
+  the cutting diagrams that are shown, one pack fewer would fall short. If you chose the fold, another
+  fold may take fewer. There's nothing to buy just when the sheets on hand are enough (quote).
 - **More sheets on hand never make a catalog paper cost more,** with or without a chosen fold, and never
   leave it out. Each paper is quoted with its own sheets on hand, and no other's. Setting them changes
   nothing else in the plan, and choosing a fold or ticking a paper leaves them alone (shelf, plan).
@@ -50,32 +52,33 @@ These are proved, for every job that can be entered and any paper. The files are
   neither way, fits only against the grain, doesn't fit the press, the paper is too heavy, it doesn't
   add up to a section, or every way of using it is too thick. The first of those that applies is given
   (layout, search).
-- **A paper counts as too thick just when it can be folded, but makes no book.** If a paper can't be
-  folded while another can, no fold fits its sheet with the grain (layout, search).
-- **Each fold has its best last piece, and the best buy is the best of all.** No other way of making
-  the book on that paper takes fewer packs, or wins a tie on pieces, blank pages, sheets or the
-  smaller fold. The ways that count are those allowed by the decisions below (search).
+- **The reason for leaving a paper out is true.** It's too thick just when it can be folded, but every
+  book that it makes is too thick to bind. Any other paper that's left out has no fold that fits its
+  sheet with the grain, unless no paper can be folded at all (layout, search).
+- **The best buy takes the fewest packs,** of all the ways to make the book on that paper that the
+  decisions below allow. Ties go to the fewest pieces, then blank pages, then sheets, and then to the
+  smaller fold. So it may not cut the fewest sheets, even when they're your own. A fold that you choose
+  gets its best last piece, by the same order (search).
 - **Mixing folds couldn't save the best buy a pack.** One pack fewer would fall short even if every
   sheet were filled with rows of spreads, and the book had the fewest blank pages it could (search).
 - **Every paper that can make the book is listed,** with its chosen fold if that works, and otherwise
-  with the best buy. A book is marked "Your fold" just when it isn't the best buy. Choosing a fold
-  always keeps it. Choosing a fold, clearing one or ticking a paper changes no other paper (shelf, plan).
-- **The cost is the price of those packs:** never less than the sheets that aren't on hand are worth, or
-  a whole pack more. The cost per copy is right to the peso. The sheets left over count those on hand,
-  and so does "the same packs would cover", which gives the longest run with the same folds, up to
-  10,000 copies (quote, measures).
+  with the best buy. A book that isn't the best buy is marked "Your fold". That the catalog never marks
+  a best buy is only tested. Choosing a fold puts it in the plan. Choosing a fold, clearing one or
+  ticking a paper changes no other paper (shelf, plan).
+- **The cost is the price of the packs to buy,** and the cost per copy is right to the peso. The sheets
+  left over count those on hand. So does "the same packs would cover", which gives the longest run with
+  the same folds, up to 10,000 copies (quote, measures).
 - **The spine, the creep, the weight and the waste are right** to the nearest tenth of a millimeter,
   gram and percent, with the blank pages counted. No share of the paper is negative (measures).
-- **The filters leave just the papers of the chosen shades, opacity and spine,** with a figure that's
-  shown at a limit within it. They come in the order that's named, and the cheaper of two that tie is
-  first (shelf).
+- **The filters leave just the papers of the chosen shades, opacity and spine.** A paper that's right at
+  a limit stays in. They come in the order that's named, and the cheaper of two that tie is first (shelf).
 
 The proofs take the catalog, the presses' sizes, the sewn sections' sizes and each fold's heaviest paper
 as given. Quoting, nesting, measuring, filtering and sorting are proved never to panic, and so is
 placing the shapes on a sheet. That the views don't is only tested, up to the largest job. The ranges of
 what's typed or linked are checked as the page runs.
 
-The proofs stop where the views begin, and the rest is only tested:
+The proofs don't cover what's typed, drawn, saved or put in a link. These are only tested:
 
 - **That the diagrams show the proved shapes.** Page tests read back every piece, spread, spine and
   crease, for both cuts of each paper and for each fold. In Chromium they measure a sheet of each grain,
