@@ -11,7 +11,7 @@ fn figures(tab: BrowserTab) -> List<Text> {
 }
 
 fn open_copied_link(tab: BrowserTab) -> BrowserTab {
-  tab.click("Copy link")
+  tab.click(label(tab, "Copy link", "Copiar enlace"))
   copied = tab.copied() else ""
   expect copied.ends_with(tab.address())
   open_tab(tab.address(), browser: "phone")
@@ -42,4 +42,70 @@ test "a change of language that doesn't load the page again still puts the last 
   tab.type("Copies", "1.000")
   tab.click("Español")
   expect tab.value("Ejemplares") == "300" and tab.count(css(".corrections")) == 0
+}
+
+type Step = language | fragment | other_link | back | forward | reload | copies | refusal | count
+type Steps = List<Step> where it.size <= 6
+
+// Few papers can make a book this tall, so the page is quick to draw.
+fn tall_book(copies: Int) -> Text { "?plan=400.500.8.{copies}.10.5.10-full_sheet-mixed---v1" }
+
+fn label(tab: BrowserTab, english: Str, spanish: Str) -> Text {
+  if tab.is_visible("Español") { english } else { spanish }
+}
+
+// The digits of the job's heading and of each card, which are the same in either language.
+fn plan_on_screen(tab: BrowserTab) -> List<Text> {
+  tab.texts(css("main h2, .paper-card :is(.on-hand, .cost, dd)"))
+    .map(text => { text.bytes.filter(byte => byte.is_digit()).utf8_lossy() })
+}
+
+fn take_step(tab: BrowserTab, step: Step, number: Int) {
+  match step {
+    :language => {
+      tab.click(label(tab, "Español", "English"))
+      expect tab.count(css(".corrections")) == 0
+    }
+    :fragment => tab.visit("{tab.address().cut('#').0}#{number}")
+    :other_link => tab.visit("/index.html{tall_book(number)}")
+    :back => tab.back()
+    :forward => tab.forward()
+    :reload => tab.reload()
+    :copies => tab.type(label(tab, "Copies", "Ejemplares"), "{number}")
+    :refusal => tab.type(label(tab, "Copies", "Ejemplares"), "1.0")
+    :count => {
+      tab.click("Ascensor")
+      tab.type(label(tab, "Sheets on hand", "Pliegos guardados"), "{number}")
+      tab.press("escape")
+    }
+  }
+}
+
+test "however we move through the history, the link and a reload give what's on screen" (
+  steps: Steps,
+  is_named_spanish: Bool,
+) {
+  set_time_limit(300s)
+  tab = open_tab("/{tall_book(1)}&lang=es-CL")
+  tab.visit("/{if is_named_spanish { "index.es-CL.html" } else { "index.html" }}{tall_book(2)}")
+
+  // How many addresses Back and Forward have to go to.
+  var behind = 1, ahead = 0
+  for index, step in [Step.language, :copies] + steps {
+    match step {
+      :back if behind == 0 => continue
+      :forward if ahead == 0 => continue
+      :back => (behind, ahead) = (behind - 1, ahead + 1)
+      :forward => (behind, ahead) = (behind + 1, ahead - 1)
+      :language | :fragment | :other_link => (behind, ahead) = (behind + 1, 0)
+      else => {}
+    }
+
+    take_step(tab, step, 3 + index)
+  }
+
+  shown = plan_on_screen(tab)
+  if tab.count(css(".corrections")) == 0 { expect plan_on_screen(open_copied_link(tab)) == shown }
+  tab.reload()
+  expect plan_on_screen(tab) == shown
 }
