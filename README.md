@@ -103,6 +103,8 @@ The proofs don't cover what's typed, drawn, saved or put in a link. These are on
 - **Links.** They're written and read back for generated plans, and refused when they're cut short. One
   for each kind of binding, and one with sheets on hand, is kept in a test, so that bookmarks keep their
   meaning. Looking at one leaves the browser's own plan as it was.
+- **That the copied link, the address and a reload give the plan on screen,** after generated runs of
+  entries, changes of language, other links, Back and Forward.
 - **That an order or a link is for the job in the fields.** Each field gets each kind of wrong entry,
   alone and in generated runs of typing, and then nothing may be copied or printed by the page's buttons.
 - Damaged links, two tabs, a phone's screen, printing and random use.
@@ -170,6 +172,8 @@ The open paper's **Sheets on hand** counts that paper's whole, uncut sheets on t
   number. Until it's corrected, **Copy the order**, **Print** and **Copy link** can't be used, and the
   catalog and the open paper name it, on screen and in print. A reload or a change of language puts the
   last good number back in the field.
+- Where Back or Forward doesn't load another page, as after some changes of language, the plan on screen
+  stays, and the address is made to match it.
 - Waste is the share of the cut sheets that isn't in a finished book. Uncut sheets aren't waste.
 - Cost, spine and weight leave out the cover. Spines are drawn to scale with each other, but not with
   the open book. Shades and show-through are impressions, and no substitute for a sample.

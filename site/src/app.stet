@@ -3,6 +3,7 @@ import editing { Draft }
 import icons { Icon }
 import locale
 import messages
+import router
 import site
 import widgets/toasts
 import ./rules/catalog { Stock }
@@ -62,6 +63,13 @@ task save_plan {
   saving.save(@plan)
 }
 
+// Back and Forward can change the address without loading the page again.
+task correct_address {
+  restart on router.url
+
+  saving.put_in_address(@plan)
+}
+
 view Page() {
   <div class="desk">
     <header>
@@ -72,7 +80,7 @@ view Page() {
         <CopyButton
           disabled={not @to_correct.is_empty()}
           label={say(:copy_link)}
-          text={saving.link_to_share}
+          text={saving.link_to(@plan)}
         />
       </div>
     </header>
@@ -122,10 +130,25 @@ view Page() {
 
 // Each language has its own document. A host of plain files finds it by name, and Stet's by `lang`.
 view LanguageLink() {
+  // If the page is already at that document's address, it stays open, and so would a refused entry.
+  fn reset_entries() { @entries = Draft.of(@plan.job) }
+
   if locale.language() == "en" {
-    <a lang="es" href="./index.es-CL.html?lang=es-CL&plan={write_plan(@plan)}">"Español"</a>
+    <a
+      lang="es"
+      href="./index.es-CL.html?lang=es-CL&plan={write_plan(@plan)}"
+      on.click={reset_entries()}
+    >
+      "Español"
+    </a>
   } else {
-    <a lang="en" href="./index.html?lang=en&plan={write_plan(@plan)}">"English"</a>
+    <a
+      lang="en"
+      href="./index.html?lang=en&plan={write_plan(@plan)}"
+      on.click={reset_entries()}
+    >
+      "English"
+    </a>
   }
 }
 

@@ -7,7 +7,9 @@ import ./rules/plan { Plan }
 
 var origin = window.origin
 
-pub live link_to_share = "{@origin}{router.url}"
+pub fn link_to(plan: Plan) -> Text { "{@origin}{router.url.cut('?').0}?plan={write_plan(plan)}" }
+
+pub fn put_in_address(plan: Plan) { router.replace("?plan={write_plan(plan)}") }
 
 fn plan_in_address() -> Plan? { read_plan(try router.query("plan")) }
 
@@ -22,9 +24,8 @@ pub fn load() -> Plan {
 pub fn save(plan: Plan) {
   // A plan that has only been loaded mustn't replace the one that someone was working on.
   was_changed = plan_in_address() is some(earlier) and earlier != plan
-  text = write_plan(plan)
-  router.replace("?plan={text}")
+  put_in_address(plan)
 
   // If the storage is full, the address still has the plan.
-  if was_changed { _ = Storage.set(:local, "plan", text) }
+  if was_changed { _ = Storage.set(:local, "plan", write_plan(plan)) }
 }
