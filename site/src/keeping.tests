@@ -1,5 +1,9 @@
 // What the browser keeps for a visit with no link, whichever tab or link each change is made in.
 import test_tabs { BrowserTab, css, open_tab }
+import ./rules/catalog { Stock }
+import ./rules/link { read_plan }
+import ./rules/paper { SheetsOnHand }
+import ./rules/plan { Plan }
 
 with test_tabs
 
@@ -73,4 +77,81 @@ test "the counts in a plan that an earlier version kept outlast a change on a li
   expect card(open_tab("/"), "ahuesado") == with_200
   open_tab(sewn_link).click("Compare Pluma")
   expect card(open_tab("/"), "ahuesado") == with_200
+}
+
+// Few papers can make a book this tall, so the page is quick to draw.
+const tall_book = "400.500.8.300.10.5.10-full_sheet-mixed"
+
+table Counted | stock: Stock {
+  ascensor    | :ascensor
+  roneo       | :roneo
+}
+
+table Entry | text: Str | sheets: SheetsOnHand {
+  empty     | ""        | 0
+  zero      | "0"       | 0
+  linked    | "40"      | 40
+  other     | "7"       | 7
+}
+
+type Act = look | reload | tick | fold | equal_sections | copies | count(Counted, Entry)
+data Move { is_on_link: Bool, act: Act }
+type Moves = List<Move> where it.size <= 6
+
+fn plan_of(tab: BrowserTab) -> Plan {
+  read_plan(tab.address().cut('=').1 else "") else panic("every address has a plan")
+}
+
+fn perform(tab: BrowserTab, act: Act) {
+  match act {
+    :look => {
+      tab.click("Roneo")
+      tab.focus("Sheets on hand")
+      tab.click("Close")
+    }
+    :reload => tab.reload()
+    :tick => tab.click("Compare Roneo")
+    :fold => {
+      tab.click("Roneo")
+      tab.click(css("[data-pages='4']"))
+      tab.click("Close")
+    }
+    :equal_sections => tab.click("Keep all sections equal")
+    :copies => tab.type("Copies", "25")
+    :count(paper, entry) => {
+      tab.click(paper.stock.title)
+      tab.type("Sheets on hand", entry.text)
+      tab.click("Close")
+    }
+  }
+}
+
+test "the browser keeps each paper's last entry, and the rest of the plan that was changed last" (
+  moves: Moves,
+) {
+  set_time_limit(300s)
+  linked = open_tab("/?plan={tall_book}--alameda-sewn_16-ascensor.40.pluma.5-v3")
+  linked.store(:local, "plan", "{tall_book}---as_folded-roneo.9.alerce.117-v3")
+  own = open_tab("/")
+
+  var expected = plan_of(own)
+  for Move { is_on_link, act } in moves {
+    (tab, other) = if is_on_link { (linked, own) } else { (own, linked) }
+    (before, others_plan) = (plan_of(tab), plan_of(other))
+    perform(tab, act)
+    if plan_of(tab) != before or act is :copies | :count(_, _) {
+      expected = Plan { ..plan_of(tab), on_hand: expected.on_hand }
+    }
+
+    var own_counts = before
+    if act is :count(paper, entry) {
+      expected.set_on_hand(paper.stock, entry.sheets)
+      own_counts.set_on_hand(paper.stock, entry.sheets)
+    }
+
+    expect plan_of(tab).on_hand == own_counts.on_hand and plan_of(other) == others_plan
+    expect read_plan(tab.stored(:local, "plan") else "") == expected
+  }
+
+  expect plan_of(open_tab("/")) == expected
 }
