@@ -22,8 +22,9 @@ It's written in Stet, whose pages are experimental, and it has only been tried i
    packs. There you can enter its sheets on hand, choose another fold, copy the order or print a sheet
    for the workshop. The order's last line names the run that it's for.
 5. **Copy link** to send the book, the chosen folds, the sheets on hand and the shortlist, or bookmark
-   one link for each run. Without a link, the page opens with the one plan that was changed last, so
-   bookmark yours before you change someone else's. The filters aren't kept.
+   one link for each run. Without a link, the page opens with the sheets on hand that were entered in this
+   browser, and with the book, folds and shortlist that were changed last, so bookmark yours before you
+   change someone else's. The filters aren't kept.
 
 ## The rules
 
@@ -146,8 +147,12 @@ The open paper's **Sheets on hand** counts that paper's whole, uncut sheets on t
   ordered or printed by its buttons. Closing it puts that number back. As in the other fields, that's the
   number from before the edit began, and not the "1000" on the way to "10001".
 - The numbers belong to the plan, so they go into its link, and outlast any change of job. Only typing
-  changes them, and ordering or printing doesn't use them up. Older links and kept plans have none, so
-  changing the plan of an older link makes one with none the plan that the browser keeps.
+  changes them, and ordering or printing doesn't use them up. Older links have none.
+- The browser keeps one count for each paper, for a visit with no link. Only an accepted entry in that
+  paper's field changes it, in any tab or on any link, even 0, an emptied field or the number that was
+  already there. That entry also makes its tab's book, folds and shortlist the ones changed last.
+- A link shows just its own counts, and an open tab keeps its own. **A count that only came by a link isn't
+  kept by the browser,** even if you change that plan. To keep it, type it in.
 
 ## What was decided where the brief is silent
 

@@ -8,6 +8,7 @@ import site
 import widgets/toasts
 import ./rules/catalog { Stock }
 import ./rules/link { write_plan }
+import ./rules/paper { SheetsOnHand }
 import ./rules/shelf { Filter }
 import ./saving
 import ./views/copy_button { CopyButton }
@@ -58,16 +59,15 @@ task follow_entries {
 }
 
 task save_plan {
-  restart on @plan
+  // Back and Forward can change the address without loading the page again.
+  restart on @plan, router.url
 
   saving.save(@plan)
 }
 
-// Back and Forward can change the address without loading the page again.
-task correct_address {
-  restart on router.url
-
-  saving.put_in_address(@plan)
+fn enter_count(stock: Stock, sheets: SheetsOnHand) {
+  @plan.set_on_hand(stock, sheets)
+  saving.save_count(@plan, stock)
 }
 
 view Page() {
@@ -120,7 +120,7 @@ view Page() {
         has_choice={@plan.folds.has(book.stock)}
         on.choose={@plan.choose_fold(book.stock, value)}
         on.follow={@plan.follow_best_buy(book.stock)}
-        on.count={@plan.set_on_hand(book.stock, value)}
+        on.count={enter_count(book.stock, value)}
         on.close={@opened = none}
       />
     }
@@ -142,11 +142,7 @@ view LanguageLink() {
       "Español"
     </a>
   } else {
-    <a
-      lang="en"
-      href="./index.html?lang=en&plan={write_plan(@plan)}"
-      on.click={reset_entries()}
-    >
+    <a lang="en" href="./index.html?lang=en&plan={write_plan(@plan)}" on.click={reset_entries()}>
       "English"
     </a>
   }

@@ -1,31 +1,45 @@
 // The plan lives in the page's address, so that each print run can be bookmarked or sent. The
-// browser also keeps the one that was changed last, for a visit that doesn't come by such a link.
+// browser also keeps a plan for a visit that doesn't come by such a link, by the rules in keeping.
 import browser { window }
 import router
+import ./rules/catalog { Stock }
+import ./rules/keeping
 import ./rules/link { read_plan, write_plan }
 import ./rules/plan { Plan }
 
 var origin = window.origin
 
+// This tab's plan as it was last saved, by which a change is told from a look.
+var last_saved: Plan? = none
+
 pub fn link_to(plan: Plan) -> Text { "{@origin}{router.url.cut('?').0}?plan={write_plan(plan)}" }
 
-pub fn put_in_address(plan: Plan) { router.replace("?plan={write_plan(plan)}") }
-
 fn plan_in_address() -> Plan? { read_plan(try router.query("plan")) }
+
+fn kept_plan() -> Plan? { read_plan(try Storage.get(:local, "plan")) }
+
+// If the storage is full, the address still has the plan.
+fn keep(plan: Plan) { _ = Storage.set(:local, "plan", write_plan(plan)) }
 
 pub fn is_link_damaged() -> Bool {
   router.query("plan") is not none and plan_in_address() is none
 }
 
-pub fn load() -> Plan {
-  plan_in_address() else read_plan(Storage.get(:local, "plan") else "") else Plan {}
-}
+pub fn load() -> Plan { plan_in_address() else kept_plan() else Plan {} }
 
 pub fn save(plan: Plan) {
-  // A plan that has only been loaded mustn't replace the one that someone was working on.
-  was_changed = plan_in_address() is some(earlier) and earlier != plan
-  put_in_address(plan)
+  router.replace("?plan={write_plan(plan)}")
 
-  // If the storage is full, the address still has the plan.
-  if was_changed { _ = Storage.set(:local, "plan", write_plan(plan)) }
+  // A plan that has only been loaded mustn't replace the one that someone was working on.
+  if @last_saved is some(earlier) and earlier != plan {
+    keep(keeping.after_change(kept_plan(), plan, none))
+  }
+
+  @last_saved = plan
+}
+
+// The count is kept even if this tab already had that number, since the browser may have another.
+pub fn save_count(plan: Plan, stock: Stock) {
+  keep(keeping.after_change(kept_plan(), plan, stock))
+  @last_saved = plan
 }
