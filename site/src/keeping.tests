@@ -79,6 +79,72 @@ test "the counts in a plan that an earlier version kept outlast a change on a li
   expect card(open_tab("/"), "ahuesado") == with_200
 }
 
+// A browser that keeps 250 copies and 200 sheets of Ahuesado, and is now on someone's link.
+fn open_sewn_link() -> BrowserTab {
+  tab = open_tab("/")
+  tab.type("Copies", "250")
+  give(tab, "Ahuesado", "200")
+  tab.visit(sewn_link)
+  tab
+}
+
+test "a refused entry on a link leaves the kept plan as it was" {
+  tab = open_sewn_link()
+  if each(true, false) {
+    give(tab, "Ahuesado", each("2.5", "10001"))
+  } else {
+    tab.type("Copies", "1.000")
+  }
+
+  tab.close()
+
+  visit = open_tab("/")
+  expect (visit.value("Copies"), visit.value("Binding")) == ("250", "as_folded")
+  expect card(visit, "ahuesado") == with_200
+  expect visit.texts(css("[data-stock=ahuesado] dl > :nth-child(3) dd")) == ["578"]
+}
+
+test "each of the job's fields is kept at once, and taken back if it ends up refused or empty" {
+  tab = open_tab(sewn_link)
+  field =
+    each("Page width", "Page height", "Pages", "Copies", "Spoilage", "Page trim", "Sheet trim")
+  entry = if field.ends_with("trim") { "20" } else { "60" }
+  for refused in ["{entry}x", ""] {
+    tab.type(field, entry)
+    expect open_tab("/").value(field) == entry
+    tab.type(field, refused)
+    expect tab.stored_keys(:local).is_empty()
+  }
+}
+
+test "a refusal doesn't take back an earlier entry, even one that left the field as it found it" {
+  tab = open_tab("/?plan=135.205.82.300.10.5.10-full_sheet-mixed---sewn_16-ahuesado.200-v3")
+  tab.click("Ahuesado")
+  tab.type("Sheets on hand", "200")
+  if each(true, false) {
+    tab.press("enter")
+  } else {
+    tab.press("escape")
+    tab.click("Ahuesado")
+  }
+
+  tab.type("Sheets on hand", "2.5")
+  expect card(open_tab("/"), "ahuesado") == with_200
+}
+
+test "a refusal doesn't take back what another tab has changed since the edit began" {
+  (typing, other) = (open_sewn_link(), open_tab("/"))
+  typing.click("Ahuesado")
+  typing.type("Sheets on hand", "2")
+  (paper, sheets) = each(("Alerce", "ahuesado.200.alerce.117"), ("Ahuesado", "ahuesado.117"))
+  give(other, paper, "117")
+  for key in each(".", "0.").chars { typing.press("{key}") }
+
+  expect typing.attribute("Sheets on hand", "aria-invalid") == "true"
+  expect open_tab("/").address()
+    == "/?plan=135.205.82.250.10.5.10-full_sheet-mixed---as_folded-{sheets}-v3"
+}
+
 // Few papers can make a book this tall, so the page is quick to draw.
 const tall_book = "400.500.8.300.10.5.10-full_sheet-mixed"
 
