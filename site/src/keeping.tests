@@ -160,7 +160,31 @@ table Entry | text: Str | sheets: SheetsOnHand {
   other     | "7"       | 7
 }
 
-type Act = look | reload | tick | fold | equal_sections | copies | count(Counted, Entry)
+// Every field refuses these, and all but the last begin with a number that most fields accept.
+table Slip  | text: Str {
+  point     | "25.0"
+  letter    | "7x"
+  too_large | "10001"
+  word      | "many"
+}
+
+table Number | label: Str {
+  pages      | "Pages"
+  copies     | "Copies"
+  trim       | "Page trim"
+}
+
+type Act =
+  | look
+  | reload
+  | tick
+  | fold
+  | equal_sections
+  | copies
+  | count(Counted, Entry)
+  | refused_count(Counted, Slip)
+  | refused_number(Number, Slip)
+
 data Move { is_on_link: Bool, act: Act }
 type Moves = List<Move> where it.size <= 6
 
@@ -183,13 +207,16 @@ fn perform(tab: BrowserTab, act: Act) {
       tab.click("Close")
     }
     :equal_sections => tab.click("Keep all sections equal")
-    :copies => tab.type("Copies", "25")
-    :count(paper, entry) => {
-      tab.click(paper.stock.title)
-      tab.type("Sheets on hand", entry.text)
-      tab.click("Close")
-    }
+    :copies => enter(tab, "Copies", "25")
+    :count(paper, entry) => give(tab, paper.stock.title, entry.text)
+    :refused_count(paper, slip) => give(tab, paper.stock.title, slip.text)
+    :refused_number(number, slip) => enter(tab, number.label, slip.text)
   }
+}
+
+fn enter(tab: BrowserTab, field: Str, entry: Str) {
+  tab.type(field, entry)
+  tab.press("enter")
 }
 
 test "the browser keeps each paper's last entry, and the rest of the plan that was changed last" (
@@ -205,6 +232,7 @@ test "the browser keeps each paper's last entry, and the rest of the plan that w
     (tab, other) = if is_on_link { (linked, own) } else { (own, linked) }
     (before, others_plan) = (plan_of(tab), plan_of(other))
     perform(tab, act)
+    if act is :refused_count(_, _) | :refused_number(_, _) { expect plan_of(tab) == before }
     if plan_of(tab) != before or act is :copies | :count(_, _) {
       expected = Plan { ..plan_of(tab), on_hand: expected.on_hand }
     }
