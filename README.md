@@ -177,6 +177,9 @@ The open paper's **Sheets on hand** counts that paper's whole, uncut sheets on t
   number. Until it's corrected, **Copy the order**, **Print** and **Copy link** can't be used, and the
   catalog and the open paper name it, on screen and in print. A reload or a change of language puts the
   last good number back in the field.
+- In any field, an accepted entry is kept at once. If the same edit then ends up refused, the browser goes
+  back to what it kept before the edit began, apart from what another tab has changed since. An edit ends
+  with Enter, or on leaving the field, as by going to another tab or window.
 - Where Back or Forward doesn't load another page, as after some changes of language, the plan on screen
   stays, and the address is made to match it.
 - Waste is the share of the cut sheets that isn't in a finished book. Uncut sheets aren't waste.

@@ -8,7 +8,6 @@ import site
 import widgets/toasts
 import ./rules/catalog { Stock }
 import ./rules/link { write_plan }
-import ./rules/paper { SheetsOnHand }
 import ./rules/shelf { Filter }
 import ./saving
 import ./views/copy_button { CopyButton }
@@ -16,6 +15,7 @@ import ./views/corrections { Corrections }
 import ./views/details { Details }
 import ./views/filters { Filters }
 import ./views/job_form { BookFields, WorkshopFields, apply_entries, labels_to_correct }
+import ./views/on_hand_field { Count }
 import ./views/results { Results }
 import ./views/words
 
@@ -52,12 +52,6 @@ task warn_of_damaged_link {
   }
 }
 
-task follow_entries {
-  restart on @entries
-
-  apply_entries(edit @plan.job, @entries, @last_good_job)
-}
-
 task save_plan {
   // Back and Forward can change the address without loading the page again.
   restart on @plan, router.url
@@ -65,9 +59,14 @@ task save_plan {
   saving.save(@plan)
 }
 
-fn enter_count(stock: Stock, sheets: SheetsOnHand) {
-  @plan.set_on_hand(stock, sheets)
-  saving.save_count(@plan, stock)
+fn follow_entries(is_accepted: Bool) {
+  apply_entries(edit @plan.job, @entries, @last_good_job)
+  saving.save_entry(@plan, is_accepted)
+}
+
+fn follow_count(stock: Stock, count: Count) {
+  @plan.set_on_hand(stock, count.sheets)
+  saving.save_entry(@plan, count.is_accepted, counted: stock)
 }
 
 view Page() {
@@ -85,10 +84,14 @@ view Page() {
       </div>
     </header>
     <aside on.change={@last_good_job = @plan.job}>
-      <BookFields entries={edit @entries} job={edit @plan.job}/>
+      <BookFields entries={edit @entries} job={edit @plan.job} on.entry={follow_entries(value)}/>
       <FoldedOnPhones>
         <Filters filter={edit @filter} spine_scale={@spine_scale}/>
-        <WorkshopFields entries={edit @entries} job={edit @plan.job}/>
+        <WorkshopFields
+          entries={edit @entries}
+          job={edit @plan.job}
+          on.entry={follow_entries(value)}
+        />
       </FoldedOnPhones>
     </aside>
     <main>
@@ -120,7 +123,7 @@ view Page() {
         has_choice={@plan.folds.has(book.stock)}
         on.choose={@plan.choose_fold(book.stock, value)}
         on.follow={@plan.follow_best_buy(book.stock)}
-        on.count={enter_count(book.stock, value)}
+        on.count={follow_count(book.stock, value)}
         on.close={@opened = none}
       />
     }

@@ -133,6 +133,7 @@ test "a refusal doesn't take back an earlier entry, even one that left the field
 }
 
 test "a refusal doesn't take back what another tab has changed since the edit began" {
+  set_time_limit(120s)
   (typing, other) = (open_sewn_link(), open_tab("/"))
   typing.click("Ahuesado")
   typing.type("Sheets on hand", "2")

@@ -3,7 +3,7 @@
 import browser { window }
 import router
 import ./rules/catalog { Stock }
-import ./rules/keeping
+import ./rules/keeping { Edit }
 import ./rules/link { read_plan, write_plan }
 import ./rules/plan { Plan }
 
@@ -11,6 +11,7 @@ var origin = window.origin
 
 // This tab's plan as it was last saved, by which a change is told from a look.
 var last_saved: Plan? = none
+var unfinished: Edit? = none
 
 pub fn link_to(plan: Plan) -> Text { "{@origin}{router.url.cut('?').0}?plan={write_plan(plan)}" }
 
@@ -18,8 +19,8 @@ fn plan_in_address() -> Plan? { read_plan(try router.query("plan")) }
 
 fn kept_plan() -> Plan? { read_plan(try Storage.get(:local, "plan")) }
 
-// If the storage is full, the address still has the plan.
-fn keep(plan: Plan) { _ = Storage.set(:local, "plan", write_plan(plan)) }
+// This is false if the storage is full. The address still has the plan.
+fn keep(plan: Plan?) -> Bool { Storage.set(:local, "plan", plan.map(write_plan)) }
 
 pub fn is_link_damaged() -> Bool {
   router.query("plan") is not none and plan_in_address() is none
@@ -32,14 +33,25 @@ pub fn save(plan: Plan) {
 
   // A plan that has only been loaded mustn't replace the one that someone was working on.
   if @last_saved is some(earlier) and earlier != plan {
-    keep(keeping.after_change(kept_plan(), plan, none))
+    _ = keep(keeping.after_change(kept_plan(), plan, none))
   }
 
   @last_saved = plan
 }
 
-// The count is kept even if this tab already had that number, since the browser may have another.
-pub fn save_count(plan: Plan, stock: Stock) {
-  keep(keeping.after_change(kept_plan(), plan, stock))
+// This follows each key that's typed in a field, which is the Sheets on hand of `counted` or one of
+// the job's. An entry is kept even if this tab already had that number, since the browser may not.
+pub fn save_entry(plan: Plan, is_accepted: Bool, counted: Stock? = none) {
+  before = if @unfinished is some(typed) { typed.taken_back(kept_plan()) } else { kept_plan() }
+  if is_accepted {
+    typed = Edit(before, plan, counted)
+    if keep(typed.after) { @unfinished = typed }
+  } else if @unfinished is not none {
+    if keep(before) { @unfinished = none }
+  }
+
   @last_saved = plan
 }
+
+// From now on, a refusal won't take back what has been typed so far.
+pub fn finish_edit() { @unfinished = none }

@@ -19,3 +19,50 @@ pub fn after_change(kept: Plan?, plan: Plan, counted: Stock?) -> Plan {
   if counted is some(stock) { changed.set_on_hand(stock, plan.on_hand.get(stock) else 0) }
   changed
 }
+
+// An entry that's still being typed. It's kept at once, but its next key may get it refused.
+pub type Edit { counted: Stock?, before: Plan?, pub readonly after: Plan }
+  claim every stock: Stock {
+    stock == @counted or @after.on_hand.get(stock) == @before?.on_hand.get(stock)
+  }
+
+pub fn Edit.new(kept: Plan?, plan: Plan, counted: Stock?) -> Edit {
+  claim result.counted == counted and identical(result.before, kept)
+  claim identical(result.after, after_change(kept, plan, counted))
+
+  Edit { counted, before: kept, after: after_change(kept, plan, counted) }
+}
+
+// What the browser should keep in place of `kept`, as if the edit had never begun.
+pub fn Edit.taken_back(self, kept: Plan?) -> Plan? {
+  claim if kept == @after { identical(result, @before) }
+
+  // Whatever another tab has changed meanwhile stands.
+  claim if kept != @after and kept is some(newer) {
+    result is some(plan) and identical(plan, Plan { ..newer, on_hand: plan.on_hand })
+  }
+
+  claim every stock: Stock {
+    is_typed_count = stock == @counted and kept?.on_hand.get(stock) == @after.on_hand.get(stock)
+    kept is none
+      or if is_typed_count {
+        (result?.on_hand.get(stock) else 0) == (@before?.on_hand.get(stock) else 0)
+      } else {
+        result?.on_hand.get(stock) == kept?.on_hand.get(stock)
+      }
+  }
+
+  if kept == @after { return @before }
+
+  var newer = try kept
+  if @counted is some(stock) and newer.on_hand.get(stock) == @after.on_hand.get(stock) {
+    newer.set_on_hand(stock, @before?.on_hand.get(stock) else 0)
+  }
+
+  newer
+}
+
+pub proof fn a_refused_entry_changes_nothing(kept: Plan?, plan: Plan, counted: Stock?) {
+  spec typed = Edit(kept, plan, counted)
+  claim identical(typed.taken_back(typed.after), kept)
+}

@@ -5,14 +5,13 @@ import messages
 import widgets/dialog
 import ../rules/layout { Fold }
 import ../rules/measures
-import ../rules/paper { SheetsOnHand }
 import ../rules/shelf { Book }
 import ./book_picture { BookPicture }
 import ./copy_button { CopyButton }
 import ./corrections { Corrections }
 import ./fold_chooser { FoldChooser }
 import ./fold_mark { FoldMark }
-import ./on_hand_field { OnHandField, label_to_correct }
+import ./on_hand_field { Count, OnHandField, label_to_correct }
 import ./piece_pages { PiecePages }
 import ./words
 import ./workings { CutWorkings, PackWorkings, SectionWorkings, WasteWorkings }
@@ -36,7 +35,7 @@ pub view Details(
   has_choice: Bool,
   on.choose: Fold,
   on.follow,
-  on.count: SheetsOnHand,
+  on.count: Count,
   on.close,
 ) {
   // A refused entry is only here, so it goes when the paper is closed.

@@ -4,6 +4,7 @@ import editing { Draft }
 import messages
 import ../rules/binding { Binding }
 import ../rules/job { Job, Press }
+import ../saving
 import ./words
 
 table Say                      | text: Literal? {
@@ -49,7 +50,8 @@ pub fn labels_to_correct(entries: Draft<Job>) -> List<Text> {
   ].filter_map(((label, is_wrong)) => if is_wrong { say(label) } else { none })
 }
 
-pub view BookFields(edit entries: Draft<Job>, edit job: Job) {
+// After each key, `on.entry` says whether that field's entry is accepted.
+pub view BookFields(edit entries: Draft<Job>, edit job: Job, on.entry: Bool) {
   <section>
     <h2 class="eyebrow">{say(:book)}</h2>
     <div class="fields">
@@ -60,6 +62,7 @@ pub view BookFields(edit entries: Draft<Job>, edit job: Job) {
           required
           aria-invalid={@entries.width.value() is none}
           value={edit @entries.width}
+          on.input={on.entry(@entries.width.value() is not none)}
         />
       </Field>
       <Field label={say(:height)} unit="mm" range={(50, 500)}>
@@ -69,6 +72,7 @@ pub view BookFields(edit entries: Draft<Job>, edit job: Job) {
           required
           aria-invalid={@entries.height.value() is none}
           value={edit @entries.height}
+          on.input={on.entry(@entries.height.value() is not none)}
         />
       </Field>
       <Field label={say(:pages)} range={(1, 800)}>
@@ -78,6 +82,7 @@ pub view BookFields(edit entries: Draft<Job>, edit job: Job) {
           required
           aria-invalid={@entries.pages.value() is none}
           value={edit @entries.pages}
+          on.input={on.entry(@entries.pages.value() is not none)}
         />
       </Field>
       <Field label={say(:copies)} range={(1, 10_000)}>
@@ -87,6 +92,7 @@ pub view BookFields(edit entries: Draft<Job>, edit job: Job) {
           required
           aria-invalid={@entries.copies.value() is none}
           value={edit @entries.copies}
+          on.input={on.entry(@entries.copies.value() is not none)}
         />
       </Field>
     </div>
@@ -105,7 +111,7 @@ pub view BookFields(edit entries: Draft<Job>, edit job: Job) {
   </section>
 }
 
-pub view WorkshopFields(edit entries: Draft<Job>, edit job: Job) {
+pub view WorkshopFields(edit entries: Draft<Job>, edit job: Job, on.entry: Bool) {
   <section>
     <h2 class="eyebrow">{say(:workshop)}</h2>
     <div class="fields three">
@@ -116,6 +122,7 @@ pub view WorkshopFields(edit entries: Draft<Job>, edit job: Job) {
           required
           aria-invalid={@entries.spoilage.value() is none}
           value={edit @entries.spoilage}
+          on.input={on.entry(@entries.spoilage.value() is not none)}
         />
       </Field>
       <Field label={say(:trim)} unit="mm" range={(0, 30)}>
@@ -125,6 +132,7 @@ pub view WorkshopFields(edit entries: Draft<Job>, edit job: Job) {
           required
           aria-invalid={@entries.trim.value() is none}
           value={edit @entries.trim}
+          on.input={on.entry(@entries.trim.value() is not none)}
         />
       </Field>
       <Field label={say(:sheet_margin)} unit="mm" range={(0, 30)}>
@@ -134,6 +142,7 @@ pub view WorkshopFields(edit entries: Draft<Job>, edit job: Job) {
           required
           aria-invalid={@entries.sheet_margin.value() is none}
           value={edit @entries.sheet_margin}
+          on.input={on.entry(@entries.sheet_margin.value() is not none)}
         />
       </Field>
     </div>
@@ -151,7 +160,13 @@ pub view WorkshopFields(edit entries: Draft<Job>, edit job: Job) {
 
 // The entries' types decide what is accepted. The style sheet shows the range while an entry isn't.
 pub view Field(label: Str, unit: Str = "", range: (Int, Int), children: view()) {
-  <label class="field">
+  // There's no change event for an edit that ends on the text it began with.
+  <label
+    class="field"
+    on.change={saving.finish_edit()}
+    on.keydown.enter={saving.finish_edit()}
+    on.focusin={saving.finish_edit()}
+  >
     {label}
     <span class="input">
       children()
