@@ -105,3 +105,16 @@ test "on a laptop, the compared papers' names and figures are in sight, above th
     expect foot <= F64(height) and pictures.all(picture => foot <= picture.y)
   }
 }
+
+// Inside a browser's usual margins, this is upright A4.
+test "four compared papers are all printed, with nothing to scroll to" {
+  set_time_limit(120s)
+  papers = "roneo.ahuesado.bond_puerto.pluma"
+  tab = open_tab("/?plan=135.205.82.300.10.5.10-full_sheet-mixed--{papers}-v1")
+  tab.click("Compare (4)")
+  tab.resize(718, 1046)
+  tab.set_printing(true)
+  expect tab.texts(css(".cost")) == ["CLP 83,000", "CLP 115,500", "CLP 119,800", "CLP 127,600"]
+  expect tab.bounding_boxes(css(".paper-card")).all(card => card.x + card.width <= 718.0)
+  expect not tab.overflows_horizontally(css("html, .lineup, .paper-card"))
+}
