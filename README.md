@@ -9,6 +9,7 @@ It's written in Stet, whose pages are experimental, and it has only been tried i
     stet run --watch    # serves it at http://127.0.0.1:8080 (needs Node 22.15 or later)
     stet prove          # proves the rules
     stet test           # runs the tests, a few of them in Chromium
+    stet test --scripts # also prints the built site to PDF, and checks its pages
     stet release        # writes the site to site/dist, which works in any folder
 
 ## Using it
@@ -18,6 +19,7 @@ It's written in Stet, whose pages are experimental, and it has only been tried i
 2. Filter by shade, opacity and spine. See what's left as books, as cutting diagrams or in a table.
    A book with one smaller piece has two cuts. Each cut gives its pages and its sheets.
 3. Tick **Compare** on a few papers to stand them side by side, with their figures above their pictures.
+   The browser's Print puts them one below another, each whole and at one scale, on as many pages as it takes.
 4. Open a paper to see the six folds that were tried, why any was refused, and the sums from pages to
    packs. There you can enter its sheets on hand, choose another fold, copy the order or print a sheet
    for the workshop. The order's last line names the run that it's for.
@@ -108,6 +110,8 @@ The proofs don't cover what's typed, drawn, saved or put in a link. These are on
   entries, changes of language, other links, Back and Forward.
 - **That an order or a link is for the job in the fields.** Each field gets each kind of wrong entry,
   alone and in generated runs of typing, and then nothing may be copied or printed by the page's buttons.
+- **That every compared paper prints whole, in order and at one scale.** A script prints all 21 to PDF, on A4
+  and Letter, and finds each card's corners there. It prints the books and the diagrams too (test/printing.mjs).
 - Damaged links, two tabs, a phone's screen, printing and random use.
 
 ## The bindings

@@ -39,3 +39,9 @@ dd { margin: 0; font-weight: 600; white-space: nowrap }
 footer label { position: relative; margin: -0.6rem; padding: 0.6rem; font-size: 0.85rem }
 footer p { display: grid }
 .cost { font: 600 1.25rem / 1.2 var(--font-heading) }
+
+/* A card is never split. It has a border, since a shadow would show on the page before. */
+@media print {
+  .paper-card { border: 1px solid var(--border); break-inside: avoid }
+  .paper-card, .paper-card:hover { box-shadow: none }
+}
