@@ -35,6 +35,21 @@ test "no column of the table is cut off on a laptop" {
   expect tab.is_visible("Your fold") and not tab.overflows_horizontally(css(".ledger"))
 }
 
+// What's left of a window 1280 px wide beside the widest of the usual scroll bars.
+const laptop_width = 1280 - 17
+
+test "nor is Trapo's cost in Spanish, beside the window's scroll bar" {
+  set_time_limit(120s)
+  (run, cost) = each(("82.300", "$1.029.300"), ("800.10000", "$321.207.300"))
+  tab = open_tab("/?lang=es-CL&plan=135.205.{run}.10.5.10-full_sheet-mixed---v1")
+  tab.resize(laptop_width, 800)
+  tab.click("Tabla")
+  (figure, ledger) =
+    (tab.bounding_box(css("td strong", text: cost)), tab.bounding_box(css(".ledger")))
+  expect figure.x + figure.width <= ledger.x + ledger.width
+  expect not tab.overflows_horizontally(css(".ledger"))
+}
+
 test "the smallest and the largest jobs can be drawn" {
   set_time_limit(120s)
   numbers = each("50.50.1.1.0.0.0", "50.50.800.10000.100.0.0", "300.500.800.10000.100.30.30")
