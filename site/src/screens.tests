@@ -50,6 +50,29 @@ test "nor is Trapo's cost in Spanish, beside the window's scroll bar" {
   expect not tab.overflows_horizontally(css(".ledger"))
 }
 
+// At one folio to a sheet, the longest run has as many digits in each column as any job can. The
+// longest names have a chosen fold and the most sheets on hand below them.
+test "the widest table shows every cell in full from a laptop's width up, and in print" {
+  set_time_limit(120s)
+  (language, view_name) = each(("en", "Table"), ("es-CL", "Tabla"))
+  job = "170.300.800.10000.100.30.30-full_sheet-mixed"
+  choices = "camanchaca.folio.ulmo.folio--as_folded-camanchaca.10000.ulmo.10000"
+  tab = open_tab("/?lang={language}&plan={job}-{choices}-v3")
+  tab.click(view_name)
+  expect tab.texts(css("td")).any(cell => cell.replace(",", ".") == "4.000.000")
+  expect tab.count(css("tbody button")) == 21 and tab.count(css(".chosen")) > 0
+
+  for (width, is_printing) in [(laptop_width, false), (1366, false), (1920, false), (718, true)] {
+    tab.resize(width, 800)
+    tab.set_printing(is_printing)
+    expect (width, tab.overflows_horizontally(css("html, .ledger, td"))) == (width, false)
+    ledger = tab.bounding_box(css(".ledger"))
+    for cell in tab.bounding_boxes(css("th, td")) {
+      expect ledger.x <= cell.x and cell.x + cell.width <= ledger.x + ledger.width
+    }
+  }
+}
+
 test "the smallest and the largest jobs can be drawn" {
   set_time_limit(120s)
   numbers = each("50.50.1.1.0.0.0", "50.50.800.10000.100.0.0", "300.500.800.10000.100.30.30")
