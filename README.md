@@ -99,6 +99,8 @@ The proofs don't cover what's typed, drawn, saved or put in a link. These are on
   a change of job, a reload and a link, until its button clears it, is tried on worked examples.
 - **The table's order.** It sorts its own rows, and each column of figures is tried both ways, with the
   cheaper of a tie first.
+- **That the table shows every column in full,** from a window 1280 px wide up. The widest figures are
+  measured in both languages, in Chromium. A narrower window may scroll sideways.
 - **That the claims mean what's written here.** A separate, slow model checks the pieces, sections,
   blank pages, sheets, packs and cost of the best buy and of each fold that can be chosen, on generated
   jobs and papers in every binding, with and without sheets on hand. It checks each piece's pages for

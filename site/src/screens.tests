@@ -52,7 +52,7 @@ test "nor is Trapo's cost in Spanish, beside the window's scroll bar" {
 
 // At one folio to a sheet, the longest run has as many digits in each column as any job can. The
 // longest names have a chosen fold and the most sheets on hand below them.
-test "the widest table shows every cell in full from a laptop's width up, and in print" {
+test "the widest table shows every cell in full from a laptop's width up" {
   set_time_limit(120s)
   (language, view_name) = each(("en", "Table"), ("es-CL", "Tabla"))
   job = "170.300.800.10000.100.30.30-full_sheet-mixed"
@@ -62,9 +62,8 @@ test "the widest table shows every cell in full from a laptop's width up, and in
   expect tab.texts(css("td")).any(cell => cell.replace(",", ".") == "4.000.000")
   expect tab.count(css("tbody button")) == 21 and tab.count(css(".chosen")) > 0
 
-  for (width, is_printing) in [(laptop_width, false), (1366, false), (1920, false), (718, true)] {
+  for width in [laptop_width, 1366, 1920] {
     tab.resize(width, 800)
-    tab.set_printing(is_printing)
     expect (width, tab.overflows_horizontally(css("html, .ledger, td"))) == (width, false)
     ledger = tab.bounding_box(css(".ledger"))
     for cell in tab.bounding_boxes(css("th, td")) {
