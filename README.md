@@ -10,7 +10,9 @@ It's written in Stet, whose pages are experimental, and it has only been tried i
     stet prove          # proves the rules
     stet test           # runs the tests, a few of them in Chromium
     stet test --scripts # also prints the built site to PDF, and checks its pages
-    stet release        # writes the site to site/dist, which works in any folder
+    stet release        # writes the site to site/dist
+
+The site needs a web host, and works in any folder there. It doesn't run from a file on the disk.
 
 ## Using it
 
@@ -19,7 +21,8 @@ It's written in Stet, whose pages are experimental, and it has only been tried i
 2. Filter by shade, opacity and spine. See what's left as books, as cutting diagrams or in a table.
    A book with one smaller piece has two cuts. Each cut gives its pages and its sheets.
 3. Tick **Compare** on a few papers to stand them side by side, with their figures above their pictures.
-   The browser's Print puts them one below another, each whole and at one scale, on as many pages as it takes.
+   The browser's Print puts them one below another, each whole and at one scale, on further pages if
+   need be.
 4. Open a paper to see the six folds that were tried, why any was refused, and the sums from pages to
    packs. There you can enter its sheets on hand, choose another fold, copy the order or print a sheet
    for the workshop. The order's last line names the run that it's for.
@@ -51,6 +54,10 @@ meet at the spine, and the *best buy* is the way of folding that the page recomm
 - **More sheets on hand never make a catalog paper cost more,** with or without a chosen fold, and never
   leave it out. Each paper is quoted with its own sheets on hand, and no other's. Setting them changes
   nothing else in the plan, and choosing a fold or ticking a paper leaves them alone (shelf, plan).
+- **A change replaces no kept count but the one that was entered.** The rest of what's kept becomes that
+  tab's book, folds and shortlist. Taking back a refused entry gives just what was kept before it. If the
+  kept plan has changed meanwhile, it touches only that entry's count, and only if that's still as it
+  was typed (keeping). Which of these the page does, and when, is only tested.
 - **A fold is refused just when it can't be made, and the reason is true:** its piece fits the sheet
   neither way, fits only against the grain, doesn't fit the press, the paper is too heavy, it doesn't
   add up to a section, or every way of using it is too thick. The first of those that applies is given
@@ -81,7 +88,8 @@ as given. Quoting, nesting, measuring, filtering and sorting are proved never to
 placing the shapes on a sheet. That the views don't is only tested, up to the largest job. The ranges of
 what's typed or linked are checked as the page runs.
 
-The proofs don't cover what's typed, drawn, saved or put in a link. These are only tested:
+The proofs don't cover what's typed or drawn, or the text that's saved or put in a link. These are
+only tested:
 
 - **That the diagrams show the proved shapes.** Page tests read back every piece, spread, spine and
   crease, for both cuts of each paper and for each fold. In Chromium they measure a sheet of each grain,
@@ -94,6 +102,9 @@ The proofs don't cover what's typed, drawn, saved or put in a link. These are on
 - **What's shown of the sheets on hand, and how they're typed and kept.** The card, the row, the sums
   and the order are read back for worked examples. So are refused entries, and that the numbers outlast
   an order, printing, a change of job, a reload and a link.
+- **That only a change or an accepted entry changes what the browser keeps.** Two tabs, one of them on a
+  link, take generated turns at looking, changing and typing good and refused entries, and what's kept is
+  compared with a model after each. Another tab's change in the middle of an edit has worked examples.
 - **The trims, the press and when folds must be slit.** Worked examples are read back from the sheet.
 - **That every view shows "Your fold",** with each fold chosen for every paper. That a choice outlasts
   a change of job, a reload and a link, until its button clears it, is tried on worked examples.
@@ -112,8 +123,9 @@ The proofs don't cover what's typed, drawn, saved or put in a link. These are on
   entries, changes of language, other links, Back and Forward.
 - **That an order or a link is for the job in the fields.** Each field gets each kind of wrong entry,
   alone and in generated runs of typing, and then nothing may be copied or printed by the page's buttons.
-- **That every compared paper prints whole, in order and at one scale.** A script prints all 21 to PDF, on A4
-  and Letter, and finds each card's corners there. It prints the books and the diagrams too (test/printing.mjs).
+- **That every compared paper prints whole, in order and at one scale.** A script prints all 21 to PDF, on
+  A4 and Letter, and finds each card's corners there. It prints the books and the diagrams too
+  (test/printing.mjs).
 - Damaged links, two tabs, a phone's screen, printing and random use.
 
 ## The bindings
@@ -196,7 +208,8 @@ The open paper's **Sheets on hand** counts that paper's whole, uncut sheets on t
 ## The code
 
 site/src/rules has no vars or views, and its catalog.stet lists the papers. site/src/views draws them,
-site/src/app.stet holds the state, and site/catalogs has the Spanish.
+site/src/app.stet holds the state, site/src/saving.stet puts it in the address and the browser's storage,
+and site/catalogs has the Spanish.
 
 The page uses Stet's look, data table, dialog, tabs, toasts, range slider and icons. It leaves out
 MultiSelect, since five shades are easier to pick as swatches that are all in sight; zoomable, since a
