@@ -1,4 +1,5 @@
 import test_tabs { BrowserTab, css, open_tab }
+import ./helpers { card, choose_fold, other_browser }
 
 with test_tabs
 
@@ -8,21 +9,20 @@ fn open_bound(binding: Str) -> BrowserTab {
   tab
 }
 
-// Its mark if it has one, its sections, blank pages and sheets, any nesting, and its packs.
-fn card(tab: BrowserTab, stock: Str) -> List<Text> {
-  tab.texts(css("[data-stock={stock}] :is(.chosen, dl > :not(:last-child) dd, .nested, .packs)"))
+fn makeup(tab: BrowserTab, stock: Str) -> List<Text> {
+  card(tab, stock, [:mark, :sections, :blank_pages, :sheets, :nesting, :packs])
 }
 
 test "a sewn book's sections are those that are sewn, in every view and drawing" {
   tab = open_bound("Sewn in 16s")
   figures: List<Text> = ["5 × 16 + 4", "2", "693", "nested from 21 × 4", "3 packs of 250"]
-  expect card(tab, "ahuesado") == figures
+  expect makeup(tab, "ahuesado") == figures
   expect tab.texts(css("[data-stock=ahuesado] .cost")) == ["CLP 115,500"]
   expect tab.count(css("[data-stock=ahuesado] .folded")) == 6
 
   tab.click("Compare Ahuesado")
   tab.click("Compare (1)")
-  expect card(tab, "ahuesado") == figures
+  expect makeup(tab, "ahuesado") == figures
   expect (tab.count(css(".gathering")), tab.count(css(".gathering:first-child i"))) == (6, 16)
   expect (tab.count(css(".blank")), tab.count(css(".gathering:last-child .blank"))) == (2, 2)
 
@@ -65,13 +65,11 @@ test "a fold whose blank pages make its section too thick can't be sewn" {
 test "equal sewn sections are filled out, even with wholly blank pieces" {
   tab = open_bound("Sewn in 16s")
   tab.click("Keep all sections equal")
-  expect card(tab, "ahuesado") == ["6 × 16", "14", "990", "4 packs of 250"]
+  expect makeup(tab, "ahuesado") == ["6 × 16", "14", "990", "4 packs of 250"]
   expect tab.texts(css("[data-stock=ahuesado] .spine")) == ["5.2 mm"]
 
-  tab.click("Ahuesado")
-  tab.click(css("[data-pages='4']"))
-  tab.click("Close")
-  expect card(tab, "ahuesado")
+  choose_fold(tab, "Ahuesado", 4)
+  expect makeup(tab, "ahuesado")
     == ["Your fold", "6 × 16", "14", "792", "nested from 24 × 4", "4 packs of 250"]
   expect tab.texts(css("[data-stock=ahuesado] .spine")) == ["5.2 mm"]
 }
@@ -79,28 +77,27 @@ test "equal sewn sections are filled out, even with wholly blank pieces" {
 test "the best buy is the best of the ways that are thin enough to staple" {
   tab = open_tab("/")
   spine = css("[data-stock=alameda] .spine")
-  expect card(tab, "alameda")[0] == "2 × 32 + 24" and tab.texts(spine) == ["5.1 mm"]
+  expect makeup(tab, "alameda")[0] == "2 × 32 + 24" and tab.texts(spine) == ["5.1 mm"]
   tab.type("Binding", "Stapled")
-  expect card(tab, "alameda") == ["1 × 84", "2", "867", "nested from 5 × 16 + 4", "4 packs of 250"]
+  expect makeup(tab, "alameda")
+    == ["1 × 84", "2", "867", "nested from 5 × 16 + 4", "4 packs of 250"]
   expect tab.texts(spine) == ["4.9 mm"]
 }
 
 test "a pressed fold outlasts a change of binding, and gives way while it's refused" {
   tab = open_tab("/")
   tab.type("Copies", "400")
-  tab.click("Bond Puerto")
-  tab.click(css("[data-pages='32']"))
-  tab.click("Close")
+  choose_fold(tab, "Bond Puerto", 32)
 
   tab.type("Binding", "Sewn in 16s")
-  expect card(tab, "bond_puerto")
+  expect makeup(tab, "bond_puerto")
     == ["5 × 16 + 4", "2", "924", "nested from 21 × 4", "2 packs of 500"]
   tab.click("Bond Puerto")
   expect tab.is_enabled("Follow the best buy")
   tab.click("Close")
 
   tab.type("Binding", "Stapled")
-  expect card(tab, "bond_puerto")
+  expect makeup(tab, "bond_puerto")
     == ["Your fold", "1 × 88", "6", "1,320", "nested from 2 × 32 + 24", "3 packs of 500"]
   tab.click("Bond Puerto")
   expect pieces_of(tab, 1) == ["1–12 with 77–88", "13–28 with 61–76", "29–60"]
@@ -109,8 +106,8 @@ test "a pressed fold outlasts a change of binding, and gives way while it's refu
 test "the note about slitting goes by the pieces, and not the sections" {
   tab = open_bound("Sewn in 16s")
   tab.type("Page trim", "0")
-  expect card(tab, "alerce")[0] == "5 × 16 + 4" and card(tab, "alpaca")[0] == "5 × 16 + 4"
-  expect card(tab, "alpaca")[3] == "nested from 21 × 4"
+  expect makeup(tab, "alerce")[0] == "5 × 16 + 4" and makeup(tab, "alpaca")[0] == "5 × 16 + 4"
+  expect makeup(tab, "alpaca")[3] == "nested from 21 × 4"
   for (paper, is_closed) in [("Alerce", true), ("Alpaca", false)] {
     tab.click(paper)
     expect tab.is_visible("The folds stay closed, and must be slit by hand.") == is_closed
@@ -182,7 +179,7 @@ test "the open paper gives the binding, the creep and the pages on each piece" {
 
 test "a smaller piece is listed outside the last section, and a half in the creep goes up" {
   tab = open_bound("Sewn in 32s")
-  expect card(tab, "alerce")
+  expect makeup(tab, "alerce")
     == ["2 × 32 + 20", "2", "867", "nested from 5 × 16 + 4", "7 packs of 125"]
   tab.click("Alerce")
   expect_workings(tab, "Sewn in 32s", "2 × 32 + 20, nested from 5 × 16 + 4", "1.1 mm")
@@ -202,7 +199,7 @@ test "a smaller piece wraps the whole of a stapled book" {
 
 fn expect_chapbook(tab: BrowserTab) {
   expect tab.value("Binding") == "stapled"
-  expect card(tab, "ahuesado") == ["1 × 48", "0", "165", "nested from 12 × 4", "1 pack of 250"]
+  expect makeup(tab, "ahuesado") == ["1 × 48", "0", "165", "nested from 12 × 4", "1 pack of 250"]
   expect tab.texts(css(".unusable, [data-stock=ahuesado] .spine"))
     == ["Too thick to staple: Trapo and Alpaca.", "2.6 mm"]
   tab.click("Ahuesado")
@@ -217,7 +214,7 @@ test "a stapled chapbook is the same after a reload, by its link and as the kept
   expect_chapbook(tab)
   tab.reload()
   expect_chapbook(tab)
-  expect_chapbook(open_tab(tab.address(), browser: "phone"))
+  expect_chapbook(open_tab(tab.address(), browser: other_browser))
   expect_chapbook(open_tab("/"))
 }
 

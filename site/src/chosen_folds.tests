@@ -1,4 +1,5 @@
 import test_tabs { BrowserTab, css, open_tab, role }
+import ./helpers { card, choose_fold, other_browser }
 import ./rules/catalog { Stock }
 import ./rules/job { Job }
 import ./rules/layout { Fold }
@@ -12,9 +13,7 @@ test "a chosen fold that takes another pack is marked in the table and on the wo
   set_time_limit(120s)
   tab = open_tab("/")
   tab.click("Table")
-  tab.click("Ahuesado")
-  tab.click(css("[data-pages='16']"))
-  tab.click("Close")
+  choose_fold(tab, "Ahuesado", 16)
 
   // The best buy takes three packs.
   expect tab.texts(css("tbody tr", showing: "Ahuesado"))
@@ -59,9 +58,8 @@ test "every view marks just the books that aren't the best buy" {
   }
 }
 
-// Its mark if it has one, and then its sections, sheets, cost and packs.
 fn bond_puerto(tab: BrowserTab) -> List<Text> {
-  tab.texts(css("[data-stock=bond_puerto] :is(.chosen, dl > :nth-child(odd) dd, .cost, .packs)"))
+  card(tab, "bond_puerto", [:mark, :sections, :sheets, :cost, :packs])
 }
 
 test "the best buy's fold is kept once it's pressed, through more copies, a reload and a link" {
@@ -79,7 +77,7 @@ test "the best buy's fold is kept once it's pressed, through more copies, a relo
   expect bond_puerto(tab) == kept
   tab.reload()
   expect bond_puerto(tab) == kept
-  expect bond_puerto(open_tab(tab.address(), browser: "phone")) == kept
+  expect bond_puerto(open_tab(tab.address(), browser: other_browser)) == kept
 
   tab.click("Bond Puerto")
   tab.click("Follow the best buy")
@@ -92,9 +90,7 @@ test "the best buy's fold is kept once it's pressed, through more copies, a relo
 
 test "a fold that the press rules out can still be cleared, and otherwise comes back" {
   tab = open_tab("/")
-  tab.click("Bond Puerto")
-  tab.click(css("[data-pages='32']"))
-  tab.click("Close")
+  choose_fold(tab, "Bond Puerto", 32)
   tab.type("Press", "Digital, 330 × 480 mm")
   expect bond_puerto(tab)[..2] == ["10 × 8 + 4", "858"]
   tab.click("Bond Puerto")

@@ -1,4 +1,5 @@
 import test_tabs { BrowserTab, css, open_tab }
+import ./helpers { digits_of }
 
 with test_tabs
 
@@ -65,9 +66,8 @@ test "papers that tie in the table come cheapest first, even after the cards wer
 
 // The digits in each cell of a column, counting columns from 1.
 fn figures_in(tab: BrowserTab, column: Int) -> List<Int> {
-  tab.texts(css("tbody tr:has(button) > :nth-child({column})")).map(cell => {
-    cell.bytes.filter(byte => byte.is_digit()).utf8_lossy().to_int() else panic("no figure shows")
-  })
+  tab.texts(css("tbody tr:has(button) > :nth-child({column})"))
+    .map(cell => digits_of(cell).to_int() else panic("no figure shows"))
 }
 
 test "each column of figures sorts either way and then by cost, whatever the cards' order" {

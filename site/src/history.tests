@@ -1,5 +1,6 @@
 // The address, the copied link and a reload give the plan that's on screen, however it came there.
 import test_tabs { BrowserTab, css, open_tab }
+import ./helpers { card, digits_of, give, label, open_copied_link, other_browser }
 
 with test_tabs
 
@@ -7,14 +8,7 @@ const plain_link = "?plan=135.205.82.300.10.5.10-full_sheet-mixed---v1"
 
 // The copies, and then Ahuesado's sheets on hand and cost.
 fn figures(tab: BrowserTab) -> List<Text> {
-  [tab.value("Copies")] + tab.texts(css("[data-stock=ahuesado] :is(.on-hand, .cost)"))
-}
-
-fn open_copied_link(tab: BrowserTab) -> BrowserTab {
-  tab.click(label(tab, "Copy link", "Copiar enlace"))
-  copied = tab.copied() else ""
-  expect copied.ends_with(tab.address())
-  open_tab(tab.address(), browser: "phone")
+  [tab.value("Copies")] + card(tab, "ahuesado", [:on_hand, :cost])
 }
 
 test "after a change of language and Back, the link and a reload have the 500 copies on screen" {
@@ -23,14 +17,12 @@ test "after a change of language and Back, the link and a reload have the 500 co
   tab = open_tab("/index.html{plain_link}")
   tab.click("English")
   tab.type("Copies", "500")
-  tab.click("Ahuesado")
-  tab.type("Sheets on hand", "200")
-  tab.click("Close")
+  give(tab, "Ahuesado", "200")
   tab.back()
   if each(false, true) { tab.forward() }
 
   expected: List<Text> = ["500", "200 on hand", "CLP 154,000"]
-  expect figures(tab) == expected and figures(open_copied_link(tab)) == expected
+  expect figures(tab) == expected and figures(open_copied_link(tab, other_browser)) == expected
   tab.reload()
   expect figures(tab) == expected and figures(open_tab("/")) == expected
 }
@@ -50,14 +42,9 @@ type Steps = List<Step> where it.size <= 6
 // Few papers can make a book this tall, so the page is quick to draw.
 fn tall_book(copies: Int) -> Text { "?plan=400.500.8.{copies}.10.5.10-full_sheet-mixed---v1" }
 
-fn label(tab: BrowserTab, english: Str, spanish: Str) -> Text {
-  if tab.is_visible("Español") { english } else { spanish }
-}
-
 // The digits of the job's heading and of each card, which are the same in either language.
 fn plan_on_screen(tab: BrowserTab) -> List<Text> {
-  tab.texts(css("main h2, .paper-card :is(.on-hand, .cost, dd)"))
-    .map(text => { text.bytes.filter(byte => byte.is_digit()).utf8_lossy() })
+  tab.texts(css("main h2, .paper-card :is(.on-hand, .cost, dd)")).map(text => digits_of(text))
 }
 
 fn take_step(tab: BrowserTab, step: Step, number: Int) {
@@ -105,7 +92,10 @@ test "however we move through the history, the link and a reload give what's on 
   }
 
   shown = plan_on_screen(tab)
-  if tab.count(css(".corrections")) == 0 { expect plan_on_screen(open_copied_link(tab)) == shown }
+  if tab.count(css(".corrections")) == 0 {
+    expect plan_on_screen(open_copied_link(tab, other_browser)) == shown
+  }
+
   tab.reload()
   expect plan_on_screen(tab) == shown
 }

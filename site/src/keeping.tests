@@ -1,5 +1,9 @@
 // What the browser keeps for a visit with no link, whichever tab or link each change is made in.
 import test_tabs { BrowserTab, css, open_tab }
+import ./helpers {
+  choose_fold, give, open_copied_link, purchase, same_browser, with_200, with_200_for_250_copies,
+  with_none,
+}
 import ./rules/catalog { Stock }
 import ./rules/link { read_plan }
 import ./rules/paper { SheetsOnHand }
@@ -9,35 +13,15 @@ with test_tabs
 
 const sewn_link = "/?plan=135.205.82.300.10.5.10-full_sheet-mixed---sewn_16-v2"
 
-fn give(tab: BrowserTab, paper: Str, entry: Str) {
-  tab.click(paper)
-  tab.type("Sheets on hand", entry)
-  tab.click("Close")
-}
-
-// Any sheets on hand, and then its cost and packs.
-fn card(tab: BrowserTab, stock: Str) -> List<Text> {
-  tab.texts(css("[data-stock={stock}] :is(.on-hand, .cost, .packs)"))
-}
-
-fn open_copied_link(tab: BrowserTab) -> BrowserTab {
-  tab.click("Copy link")
-  expect (tab.copied() else "").ends_with(tab.address())
-  open_tab(tab.address())
-}
-
-const with_200: List<Text> = ["200 on hand", "CLP 77,000", "2 packs of 250"]
-const with_none: List<Text> = ["CLP 115,500", "3 packs of 250"]
-
 test "a tick in an older tab is kept, and so is the count that another tab entered" {
   (older, counting) = (open_tab("/"), open_tab("/"))
   give(counting, "Ahuesado", "200")
   counting.close()
   older.click("Compare Pluma")
-  expect card(older, "ahuesado") == with_none
+  expect purchase(older, "ahuesado") == with_none
 
   visit = open_tab("/")
-  expect visit.is_checked("Compare Pluma") and card(visit, "ahuesado") == with_200
+  expect visit.is_checked("Compare Pluma") and purchase(visit, "ahuesado") == with_200
 }
 
 test "a count that's entered on an old link joins those that are kept, and the link has its own" {
@@ -45,11 +29,12 @@ test "a count that's entered on an old link joins those that are kept, and the l
   give(tab, "Ahuesado", "200")
   tab.visit(sewn_link)
   give(tab, "Alerce", "117")
-  expect card(tab, "ahuesado") == with_none and card(open_copied_link(tab), "ahuesado") == with_none
+  expect purchase(tab, "ahuesado") == with_none
+    and purchase(open_copied_link(tab, same_browser), "ahuesado") == with_none
 
   visit = open_tab("/")
-  expect visit.value("Binding") == "sewn_16" and card(visit, "ahuesado") == with_200
-  expect card(visit, "alerce") == ["117 on hand", "CLP 201,000", "6 packs of 125"]
+  expect visit.value("Binding") == "sewn_16" and purchase(visit, "ahuesado") == with_200
+  expect purchase(visit, "alerce") == ["117 on hand", "867", "CLP 201,000", "6 packs of 125"]
 }
 
 test "sheets that have been used don't come back by a link that still has them" {
@@ -59,24 +44,24 @@ test "sheets that have been used don't come back by a link that still has them" 
   give(tab, "Ahuesado", "")
   tab.visit(link)
   tab.click("Compare Roneo")
-  expect card(tab, "ahuesado") == with_200
+  expect purchase(tab, "ahuesado") == with_200
 
   visit = open_tab("/")
-  expect visit.is_checked("Compare Roneo") and card(visit, "ahuesado") == with_none
+  expect visit.is_checked("Compare Roneo") and purchase(visit, "ahuesado") == with_none
 }
 
 test "an entry is kept even if its tab already had that count" {
   give(open_tab("/"), "Ahuesado", "200")
   give(open_tab(sewn_link), "Ahuesado", each("0", ""))
-  expect card(open_tab("/"), "ahuesado") == with_none
+  expect purchase(open_tab("/"), "ahuesado") == with_none
 }
 
 test "the counts in a plan that an earlier version kept outlast a change on a link" {
   kept = "135.205.82.250.10.5.10-full_sheet-mixed---as_folded-ahuesado.200-v3"
   open_tab("/").store(:local, "plan", kept)
-  expect card(open_tab("/"), "ahuesado") == with_200
+  expect purchase(open_tab("/"), "ahuesado") == with_200_for_250_copies
   open_tab(sewn_link).click("Compare Pluma")
-  expect card(open_tab("/"), "ahuesado") == with_200
+  expect purchase(open_tab("/"), "ahuesado") == with_200
 }
 
 // A browser that keeps 250 copies and 200 sheets of Ahuesado, and is now on someone's link.
@@ -100,8 +85,7 @@ test "a refused entry on a link leaves the kept plan as it was" {
 
   visit = open_tab("/")
   expect (visit.value("Copies"), visit.value("Binding")) == ("250", "as_folded")
-  expect card(visit, "ahuesado") == with_200
-  expect visit.texts(css("[data-stock=ahuesado] dl > :nth-child(3) dd")) == ["578"]
+  expect purchase(visit, "ahuesado") == with_200_for_250_copies
 }
 
 test "each of the job's fields is kept at once, and taken back if it ends up refused or empty" {
@@ -129,7 +113,7 @@ test "a refusal doesn't take back an earlier entry, even one that left the field
   }
 
   tab.type("Sheets on hand", "2.5")
-  expect card(open_tab("/"), "ahuesado") == with_200
+  expect purchase(open_tab("/"), "ahuesado") == with_200
 }
 
 test "a refusal doesn't take back what another tab has changed since the edit began" {
@@ -202,11 +186,7 @@ fn perform(tab: BrowserTab, act: Act) {
     }
     :reload => tab.reload()
     :tick => tab.click("Compare Roneo")
-    :fold => {
-      tab.click("Roneo")
-      tab.click(css("[data-pages='4']"))
-      tab.click("Close")
-    }
+    :fold => choose_fold(tab, "Roneo", 4)
     :equal_sections => tab.click("Keep all sections equal")
     :copies => enter(tab, "Copies", "25")
     :count(paper, entry) => give(tab, paper.stock.title, entry.text)

@@ -1,4 +1,5 @@
 import test_tabs { BrowserTab, css, open_tab }
+import ./helpers { card, purchase, with_200 }
 
 with test_tabs
 
@@ -9,18 +10,14 @@ fn open_with(on_hand: Str, language: Str = "en") -> BrowserTab {
   )
 }
 
-// Any sheets on hand, and then its sheets, waste, cost and packs.
-fn card(tab: BrowserTab, stock: Str) -> List<Text> {
-  tab.texts(css("[data-stock={stock}] :is(dl > :nth-child(n+3) dd, .cost, .packs, .on-hand)"))
-}
-
 fn sums(tab: BrowserTab) -> List<Text> {
   tab.texts(css("dialog section:has(.total) > p, .total > *"))
 }
 
 test "a paper with sheets on hand says so, and is priced and sorted by the packs to buy" {
   tab = open_with("ahuesado.200")
-  expect card(tab, "ahuesado") == ["200 on hand", "693", "41%", "CLP 77,000", "2 packs of 250"]
+  expect card(tab, "ahuesado", [:on_hand, :sheets, :waste, :cost, :packs])
+    == ["200 on hand", "693", "41%", "CLP 77,000", "2 packs of 250"]
   expect tab.texts(css(".paper-card :is(h3, .cost)"))[..4]
     == ["Ahuesado", "CLP 77,000", "Roneo", "CLP 83,000"]
   expect tab.count(css(".on-hand")) == 1
@@ -67,7 +64,7 @@ test "the order asks for the packs to buy, and neither it nor printing uses up t
     """
   tab.click("Print")
   tab.click("Close")
-  expect card(tab, "ahuesado")[0] == "200 on hand" and tab.address() == address
+  expect purchase(tab, "ahuesado") == with_200 and tab.address() == address
 }
 
 test "one more sheet on hand can save a pack" {
@@ -100,7 +97,8 @@ test "a run that's one sheet short still takes a pack" {
 test "when the sheets on hand cover the run, there's nothing to order, but the sheet prints" {
   set_time_limit(120s)
   tab = open_with("alpaca.1000")
-  expect card(tab, "alpaca") == ["1,000 on hand", "867", "37%", "CLP 0", "0 packs of 100"]
+  expect card(tab, "alpaca", [:on_hand, :sheets, :waste, :cost, :packs])
+    == ["1,000 on hand", "867", "37%", "CLP 0", "0 packs of 100"]
   tab.click("Alpaca")
   expect tab.is_disabled("Copy the order") and tab.is_enabled("Print")
   for is_printing in [false, true] {

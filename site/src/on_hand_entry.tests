@@ -1,23 +1,10 @@
 // How the sheets on hand are typed, and what keeps them.
 import test_tabs { BrowserTab, css, open_tab }
+import ./helpers { give, open_copied_link, other_browser, purchase, with_200, with_none }
 
 with test_tabs
 
 const field = "Sheets on hand"
-
-fn give(tab: BrowserTab, paper: Str, entry: Str) {
-  tab.click(paper)
-  tab.type(field, entry)
-  tab.click("Close")
-}
-
-// Any sheets on hand, and then its sheets, cost and packs.
-fn card(tab: BrowserTab, stock: Str) -> List<Text> {
-  tab.texts(css("[data-stock={stock}] :is(.on-hand, dl > :nth-child(3) dd, .cost, .packs)"))
-}
-
-const with_200: List<Text> = ["200 on hand", "693", "CLP 77,000", "2 packs of 250"]
-const with_none: List<Text> = ["693", "CLP 115,500", "3 packs of 250"]
 
 test "the field starts at 0, and takes effect at once, for its own paper alone" {
   tab = open_tab("/")
@@ -29,7 +16,7 @@ test "the field starts at 0, and takes effect at once, for its own paper alone" 
   expect (tab.copied() else "").lines()[2] == "2 packs of 250 sheets: CLP\u{a0}77,000"
   expect tab.value(field) == "200"
   tab.click("Close")
-  expect card(tab, "ahuesado") == with_200 and tab.count(css(".on-hand")) == 1
+  expect purchase(tab, "ahuesado") == with_200 and tab.count(css(".on-hand")) == 1
   tab.click("Roneo")
   expect tab.value(field) == "0"
 }
@@ -49,7 +36,7 @@ test "a refused entry stops the order and Print, and closing puts the last good 
   expect tab.texts(css(".total strong")) == ["CLP 77,000"]
 
   tab.click("Close")
-  expect card(tab, "ahuesado") == with_200 and tab.is_enabled("Copy link")
+  expect purchase(tab, "ahuesado") == with_200 and tab.is_enabled("Copy link")
   tab.click("Ahuesado")
   expect tab.value(field) == "200" and tab.count(css(".corrections")) == 0
   expect tab.is_enabled("Copy the order") and tab.is_enabled("Print")
@@ -63,7 +50,7 @@ test "the start of a refused entry is never kept, however the paper is left" {
   for typed in ["", "1", "10", "100", "1000", "10001"] { tab.type(field, typed) }
 
   if each(true, false) { tab.press("escape") } else { tab.reload() }
-  expect card(tab, "ahuesado") == with_200 and card(open_tab("/"), "ahuesado") == with_200
+  expect purchase(tab, "ahuesado") == with_200 and purchase(open_tab("/"), "ahuesado") == with_200
 }
 
 test "a good number is kept when Escape closes the paper straight from the field" {
@@ -71,7 +58,7 @@ test "a good number is kept when Escape closes the paper straight from the field
   tab.click("Alpaca")
   tab.type(field, "10000")
   tab.press("escape")
-  expect card(tab, "alpaca") == ["10,000 on hand", "867", "CLP 0", "0 packs of 100"]
+  expect purchase(tab, "alpaca") == ["10,000 on hand", "867", "CLP 0", "0 packs of 100"]
   tab.click("Alpaca")
   expect tab.value(field) == "10000" and tab.count(css(".corrections")) == 0
 }
@@ -94,7 +81,7 @@ test "an empty field means none, and needs no correcting" {
   tab.type(field, each("", " ", "0"))
   expect tab.is_enabled("Copy the order") and tab.count(css(".corrections")) == 0
   tab.click("Close")
-  expect card(tab, "ahuesado") == with_none and tab.address() == address
+  expect purchase(tab, "ahuesado") == with_none and tab.address() == address
 }
 
 test "a refused count is named beside the job's wrong entries, in Spanish too" {
@@ -111,37 +98,35 @@ test "the sheets on hand outlast a job that leaves their paper out, a reload and
   tab = open_tab("/")
   give(tab, "Alerce", "117")
   tab.type("Binding", "Stapled")
-  expect card(tab, "alerce").is_empty()
+  expect purchase(tab, "alerce").is_empty()
   if each(false, true) { tab.reload() }
   tab.type("Binding", "Sewn in 32s")
   tab.type("Copies", "200")
 
   figures: List<Text> = ["117 on hand", "578", "CLP 134,000", "4 packs of 125"]
-  expect card(tab, "alerce") == figures
+  expect purchase(tab, "alerce") == figures
   tab.reload()
-  expect card(tab, "alerce") == figures and card(open_tab("/"), "alerce") == figures
-  tab.click("Copy link")
-  expect (tab.copied() else "").ends_with(tab.address())
-  expect card(open_tab(tab.address(), browser: "phone"), "alerce") == figures
+  expect purchase(tab, "alerce") == figures and purchase(open_tab("/"), "alerce") == figures
+  expect purchase(open_copied_link(tab, other_browser), "alerce") == figures
   tab.click("Español")
-  expect card(tab, "alerce") == ["117 guardados", "578", "$134.000", "4 paquetes de 125"]
+  expect purchase(tab, "alerce") == ["117 guardados", "578", "$134.000", "4 paquetes de 125"]
 }
 
 test "an old link has none on hand, and looking at it leaves those of the kept plan" {
   tab = open_tab("/")
   give(tab, "Ahuesado", "200")
   tab.visit("/?plan=135.205.82.300.10.5.10-full_sheet-mixed---sewn_16-v2")
-  expect card(tab, "ahuesado") == with_none
+  expect purchase(tab, "ahuesado") == with_none
   tab.click("Ahuesado")
   expect tab.value(field) == "0"
   tab.focus(field)
   tab.click("Close")
 
   tab.visit("/")
-  expect card(tab, "ahuesado") == with_200
+  expect purchase(tab, "ahuesado") == with_200
 }
 
 test "a plan that was kept before there were sheets on hand has none" {
   open_tab("/").store(:local, "plan", "135.205.82.600.10.5.10-full_sheet-mixed---v1")
-  expect card(open_tab("/"), "ahuesado") == ["1,386", "CLP 231,000", "6 packs of 250"]
+  expect purchase(open_tab("/"), "ahuesado") == ["1,386", "CLP 231,000", "6 packs of 250"]
 }

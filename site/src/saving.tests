@@ -1,4 +1,5 @@
 import test_tabs { BrowserTab, css, open_tab }
+import ./helpers { choose_fold, open_copied_link, other_browser }
 
 with test_tabs
 
@@ -6,14 +7,10 @@ test "a copied link gives the other partner the same book, folds and shortlist" 
   tab = open_tab("/")
   tab.type("Copies", "150")
   tab.click("Compare Ascensor")
-  tab.click("Ascensor")
-  tab.click(css("[data-pages='16']"))
-  tab.click("Close")
-  tab.click("Copy link")
-  copied = tab.copied() else ""
-  expect copied.starts_with("http") and copied.ends_with(tab.address())
+  choose_fold(tab, "Ascensor", 16)
 
-  partner = open_tab(tab.address(), browser: "phone")
+  partner = open_copied_link(tab, other_browser)
+  expect (tab.copied() else "").starts_with("http")
   expect partner.value("Copies") == "150"
   partner.click("Compare (1)")
   expect partner.texts(css("dd")) == ["5 × 16 + 4", "2", "844", "76%"]

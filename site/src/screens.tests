@@ -1,4 +1,5 @@
 import test_tabs { css, open_tab }
+import ./helpers { choose_fold }
 
 with test_tabs
 
@@ -29,9 +30,7 @@ test "no column of the table is cut off on a laptop" {
   tab.click("Table")
   expect not tab.overflows_horizontally(css(".ledger"))
 
-  tab.click("Miel de Ulmo")
-  tab.click(css("[data-pages='4']"))
-  tab.click("Close")
+  choose_fold(tab, "Miel de Ulmo", 4)
   expect tab.is_visible("Your fold") and not tab.overflows_horizontally(css(".ledger"))
 }
 
