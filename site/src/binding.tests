@@ -1,5 +1,5 @@
 import test_tabs { BrowserTab, css, open_tab }
-import ./helpers { card, choose_fold, other_browser }
+import ./helpers { Link, card, choose_fold, open_link, other_browser }
 
 with test_tabs
 
@@ -57,7 +57,7 @@ test "a fold that can't be bound says why, unless an earlier refusal applies" {
 
 test "a fold whose blank pages make its section too thick can't be sewn" {
   // On Miel de Ulmo, 28 pages are 2.8 mm and 32 are 3.2. A piece of 12 doesn't fit this press.
-  tab = open_tab("/?plan=135.240.28.300.10.5.10-half_sheet-mixed---sewn_32-v2")
+  tab = open_link(Link { height: 240, pages: 28, press: "half_sheet", binding: "sewn_32" })
   tab.click("Miel de Ulmo")
   expect tab.texts(css("[data-pages='16']:disabled small")) == ["Too thick to sew"]
 }
@@ -143,7 +143,8 @@ test "fewer papers can be stapled as the book grows, until another binding is su
 }
 
 test "another binding isn't suggested when no paper fits anyway" {
-  tab = open_tab("/?plan=230.440.161.300.10.5.10-risograph-mixed---stapled-v2")
+  link = Link { width: 230, height: 440, pages: 161, press: "risograph", binding: "stapled" }
+  tab = open_link(link)
   expect tab.has_text(css(".empty"), "Try a smaller page") and tab.count(css(".unusable")) == 0
 }
 
@@ -209,7 +210,7 @@ fn expect_chapbook(tab: BrowserTab) {
 }
 
 test "a stapled chapbook is the same after a reload, by its link and as the kept plan" {
-  tab = open_tab("/?plan=148.210.48.100.10.5.10-risograph-mixed---v1")
+  tab = open_link(Link { width: 148, height: 210, pages: 48, copies: 100, press: "risograph" })
   tab.type("Binding", "Stapled")
   expect_chapbook(tab)
   tab.reload()

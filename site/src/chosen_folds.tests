@@ -1,5 +1,5 @@
 import test_tabs { BrowserTab, css, open_tab, role }
-import ./helpers { card, choose_fold, other_browser }
+import ./helpers { Link, card, choose_fold, open_link, other_browser }
 import ./rules/catalog { Stock }
 import ./rules/job { Job }
 import ./rules/layout { Fold }
@@ -104,15 +104,16 @@ test "a fold that the press rules out can still be cleared, and otherwise comes 
 
 test "following the best buy clears that paper's choice alone, and its button doesn't print" {
   set_time_limit(120s)
-  job = "135.205.82.300.10.5.10-digital-mixed"
-  tab = open_tab("/?lang=es-CL&plan={job}-roneo.octavo.pluma.folio-roneo-v1")
+  link = Link { press: "digital", folds: "roneo.octavo.pluma.folio", shortlist: "roneo" }
+  tab = open_link(link, language: "es-CL")
   button = "Seguir el plegado que conviene"
   tab.click("Roneo")
   tab.set_printing(true)
   expect not tab.is_visible(button)
   tab.set_printing(false)
   tab.press_in(button, "enter")
-  expect tab.address().ends_with("plan={job}-pluma.folio-roneo-v1")
+  cleared = Link { ..link, folds: "pluma.folio" }
+  expect tab.address().ends_with("plan={cleared.text()}")
 
   // The button has gone, and the keyboard is still in the open paper.
   expect tab.count(css("dialog:focus-within")) == 1

@@ -1,5 +1,5 @@
 import test_tabs { BrowserTab, css, open_tab }
-import ./helpers { digits_of }
+import ./helpers { Link, digits_of, open_link }
 
 with test_tabs
 
@@ -90,7 +90,7 @@ test "each column of figures sorts either way and then by cost, whatever the car
 
 test "on a laptop, the compared papers' names and figures are in sight, above their pictures" {
   set_time_limit(120s)
-  tab = open_tab("/?plan=135.205.82.300.10.5.10-full_sheet-mixed--ahuesado.alerce.pluma-v1")
+  tab = open_link(Link { shortlist: "ahuesado.alerce.pluma" })
   (width, height) = each((1400, 1000), (1280, 720))
   tab.resize(width, height)
   tab.click("Compare (3)")
@@ -109,8 +109,7 @@ test "on a laptop, the compared papers' names and figures are in sight, above th
 // Inside a browser's usual margins, this is upright A4.
 test "four compared papers are all printed, with nothing to scroll to" {
   set_time_limit(120s)
-  papers = "roneo.ahuesado.bond_puerto.pluma"
-  tab = open_tab("/?plan=135.205.82.300.10.5.10-full_sheet-mixed--{papers}-v1")
+  tab = open_link(Link { shortlist: "roneo.ahuesado.bond_puerto.pluma" })
   tab.click("Compare (4)")
   tab.resize(718, 1046)
   tab.set_printing(true)

@@ -1,4 +1,5 @@
 import test_tabs { css, open_tab }
+import ./helpers { Link, open_link }
 
 with test_tabs
 
@@ -169,7 +170,7 @@ test "folds are to be slit just when there's no page trim and a section has more
 }
 
 test "with no page trim, every fold but the smallest is to be slit, even in a book of one section" {
-  tab = open_tab("/?plan=110.170.{each(3, 82)}.300.10.0.10-full_sheet-mixed---v1")
+  tab = open_link(Link { width: 110, height: 170, pages: each(3, 82), trim: 0 })
   tab.click("Ahuesado")
   for pages in [4, 8, 12, 16, 24, 32] {
     tab.click(css("[data-pages='{pages}']"))

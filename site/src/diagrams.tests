@@ -1,4 +1,5 @@
 import test_tabs { BrowserTab, css, open_tab }
+import ./helpers { Link, open_link }
 import ./rules/catalog { Stock }
 import ./rules/cutting { Line, Rect }
 import ./rules/job { Job }
@@ -102,7 +103,8 @@ test "the workshop's two diagrams have each piece where it is to be cut" {
 
 test "every card draws just the shapes that are proved to fit" {
   set_time_limit(120s)
-  tab = open_tab("/?plan=148.210.41.50.10.3.12-full_sheet-mixed---v1")
+  link = Link { width: 148, height: 210, pages: 41, copies: 50, trim: 3, sheet_margin: 12 }
+  tab = open_link(link)
   tab.click("Cutting")
   job = Job { width: 148, height: 210, pages: 41, copies: 50, trim: 3, sheet_margin: 12 }
   for stock in Stock.all {
@@ -119,7 +121,7 @@ test "every card draws just the shapes that are proved to fit" {
 test "so does an open paper, with each fold and either grain" {
   set_time_limit(120s)
   stock = each(Stock.ahuesado, Stock.ascensor)
-  tab = open_tab("/?plan=110.170.41.50.10.4.7-full_sheet-mixed---v1")
+  tab = open_link(Link { width: 110, height: 170, pages: 41, copies: 50, trim: 4, sheet_margin: 7 })
   tab.click(stock.title)
   job = Job { width: 110, height: 170, pages: 41, copies: 50, trim: 4, sheet_margin: 7 }
   for fold in Fold.all {

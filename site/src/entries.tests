@@ -1,5 +1,6 @@
 // Nothing leaves the page for a job other than the one in the fields, unless it has a warning.
 import test_tabs { BrowserTab, css, open_tab }
+import ./helpers { Link }
 import ./rules/catalog { Stock }
 import ./rules/link { read_plan }
 import ./rules/model
@@ -101,7 +102,7 @@ test "of two wrong entries, the one that's being edited has its hint shown" {
   expect tab.texts(css(".field small")) == ["Use a whole number from 1 to 800."]
 }
 
-// These are in the order of the form, and of a link's numbers.
+// These are in the order of the form.
 table Input    | label: Str    | least: Int | most: Int | other_value: Int {
   width        | "Page width"  | 50         | 500       | 148
   height       | "Page height" | 50         | 500       | 170
@@ -125,18 +126,23 @@ fn enter(tab: BrowserTab, input: Input, typing: Typing) {
   })
 }
 
+fn link_in_fields(tab: BrowserTab) -> Text {
+  numbers = Input.all.filter_map(input => tab.value(input.label).to_int())
+  [width, height, pages, copies, spoilage, trim, sheet_margin] =
+    numbers else panic("a field has no number")
+  Link { width, height, pages, copies, spoilage, trim, sheet_margin }.text()
+}
+
 // This goes only by what the fields hold, and not by how they came to.
 fn expect_outputs_follow_fields(tab: BrowserTab) {
   wrong = Input.all.filter(input => {
     not (tab.value(input.label).to_int() is some(number) and input.least <= number <= input.most)
   })
 
-  typed = Input.all.map(input => tab.value(input.label)).join(".") + "-full_sheet-mixed---v1"
-
   expect tab.is_enabled("Copy link") == wrong.is_empty()
   if wrong.is_empty() {
     tab.click("Copy link")
-    expect (tab.copied() else "").ends_with("?plan={typed}")
+    expect (tab.copied() else "").ends_with("?plan={link_in_fields(tab)}")
   }
 
   tab.click("Ahuesado")
@@ -144,7 +150,7 @@ fn expect_outputs_follow_fields(tab: BrowserTab) {
   expect Input.all.filter(input => warning.contains(input.label)) == wrong
   for button in ["Print", "Copy the order"] { expect tab.is_enabled(button) == wrong.is_empty() }
   if wrong.is_empty() {
-    job = read_plan(typed)?.job else panic("every entry is in its range")
+    job = read_plan(link_in_fields(tab))?.job else panic("every entry is in its range")
     way = model.best_buy(job, Stock.ahuesado.paper) else panic("Ahuesado can make these books")
     tab.click("Copy the order")
     order = (tab.copied() else "").lines()

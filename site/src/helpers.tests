@@ -1,6 +1,46 @@
 // The steps and readings that several of the page's test files share.
 import test_tabs { BrowserTab, css, open_tab }
 
+// A plan in a link's own words, which starts as the book that the page opens with. It's spelled
+// here and not by rules/link, so that a test fails if bookmarks or kept plans would lose their
+// meaning.
+pub data Link {
+  width: Int = 135,
+  height: Int = 205,
+  pages: Int = 82,
+  copies: Int = 300,
+  spoilage: Int = 10,
+  trim: Int = 5,
+  sheet_margin: Int = 10,
+  press: Text = "full_sheet",
+  sections: Text = "mixed",
+  binding: Text = "as_folded",
+  // These list papers, as in "alerce.quarto", "alerce.pluma" and "alerce.117".
+  folds: Text = "",
+  shortlist: Text = "",
+  on_hand: Text = "",
+}
+
+// The browser keeps a plan as this text too.
+pub fn Link.text(self) -> Text {
+  numbers = "{@width}.{@height}.{@pages}.{@copies}.{@spoilage}.{@trim}.{@sheet_margin}"
+  start = "{numbers}-{@press}-{@sections}-{@folds}-{@shortlist}"
+  if not @on_hand.is_empty() { return "{start}-{@binding}-{@on_hand}-v3" }
+  if @binding == "as_folded" { "{start}-v1" } else { "{start}-{@binding}-v2" }
+}
+
+pub fn Link.address(self, document: Str = "", language: Str? = none) -> Text {
+  choice = if language is some(name) { "lang={name}&" } else { "" }
+  "/{document}?{choice}plan={@text()}"
+}
+
+pub fn open_link(link: Link, language: Str? = none) -> BrowserTab {
+  open_tab(link.address(language: language))
+}
+
+// Few papers can make a book this tall, so the page is quick to draw.
+pub const tall_book = Link { width: 400, height: 500, pages: 8 }
+
 // Tabs of one browser share what it keeps. `open_tab` uses the first of these unless it's told.
 pub const same_browser = "tab"
 pub const other_browser = "phone"

@@ -1,10 +1,10 @@
 // The address, the copied link and a reload give the plan that's on screen, however it came there.
 import test_tabs { BrowserTab, css, open_tab }
-import ./helpers { card, digits_of, give, label, open_copied_link, other_browser }
+import ./helpers {
+  Link, card, digits_of, give, label, open_copied_link, open_link, other_browser, tall_book,
+}
 
 with test_tabs
-
-const plain_link = "?plan=135.205.82.300.10.5.10-full_sheet-mixed---v1"
 
 // The copies, and then Ahuesado's sheets on hand and cost.
 fn figures(tab: BrowserTab) -> List<Text> {
@@ -14,7 +14,7 @@ fn figures(tab: BrowserTab) -> List<Text> {
 test "after a change of language and Back, the link and a reload have the 500 copies on screen" {
   set_time_limit(120s)
   open_tab("/").click("Español")
-  tab = open_tab("/index.html{plain_link}")
+  tab = open_tab(Link {}.address(document: "index.html"))
   tab.click("English")
   tab.type("Copies", "500")
   give(tab, "Ahuesado", "200")
@@ -30,7 +30,7 @@ test "after a change of language and Back, the link and a reload have the 500 co
 test "a change of language that doesn't load the page again still puts the last good number back" {
   set_time_limit(120s)
   open_tab("/?lang=es-CL").click("English")
-  tab = open_tab("/index.es-CL.html{plain_link}")
+  tab = open_tab(Link {}.address(document: "index.es-CL.html"))
   tab.type("Copies", "1.000")
   tab.click("Español")
   expect tab.value("Ejemplares") == "300" and tab.count(css(".corrections")) == 0
@@ -38,9 +38,6 @@ test "a change of language that doesn't load the page again still puts the last 
 
 type Step = language | fragment | other_link | back | forward | reload | copies | refusal | count
 type Steps = List<Step> where it.size <= 6
-
-// Few papers can make a book this tall, so the page is quick to draw.
-fn tall_book(copies: Int) -> Text { "?plan=400.500.8.{copies}.10.5.10-full_sheet-mixed---v1" }
 
 // The digits of the job's heading and of each card, which are the same in either language.
 fn plan_on_screen(tab: BrowserTab) -> List<Text> {
@@ -54,7 +51,7 @@ fn take_step(tab: BrowserTab, step: Step, number: Int) {
       expect tab.count(css(".corrections")) == 0
     }
     :fragment => tab.visit("{tab.address().cut('#').0}#{number}")
-    :other_link => tab.visit("/index.html{tall_book(number)}")
+    :other_link => tab.visit(Link { ..tall_book, copies: number }.address(document: "index.html"))
     :back => tab.back()
     :forward => tab.forward()
     :reload => tab.reload()
@@ -73,8 +70,9 @@ test "however we move through the history, the link and a reload give what's on 
   is_named_spanish: Bool,
 ) {
   set_time_limit(300s)
-  tab = open_tab("/{tall_book(1)}&lang=es-CL")
-  tab.visit("/{if is_named_spanish { "index.es-CL.html" } else { "index.html" }}{tall_book(2)}")
+  tab = open_link(Link { ..tall_book, copies: 1 }, language: "es-CL")
+  document = if is_named_spanish { "index.es-CL.html" } else { "index.html" }
+  tab.visit(Link { ..tall_book, copies: 2 }.address(document: document))
 
   // How many addresses Back and Forward have to go to.
   var behind = 1, ahead = 0

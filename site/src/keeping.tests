@@ -1,8 +1,8 @@
 // What the browser keeps for a visit with no link, whichever tab or link each change is made in.
-import test_tabs { BrowserTab, css, open_tab }
+import test_tabs { BrowserTab, open_tab }
 import ./helpers {
-  choose_fold, give, open_copied_link, purchase, same_browser, with_200, with_200_for_250_copies,
-  with_none,
+  Link, choose_fold, give, open_copied_link, open_link, purchase, same_browser, tall_book, with_200,
+  with_200_for_250_copies, with_none,
 }
 import ./rules/catalog { Stock }
 import ./rules/link { read_plan }
@@ -11,7 +11,7 @@ import ./rules/plan { Plan }
 
 with test_tabs
 
-const sewn_link = "/?plan=135.205.82.300.10.5.10-full_sheet-mixed---sewn_16-v2"
+const sewn_link = Link { binding: "sewn_16" }
 
 test "a tick in an older tab is kept, and so is the count that another tab entered" {
   (older, counting) = (open_tab("/"), open_tab("/"))
@@ -27,7 +27,7 @@ test "a tick in an older tab is kept, and so is the count that another tab enter
 test "a count that's entered on an old link joins those that are kept, and the link has its own" {
   tab = open_tab("/")
   give(tab, "Ahuesado", "200")
-  tab.visit(sewn_link)
+  tab.visit(sewn_link.address())
   give(tab, "Alerce", "117")
   expect purchase(tab, "ahuesado") == with_none
     and purchase(open_copied_link(tab, same_browser), "ahuesado") == with_none
@@ -52,7 +52,7 @@ test "sheets that have been used don't come back by a link that still has them" 
 
 test "an entry is kept even if its tab already had that count" {
   give(open_tab("/"), "Ahuesado", "200")
-  give(open_tab(sewn_link), "Ahuesado", each("0", ""))
+  give(open_link(sewn_link), "Ahuesado", each("0", ""))
   expect purchase(open_tab("/"), "ahuesado") == with_none
 }
 
@@ -60,7 +60,7 @@ test "the counts in a plan that an earlier version kept outlast a change on a li
   kept = "135.205.82.250.10.5.10-full_sheet-mixed---as_folded-ahuesado.200-v3"
   open_tab("/").store(:local, "plan", kept)
   expect purchase(open_tab("/"), "ahuesado") == with_200_for_250_copies
-  open_tab(sewn_link).click("Compare Pluma")
+  open_link(sewn_link).click("Compare Pluma")
   expect purchase(open_tab("/"), "ahuesado") == with_200
 }
 
@@ -69,7 +69,7 @@ fn open_sewn_link() -> BrowserTab {
   tab = open_tab("/")
   tab.type("Copies", "250")
   give(tab, "Ahuesado", "200")
-  tab.visit(sewn_link)
+  tab.visit(sewn_link.address())
   tab
 }
 
@@ -89,7 +89,7 @@ test "a refused entry on a link leaves the kept plan as it was" {
 }
 
 test "each of the job's fields is kept at once, and taken back if it ends up refused or empty" {
-  tab = open_tab(sewn_link)
+  tab = open_link(sewn_link)
   field =
     each("Page width", "Page height", "Pages", "Copies", "Spoilage", "Page trim", "Sheet trim")
   entry = if field.ends_with("trim") { "20" } else { "60" }
@@ -102,7 +102,7 @@ test "each of the job's fields is kept at once, and taken back if it ends up ref
 }
 
 test "a refusal doesn't take back an earlier entry, even one that left the field as it found it" {
-  tab = open_tab("/?plan=135.205.82.300.10.5.10-full_sheet-mixed---sewn_16-ahuesado.200-v3")
+  tab = open_link(Link { binding: "sewn_16", on_hand: "ahuesado.200" })
   tab.click("Ahuesado")
   tab.type("Sheets on hand", "200")
   if each(true, false) {
@@ -126,12 +126,8 @@ test "a refusal doesn't take back what another tab has changed since the edit be
   for key in each(".", "0.").chars { typing.press("{key}") }
 
   expect typing.attribute("Sheets on hand", "aria-invalid") == "true"
-  expect open_tab("/").address()
-    == "/?plan=135.205.82.250.10.5.10-full_sheet-mixed---as_folded-{sheets}-v3"
+  expect open_tab("/").address() == Link { copies: 250, on_hand: sheets }.address()
 }
-
-// Few papers can make a book this tall, so the page is quick to draw.
-const tall_book = "400.500.8.300.10.5.10-full_sheet-mixed"
 
 table Counted | stock: Stock {
   ascensor    | :ascensor
@@ -204,8 +200,14 @@ test "the browser keeps each paper's last entry, and the rest of the plan that w
   moves: Moves,
 ) {
   set_time_limit(300s)
-  linked = open_tab("/?plan={tall_book}--alameda-sewn_16-ascensor.40.pluma.5-v3")
-  linked.store(:local, "plan", "{tall_book}---as_folded-roneo.9.alerce.117-v3")
+  linked = open_link(Link {
+    ..tall_book,
+    binding: "sewn_16",
+    shortlist: "alameda",
+    on_hand: "ascensor.40.pluma.5",
+  })
+
+  linked.store(:local, "plan", Link { ..tall_book, on_hand: "roneo.9.alerce.117" }.text())
   own = open_tab("/")
 
   var expected = plan_of(own)

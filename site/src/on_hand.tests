@@ -1,21 +1,14 @@
-import test_tabs { BrowserTab, css, open_tab }
-import ./helpers { card, purchase, with_200 }
+import test_tabs { BrowserTab, css }
+import ./helpers { Link, card, open_link, purchase, with_200 }
 
 with test_tabs
-
-// The book that the page opens with, and some sheets on hand.
-fn open_with(on_hand: Str, language: Str = "en") -> BrowserTab {
-  open_tab(
-    "/?lang={language}&plan=135.205.82.300.10.5.10-full_sheet-mixed---as_folded-{on_hand}-v3"
-  )
-}
 
 fn sums(tab: BrowserTab) -> List<Text> {
   tab.texts(css("dialog section:has(.total) > p, .total > *"))
 }
 
 test "a paper with sheets on hand says so, and is priced and sorted by the packs to buy" {
-  tab = open_with("ahuesado.200")
+  tab = open_link(Link { on_hand: "ahuesado.200" })
   expect card(tab, "ahuesado", [:on_hand, :sheets, :waste, :cost, :packs])
     == ["200 on hand", "693", "41%", "CLP 77,000", "2 packs of 250"]
   expect tab.texts(css(".paper-card :is(h3, .cost)"))[..4]
@@ -34,7 +27,7 @@ test "a paper with sheets on hand says so, and is priced and sorted by the packs
 
 test "the sums count the sheets on hand, on screen and in print" {
   set_time_limit(120s)
-  tab = open_with("ahuesado.200")
+  tab = open_link(Link { on_hand: "ahuesado.200" })
   tab.click("Ahuesado")
   for is_printing in [false, true] {
     tab.set_printing(is_printing)
@@ -52,7 +45,7 @@ test "the sums count the sheets on hand, on screen and in print" {
 }
 
 test "the order asks for the packs to buy, and neither it nor printing uses up the sheets" {
-  tab = open_with("ahuesado.200")
+  tab = open_link(Link { on_hand: "ahuesado.200" })
   address = tab.address()
   tab.click("Ahuesado")
   tab.click("Copy the order")
@@ -68,7 +61,7 @@ test "the order asks for the packs to buy, and neither it nor printing uses up t
 }
 
 test "one more sheet on hand can save a pack" {
-  tab = open_with("alerce.116")
+  tab = open_link(Link { on_hand: "alerce.116" })
   tab.click("Alerce")
   expect sums(tab) == [
     "For 867 sheets, with 116 on hand, buy 7 packs of 125 at CLP 33,500. That leaves 124 sheets over.",
@@ -77,7 +70,7 @@ test "one more sheet on hand can save a pack" {
     "CLP 782 a copy",
   ]
 
-  with_one_more = open_with("alerce.117")
+  with_one_more = open_link(Link { on_hand: "alerce.117" })
   with_one_more.click("Alerce")
   expect sums(with_one_more) == [
     "For 867 sheets, with 117 on hand, buy 6 packs of 125 at CLP 33,500. That leaves no sheet over.",
@@ -87,7 +80,7 @@ test "one more sheet on hand can save a pack" {
 }
 
 test "a run that's one sheet short still takes a pack" {
-  tab = open_with("alpaca.866")
+  tab = open_link(Link { on_hand: "alpaca.866" })
   tab.click("Alpaca")
   expect sums(tab)[0]
     == "For 867 sheets, with 866 on hand, buy 1 pack of 100 at CLP 45,900. That leaves 99 sheets over."
@@ -96,7 +89,7 @@ test "a run that's one sheet short still takes a pack" {
 
 test "when the sheets on hand cover the run, there's nothing to order, but the sheet prints" {
   set_time_limit(120s)
-  tab = open_with("alpaca.1000")
+  tab = open_link(Link { on_hand: "alpaca.1000" })
   expect card(tab, "alpaca", [:on_hand, :sheets, :waste, :cost, :packs])
     == ["1,000 on hand", "867", "37%", "CLP 0", "0 packs of 100"]
   tab.click("Alpaca")
@@ -114,7 +107,7 @@ test "when the sheets on hand cover the run, there's nothing to order, but the s
 
 test "each fold is priced with the sheets on hand, and has an order just if it needs a pack" {
   // Folios take 693 sheets, sections of 16 take 858, and those of 32 take 990.
-  tab = open_with("ahuesado.700")
+  tab = open_link(Link { on_hand: "ahuesado.700" })
   tab.click("Ahuesado")
   expect tab.texts(css(":is([data-pages='4'], [data-pages='16'], [data-pages='32']) .price"))
     == ["CLP 0", "CLP 38,500", "CLP 77,000"]
@@ -125,7 +118,7 @@ test "each fold is priced with the sheets on hand, and has an order just if it n
 }
 
 test "the sheets on hand have the same figures in Spanish" {
-  tab = open_with("ahuesado.200.alpaca.1000.pluma.1", language: "es-CL")
+  tab = open_link(Link { on_hand: "ahuesado.200.alpaca.1000.pluma.1" }, language: "es-CL")
   expect tab.texts(css(".on-hand")) == ["1.000 guardados", "200 guardados", "1 guardado"]
   tab.click("Ahuesado")
   expect sums(tab)[0]

@@ -1,6 +1,6 @@
 // How the sheets on hand are typed, and what keeps them.
-import test_tabs { BrowserTab, css, open_tab }
-import ./helpers { give, open_copied_link, other_browser, purchase, with_200, with_none }
+import test_tabs { css, open_tab }
+import ./helpers { Link, give, open_copied_link, other_browser, purchase, with_200, with_none }
 
 with test_tabs
 
@@ -115,7 +115,7 @@ test "the sheets on hand outlast a job that leaves their paper out, a reload and
 test "an old link has none on hand, and looking at it leaves those of the kept plan" {
   tab = open_tab("/")
   give(tab, "Ahuesado", "200")
-  tab.visit("/?plan=135.205.82.300.10.5.10-full_sheet-mixed---sewn_16-v2")
+  tab.visit(Link { binding: "sewn_16" }.address())
   expect purchase(tab, "ahuesado") == with_none
   tab.click("Ahuesado")
   expect tab.value(field) == "0"

@@ -1,7 +1,9 @@
 import test_tabs { BrowserTab, css, open_tab }
-import ./helpers { choose_fold, open_copied_link, other_browser }
+import ./helpers { Link, choose_fold, open_copied_link, open_link, other_browser }
 
 with test_tabs
+
+const partners_link = Link { pages: 64, press: "digital", sections: "equal" }
 
 test "a copied link gives the other partner the same book, folds and shortlist" {
   tab = open_tab("/")
@@ -37,7 +39,7 @@ test "a reload keeps the plan even when the storage is full" {
 test "a damaged link is reported, and a sound one isn't" {
   warning = "That link is damaged, so this isn't the book that it was made for."
   expect open_tab("/?plan=135.205.9999").is_visible(warning)
-  expect not open_tab("/?plan=135.205.64.300.10.5.10-digital-equal---v1").is_visible(warning)
+  expect not open_link(partners_link).is_visible(warning)
 }
 
 test "looking at a partner's link doesn't replace the plan that the browser keeps" {
@@ -45,7 +47,7 @@ test "looking at a partner's link doesn't replace the plan that the browser keep
   own.type("Pages", "48")
   own.click("Compare Pluma")
   own.close()
-  open_tab("/?plan=135.205.64.300.10.5.10-digital-equal---v1").close()
+  open_link(partners_link).close()
 
   next_day = open_tab("/")
   expect next_day.value("Pages") == "48" and next_day.is_checked("Compare Pluma")
@@ -67,7 +69,7 @@ fn make_change(tab: BrowserTab, change: Change) {
 
 fn take_look(tab: BrowserTab, look: Look) {
   match look {
-    :sound_link => tab.visit("/?plan=135.205.64.300.10.5.10-digital-equal---v1")
+    :sound_link => tab.visit(partners_link.address())
     :damaged_link => tab.visit("/?plan=135.205.64")
     :reload => tab.reload()
     :browse => for control in ["Gray", "Table", "Roneo", "Close"] { tab.click(control) }
@@ -77,7 +79,7 @@ fn take_look(tab: BrowserTab, look: Look) {
 
 test "a new visit has the plan that was changed last, whatever has been looked at since" {
   set_time_limit(120s)
-  (older, working) = (open_tab("/"), open_tab("/?plan=135.205.82.50.10.5.10-full_sheet-mixed---v1"))
+  (older, working) = (open_tab("/"), open_link(Link { copies: 50 }))
   unchanged = working.address()
   make_change(working, each(Change.all))
   changed = working.address()

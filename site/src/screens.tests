@@ -1,7 +1,20 @@
 import test_tabs { css, open_tab }
-import ./helpers { choose_fold }
+import ./helpers { Link, choose_fold, open_link }
 
 with test_tabs
+
+const smallest_job = Link {
+  width: 50,
+  height: 50,
+  pages: 1,
+  copies: 1,
+  spoilage: 0,
+  trim: 0,
+  sheet_margin: 0,
+}
+
+const most_small_pages = Link { ..smallest_job, pages: 800, copies: 10_000, spoilage: 100 }
+const largest_job = Link { ..most_small_pages, width: 300, height: 500, trim: 30, sheet_margin: 30 }
 
 test "every view fits a phone" {
   set_time_limit(120s)
@@ -39,8 +52,8 @@ const laptop_width = 1280 - 17
 
 test "nor is Trapo's cost in Spanish, beside the window's scroll bar" {
   set_time_limit(120s)
-  (run, cost) = each(("82.300", "$1.029.300"), ("800.10000", "$321.207.300"))
-  tab = open_tab("/?lang=es-CL&plan=135.205.{run}.10.5.10-full_sheet-mixed---v1")
+  (pages, copies, cost) = each((82, 300, "$1.029.300"), (800, 10_000, "$321.207.300"))
+  tab = open_link(Link { pages, copies }, language: "es-CL")
   tab.resize(laptop_width, 800)
   tab.click("Tabla")
   (figure, ledger) =
@@ -54,9 +67,15 @@ test "nor is Trapo's cost in Spanish, beside the window's scroll bar" {
 test "the widest table shows every cell in full from a laptop's width up" {
   set_time_limit(120s)
   (language, view_name) = each(("en", "Table"), ("es-CL", "Tabla"))
-  job = "170.300.800.10000.100.30.30-full_sheet-mixed"
-  choices = "camanchaca.folio.ulmo.folio--as_folded-camanchaca.10000.ulmo.10000"
-  tab = open_tab("/?lang={language}&plan={job}-{choices}-v3")
+  link = Link {
+    ..largest_job,
+    width: 170,
+    height: 300,
+    folds: "camanchaca.folio.ulmo.folio",
+    on_hand: "camanchaca.10000.ulmo.10000",
+  }
+
+  tab = open_link(link, language: language)
   tab.click(view_name)
   expect tab.texts(css("td")).any(cell => cell.replace(",", ".") == "4.000.000")
   expect tab.count(css("tbody button")) == 21 and tab.count(css(".chosen")) > 0
@@ -73,8 +92,8 @@ test "the widest table shows every cell in full from a laptop's width up" {
 
 test "the smallest and the largest jobs can be drawn" {
   set_time_limit(120s)
-  numbers = each("50.50.1.1.0.0.0", "50.50.800.10000.100.0.0", "300.500.800.10000.100.30.30")
-  tab = open_tab("/?plan={numbers}-full_sheet-mixed--ahuesado-v1")
+  job = each(smallest_job, most_small_pages, largest_job)
+  tab = open_link(Link { ..job, shortlist: "ahuesado" })
   tab.click("Compare (1)")
   tab.click("Ahuesado")
   expect tab.count(css("dialog .piece")) > 0 and tab.count(css(".total")) == 1
@@ -96,7 +115,7 @@ test "an open paper prints without the catalog behind it" {
 
 test "a sheet with two cuts and both warnings fits one page" {
   set_time_limit(120s)
-  tab = open_tab("/?lang=es-CL&plan=135.205.82.300.10.0.10-full_sheet-mixed---v1")
+  tab = open_link(Link { trim: 0 }, language: "es-CL")
   tab.type("Ejemplares", "")
   tab.click("Alerce")
 
@@ -109,7 +128,7 @@ test "a sheet with two cuts and both warnings fits one page" {
 
 test "so does one with sheets on hand, which has them in its sums and not in a field" {
   set_time_limit(120s)
-  tab = open_tab("/?lang=es-CL&plan=135.205.82.300.10.0.10-full_sheet-mixed---v1")
+  tab = open_link(Link { trim: 0 }, language: "es-CL")
   tab.type("Ejemplares", "")
   tab.click("Alerce")
   tab.type("Pliegos guardados", "116")
@@ -123,8 +142,7 @@ test "so does one with sheets on hand, which has them in its sums and not in a f
 
 test "the most sheets on hand fit a phone and don't widen the table, in the extreme jobs" {
   set_time_limit(120s)
-  numbers = each("50.50.1.1.0.0.0", "300.500.800.10000.100.30.30")
-  tab = open_tab("/?plan={numbers}-full_sheet-mixed---v1")
+  tab = open_link(each(smallest_job, largest_job))
   tab.resize(1280, 800)
   tab.click("Table")
   width = tab.bounding_box(css(".ledger table")).width
@@ -137,7 +155,8 @@ test "the most sheets on hand fit a phone and don't widen the table, in the extr
 
 test "the longest stapled book's page map stays in its column, on a phone and in print" {
   set_time_limit(120s)
-  tab = open_tab("/?lang=es-CL&plan=135.205.160.300.10.5.10-risograph-mixed--volantin-stapled-v2")
+  link = Link { pages: 160, press: "risograph", binding: "stapled", shortlist: "volantin" }
+  tab = open_link(link, language: "es-CL")
   tab.resize(360, 740)
   tab.click("Comparar (1)")
   expect not tab.overflows_horizontally(css(".page-map"))
@@ -153,7 +172,7 @@ test "the longest stapled book's page map stays in its column, on a phone and in
 
 test "a sewn book's sheet has its cost on the first page, and its pieces after that" {
   set_time_limit(120s)
-  tab = open_tab("/?lang=es-CL&plan=135.205.82.300.10.0.10-full_sheet-mixed---sewn_32-v2")
+  tab = open_link(Link { trim: 0, binding: "sewn_32" }, language: "es-CL")
   tab.type("Ejemplares", "")
   tab.click("Alerce")
   tab.resize(718, 979)
@@ -168,7 +187,8 @@ test "a sewn book's sheet has its cost on the first page, and its pieces after t
 
 test "the largest sewn book lists every one of its pieces" {
   set_time_limit(120s)
-  tab = open_tab("/?plan=50.50.800.10000.100.0.0-full_sheet-equal-ahuesado.folio--sewn_24-v2")
+  link = Link { ..most_small_pages, sections: "equal", binding: "sewn_24", folds: "ahuesado.folio" }
+  tab = open_link(link)
   tab.click("Ahuesado")
   pieces = tab.texts(css(".piece-pages li"))
   expect pieces.size == 204 and pieces[198] == "793–794 with 815–816"

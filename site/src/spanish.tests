@@ -1,4 +1,5 @@
 import test_tabs { css, open_tab }
+import ./helpers { Link, open_link }
 
 with test_tabs
 
@@ -53,7 +54,7 @@ test "the workshop's sums and the order have the same figures in Spanish" {
 }
 
 test "each refused fold has its own reason in Spanish" {
-  tab = open_tab("/?lang=es-CL&plan=148.210.82.300.10.5.10-half_sheet-mixed---v1")
+  tab = open_link(Link { width: 148, height: 210, press: "half_sheet" }, language: "es-CL")
   for (paper, pages, reason) in [
     ("Papaya", 32, "No cabe en este pliego"),
     ("Papaya", 24, "Solo cabe a contrafibra"),
@@ -67,7 +68,7 @@ test "each refused fold has its own reason in Spanish" {
 }
 
 test "the trims, the press and the closed folds are given in Spanish" {
-  tab = open_tab("/?lang=es-CL&plan=135.205.82.300.10.0.12-half_sheet-mixed---v1")
+  tab = open_link(Link { trim: 0, sheet_margin: 12, press: "half_sheet" }, language: "es-CL")
   tab.click("Alerce")
   expect tab.texts(css("dialog :is(.setup li, .alert)")) == [
     "Refile: 0 mm en la cabeza, el pie y el frente.",
@@ -117,7 +118,8 @@ test "what's too thick to staple is said in Spanish" {
 }
 
 test "so is a fold that's too thick to sew" {
-  tab = open_tab("/?lang=es-CL&plan=135.240.28.300.10.5.10-half_sheet-mixed---sewn_32-v2")
+  link = Link { height: 240, pages: 28, press: "half_sheet", binding: "sewn_32" }
+  tab = open_link(link, language: "es-CL")
   tab.click("Miel de Ulmo")
   expect tab.texts(css("[data-pages='16'] small")) == ["Demasiado grueso para coser"]
 }
