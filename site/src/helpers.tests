@@ -41,6 +41,26 @@ pub fn open_link(link: Link, language: Str? = none) -> BrowserTab {
 // Few papers can make a book this tall, so the page is quick to draw.
 pub const tall_book = Link { width: 400, height: 500, pages: 8 }
 
+pub const smallest_job = Link {
+  width: 50,
+  height: 50,
+  pages: 1,
+  copies: 1,
+  spoilage: 0,
+  trim: 0,
+  sheet_margin: 0,
+}
+
+pub const most_small_pages = Link { ..smallest_job, pages: 800, copies: 10_000, spoilage: 100 }
+
+pub const largest_job = Link {
+  ..most_small_pages,
+  width: 300,
+  height: 500,
+  trim: 30,
+  sheet_margin: 30,
+}
+
 // Tabs of one browser share what it keeps. `open_tab` uses the first of these unless it's told.
 pub const same_browser = "tab"
 pub const other_browser = "phone"
@@ -54,6 +74,18 @@ pub fn open_copied_link(tab: BrowserTab, browser: Str) -> BrowserTab {
 // A control's label in the language that the tab is in.
 pub fn label(tab: BrowserTab, english: Str, spanish: Str) -> Text {
   if tab.is_visible("Español") { english } else { spanish }
+}
+
+pub fn resize_to_phone(tab: BrowserTab) { tab.resize(360, 740) }
+
+// Upright paper, in pixels inside a browser's usual margins. A4 is narrower, and Letter is shorter.
+pub const a4_width = 718
+pub const a4_height = 1046
+pub const letter_height = 979
+
+pub fn print_on_a4_or_letter(tab: BrowserTab) {
+  tab.resize(a4_width, letter_height)
+  tab.set_printing(true)
 }
 
 // Opens a paper, types in its Sheets on hand, and closes it.

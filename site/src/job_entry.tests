@@ -1,4 +1,5 @@
-// Nothing leaves the page for a job other than the one in the fields, unless it has a warning.
+// How the job's numbers are typed. Nothing leaves the page for a job other than the one in the
+// fields, unless it has a warning.
 import test_tabs { BrowserTab, css, open_tab }
 import ./helpers { Link }
 import ./rules/catalog { Stock }
@@ -6,6 +7,31 @@ import ./rules/link { read_plan }
 import ./rules/model
 
 with test_tabs
+
+test "an entry that can't be used is explained, and changes no quote" {
+  tab = open_tab("/")
+  expect not tab.is_visible("Use a whole number from 1 to 800.")
+  tab.type("Pages", each("", "0", "801", "-4", "8.5", "many"))
+  expect tab.is_visible("Use a whole number from 1 to 800.")
+  expect tab.is_visible("300 copies of 82 pages, 135 × 205 mm")
+}
+
+test "each field takes just the range that its hint gives" {
+  (field, least, most) = each(
+    ("Page width", 50, 500),
+    ("Page height", 50, 500),
+    ("Pages", 1, 800),
+    ("Copies", 1, 10_000),
+    ("Spoilage", 0, 100),
+    ("Page trim", 0, 30),
+    ("Sheet trim", 0, 30),
+  )
+  tab = open_tab("/")
+  for entry in [least - 1, least, most, most + 1] {
+    tab.type(field, "{entry}")
+    expect tab.is_visible("Use a whole number from {least} to {most}.") != (least <= entry <= most)
+  }
+}
 
 test "1.000 copies can't be ordered as the earlier 300, and 1000 can be ordered" {
   tab = open_tab("/?lang=es-CL")
@@ -100,6 +126,16 @@ test "of two wrong entries, the one that's being edited has its hint shown" {
   tab.type("Copies", "0")
   tab.focus("Pages")
   expect tab.texts(css(".field small")) == ["Use a whole number from 1 to 800."]
+}
+
+test "a field's hint doesn't move the controls below it" {
+  set_time_limit(120s)
+  tab = open_tab("/")
+  before = tab.bounding_box("Gray")
+  tab.type("Copies", "many")
+  expect tab.bounding_box("Gray") == before
+  tab.click("Gray")
+  expect tab.count(css("h3")) == 3 and tab.value("Copies") == "many"
 }
 
 // These are in the order of the form.
