@@ -1,3 +1,4 @@
+// Sewn and stapled books.
 import test_tabs { BrowserTab, css, open_tab }
 import ./helpers { Link, card, choose_fold, open_link, other_browser }
 

@@ -1,3 +1,4 @@
+// Choosing a fold, and the mark on a book that isn't the best buy.
 import test_tabs { BrowserTab, css, open_tab, role }
 import ./helpers { Link, card, choose_fold, open_link, other_browser }
 import ./rules/catalog { Stock }

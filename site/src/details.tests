@@ -1,3 +1,4 @@
+// The open paper: its folds, its sums and its order.
 import test_tabs { css, open_tab }
 import ./helpers { Link, open_link }
 

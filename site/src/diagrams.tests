@@ -1,3 +1,4 @@
+// The cutting diagrams show the shapes that are proved to fit.
 import test_tabs { BrowserTab, css, open_tab }
 import ./helpers { Link, open_link }
 import ./rules/catalog { Stock }

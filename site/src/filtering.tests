@@ -1,3 +1,4 @@
+// The filters, and the order of the cards.
 import test_tabs { BrowserTab, css, open_tab }
 
 with test_tabs

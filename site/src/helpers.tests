@@ -38,6 +38,8 @@ pub fn open_link(link: Link, language: Str? = none) -> BrowserTab {
   open_tab(link.address(language: language))
 }
 
+pub const partners_link = Link { pages: 64, press: "digital", sections: "equal" }
+
 // Few papers can make a book this tall, so the page is quick to draw.
 pub const tall_book = Link { width: 400, height: 500, pages: 8 }
 

@@ -91,16 +91,6 @@ test "the catalog is printed with the warning too" {
   expect tab.texts(css("main .corrections strong")) == ["Correct Copies."]
 }
 
-test "the catalog and the kept plan have the last good number, and not the start of a refused one" {
-  tab = open_tab("/")
-  tab.type("Copies", "500")
-  tab.press("enter")
-  tab.type("Copies", "1.000")
-  tab.type("Pages", "48")
-  summary = "500 copies of 48 pages, 135 × 205 mm"
-  expect tab.is_visible(summary) and open_tab("/").is_visible(summary)
-}
-
 test "after a reload, or a change of language and back, the order is still for the fields" {
   tab = open_tab("/")
   tab.type("Copies", "1.000")

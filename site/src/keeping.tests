@@ -1,8 +1,8 @@
 // What the browser keeps for a visit with no link, whichever tab or link each change is made in.
-import test_tabs { BrowserTab, open_tab }
+import test_tabs { BrowserTab, css, open_tab }
 import ./helpers {
-  Link, choose_fold, give, open_copied_link, open_link, purchase, same_browser, tall_book, with_200,
-  with_200_for_250_copies, with_none,
+  Link, choose_fold, give, open_copied_link, open_link, other_browser, partners_link, purchase,
+  same_browser, tall_book, with_200, with_200_for_250_copies, with_none,
 }
 import ./rules/catalog { Stock }
 import ./rules/link { read_plan }
@@ -12,6 +12,110 @@ import ./rules/plan { Plan }
 with test_tabs
 
 const sewn_link = Link { binding: "sewn_16" }
+
+// The book, the folds and the shortlist are those that were changed last.
+
+test "two tabs keep their own runs, and a new visit starts from the latest" {
+  (first, second) = (open_tab("/"), open_tab("/"))
+  first.type("Pages", "48")
+  second.type("Pages", "120")
+  expect open_tab("/").value("Pages") == "120"
+  first.reload()
+  second.reload()
+  expect (first.value("Pages"), second.value("Pages")) == ("48", "120")
+}
+
+test "looking at a partner's link doesn't replace the plan that the browser keeps" {
+  own = open_tab("/")
+  own.type("Pages", "48")
+  own.click("Compare Pluma")
+  own.close()
+  open_link(partners_link).close()
+
+  next_day = open_tab("/")
+  expect next_day.value("Pages") == "48" and next_day.is_checked("Compare Pluma")
+}
+
+type Change = pages | shortlist | fold
+type Look = sound_link | damaged_link | reload | browse | other_language
+
+fn make_change(tab: BrowserTab, change: Change) {
+  match change {
+    :pages => tab.type("Pages", "8")
+    :shortlist => tab.click("Compare Pluma")
+    :fold => {
+      tab.click("Pluma")
+      tab.click(css("[data-pages='8']"))
+    }
+  }
+}
+
+fn take_look(tab: BrowserTab, look: Look) {
+  match look {
+    :sound_link => tab.visit(partners_link.address())
+    :damaged_link => tab.visit("/?plan=135.205.64")
+    :reload => tab.reload()
+    :browse => for control in ["Gray", "Table", "Roneo", "Close"] { tab.click(control) }
+    :other_language => tab.click("Español")
+  }
+}
+
+test "a new visit has the plan that was changed last, whatever has been looked at since" {
+  set_time_limit(120s)
+  (older, working) = (open_tab("/"), open_link(Link { copies: 50 }))
+  unchanged = working.address()
+  make_change(working, each(Change.all))
+  changed = working.address()
+  expect changed != unchanged
+  working.close()
+
+  for look in Look.all {
+    take_look(older, look)
+    visit = open_tab("/")
+    expect (look, visit.address()) == (look, changed)
+    visit.close()
+  }
+}
+
+// Each paper has one count, which only an entry for that paper changes.
+
+test "the sheets on hand outlast a job that leaves their paper out, a reload and a link" {
+  set_time_limit(120s)
+  tab = open_tab("/")
+  give(tab, "Alerce", "117")
+  tab.type("Binding", "Stapled")
+  expect purchase(tab, "alerce").is_empty()
+  if each(false, true) { tab.reload() }
+  tab.type("Binding", "Sewn in 32s")
+  tab.type("Copies", "200")
+
+  figures: List<Text> = ["117 on hand", "578", "CLP 134,000", "4 packs of 125"]
+  expect purchase(tab, "alerce") == figures
+  tab.reload()
+  expect purchase(tab, "alerce") == figures and purchase(open_tab("/"), "alerce") == figures
+  expect purchase(open_copied_link(tab, other_browser), "alerce") == figures
+  tab.click("Español")
+  expect purchase(tab, "alerce") == ["117 guardados", "578", "$134.000", "4 paquetes de 125"]
+}
+
+test "an old link has none on hand, and looking at it leaves those of the kept plan" {
+  tab = open_tab("/")
+  give(tab, "Ahuesado", "200")
+  tab.visit(sewn_link.address())
+  expect purchase(tab, "ahuesado") == with_none
+  tab.click("Ahuesado")
+  expect tab.value("Sheets on hand") == "0"
+  tab.focus("Sheets on hand")
+  tab.click("Close")
+
+  tab.visit("/")
+  expect purchase(tab, "ahuesado") == with_200
+}
+
+test "a plan that was kept before there were sheets on hand has none" {
+  open_tab("/").store(:local, "plan", "135.205.82.600.10.5.10-full_sheet-mixed---v1")
+  expect purchase(open_tab("/"), "ahuesado") == ["1,386", "CLP 231,000", "6 packs of 250"]
+}
 
 test "a tick in an older tab is kept, and so is the count that another tab entered" {
   (older, counting) = (open_tab("/"), open_tab("/"))
@@ -62,6 +166,29 @@ test "the counts in a plan that an earlier version kept outlast a change on a li
   expect purchase(open_tab("/"), "ahuesado") == with_200_for_250_copies
   open_link(sewn_link).click("Compare Pluma")
   expect purchase(open_tab("/"), "ahuesado") == with_200
+}
+
+// An entry that ends up refused is taken back.
+
+test "the catalog and the kept plan have the last good number, and not the start of a refused one" {
+  tab = open_tab("/")
+  tab.type("Copies", "500")
+  tab.press("enter")
+  tab.type("Copies", "1.000")
+  tab.type("Pages", "48")
+  summary = "500 copies of 48 pages, 135 × 205 mm"
+  expect tab.is_visible(summary) and open_tab("/").is_visible(summary)
+}
+
+test "the start of a refused entry is never kept, however the paper is left" {
+  tab = open_tab("/")
+  tab.click("Ahuesado")
+  tab.type("Sheets on hand", "200")
+  tab.press("enter")
+  for typed in ["", "1", "10", "100", "1000", "10001"] { tab.type("Sheets on hand", typed) }
+
+  if each(true, false) { tab.press("escape") } else { tab.reload() }
+  expect purchase(tab, "ahuesado") == with_200 and purchase(open_tab("/"), "ahuesado") == with_200
 }
 
 // A browser that keeps 250 copies and 200 sheets of Ahuesado, and is now on someone's link.
@@ -128,6 +255,8 @@ test "a refusal doesn't take back what another tab has changed since the edit be
   expect typing.attribute("Sheets on hand", "aria-invalid") == "true"
   expect open_tab("/").address() == Link { copies: 250, on_hand: sheets }.address()
 }
+
+// The rest of this file checks all three rules together, against a model.
 
 table Counted | stock: Stock {
   ascensor    | :ascensor

@@ -1,3 +1,4 @@
+// What the sheets on hand do to the figures and the order.
 import test_tabs { BrowserTab, css }
 import ./helpers { Link, card, open_link, purchase, with_200 }
 

@@ -1,6 +1,6 @@
-// How the sheets on hand are typed, and what keeps them.
+// How the sheets on hand are typed.
 import test_tabs { css, open_tab }
-import ./helpers { Link, give, open_copied_link, other_browser, purchase, with_200, with_none }
+import ./helpers { give, purchase, with_200, with_none }
 
 with test_tabs
 
@@ -42,17 +42,6 @@ test "a refused entry stops the order and Print, and closing puts the last good 
   expect tab.is_enabled("Copy the order") and tab.is_enabled("Print")
 }
 
-test "the start of a refused entry is never kept, however the paper is left" {
-  tab = open_tab("/")
-  tab.click("Ahuesado")
-  tab.type(field, "200")
-  tab.press("enter")
-  for typed in ["", "1", "10", "100", "1000", "10001"] { tab.type(field, typed) }
-
-  if each(true, false) { tab.press("escape") } else { tab.reload() }
-  expect purchase(tab, "ahuesado") == with_200 and purchase(open_tab("/"), "ahuesado") == with_200
-}
-
 test "a good number is kept when Escape closes the paper straight from the field" {
   tab = open_tab("/")
   tab.click("Alpaca")
@@ -91,42 +80,4 @@ test "a refused count is named beside the job's wrong entries, in Spanish too" {
   tab.type("Pliegos guardados", "1.000")
   expect tab.is_visible("Usa un número entero de 0 a 10000, sin puntos.")
   expect tab.texts(css("dialog .corrections strong")) == ["Corrige Ejemplares y Pliegos guardados."]
-}
-
-test "the sheets on hand outlast a job that leaves their paper out, a reload and a link" {
-  set_time_limit(120s)
-  tab = open_tab("/")
-  give(tab, "Alerce", "117")
-  tab.type("Binding", "Stapled")
-  expect purchase(tab, "alerce").is_empty()
-  if each(false, true) { tab.reload() }
-  tab.type("Binding", "Sewn in 32s")
-  tab.type("Copies", "200")
-
-  figures: List<Text> = ["117 on hand", "578", "CLP 134,000", "4 packs of 125"]
-  expect purchase(tab, "alerce") == figures
-  tab.reload()
-  expect purchase(tab, "alerce") == figures and purchase(open_tab("/"), "alerce") == figures
-  expect purchase(open_copied_link(tab, other_browser), "alerce") == figures
-  tab.click("Español")
-  expect purchase(tab, "alerce") == ["117 guardados", "578", "$134.000", "4 paquetes de 125"]
-}
-
-test "an old link has none on hand, and looking at it leaves those of the kept plan" {
-  tab = open_tab("/")
-  give(tab, "Ahuesado", "200")
-  tab.visit(Link { binding: "sewn_16" }.address())
-  expect purchase(tab, "ahuesado") == with_none
-  tab.click("Ahuesado")
-  expect tab.value(field) == "0"
-  tab.focus(field)
-  tab.click("Close")
-
-  tab.visit("/")
-  expect purchase(tab, "ahuesado") == with_200
-}
-
-test "a plan that was kept before there were sheets on hand has none" {
-  open_tab("/").store(:local, "plan", "135.205.82.600.10.5.10-full_sheet-mixed---v1")
-  expect purchase(open_tab("/"), "ahuesado") == ["1,386", "CLP 231,000", "6 packs of 250"]
 }

@@ -1,3 +1,4 @@
+// The page in Spanish.
 import test_tabs { css, open_tab }
 import ./helpers { Link, open_link }
 
