@@ -189,6 +189,26 @@ test "a smaller piece is listed outside the last section, and a half in the cree
   expect pieces_of(tab, 3) == ["65–66 with 83–84", "67–82"]
 }
 
+test "sections of 24 are nested from pieces of 8, and a smaller piece wraps the last" {
+  tab = open_bound("Sewn in 24s")
+  expect card(tab, "alerce", [:sections, :sheets, :nesting, :cost])
+    == ["3 × 24 + 12", "867", "nested from 10 × 8 + 4", "CLP 234,500"]
+  tab.click("Alerce")
+  expect_workings(tab, "Sewn in 24s", "3 × 24 + 12, nested from 10 × 8 + 4", "0.8 mm")
+  expect pieces_of(tab, 4) == ["73–74 with 83–84", "75–82"]
+}
+
+test "only pieces of 4 add up to sections of 20" {
+  tab = open_bound("Sewn in 20s")
+  expect card(tab, "alerce", [:sections, :nesting]) == ["4 × 20 + 4", "nested from 21 × 4"]
+  tab.click("Alerce")
+  expect_workings(tab, "Sewn in 20s", "4 × 20 + 4, nested from 21 × 4", "0.6 mm")
+  for pages in [8, 12, 16, 24] {
+    expect tab.texts(css("[data-pages='{pages}']:disabled small"))
+      == ["Doesn't add up to a section"]
+  }
+}
+
 test "a smaller piece wraps the whole of a stapled book" {
   tab = open_bound("Stapled")
   tab.click("Alameda")

@@ -1,6 +1,6 @@
 // The Compare view.
 import test_tabs { css, open_tab }
-import ./helpers { Link, open_link }
+import ./helpers { Link, give, open_link }
 
 with test_tabs
 
@@ -20,6 +20,18 @@ test "ticked papers stand side by side whatever the filters, with what each cost
   tab.click("Books")
   tab.click("Clear filters")
   expect tab.is_checked("Compare Alerce") and not tab.is_checked("Compare Pluma")
+}
+
+test "papers that tie for the lowest cost are each the cheapest" {
+  tab = open_tab("/")
+  give(tab, "Ahuesado", "700")
+  give(tab, "Roneo", "800")
+  for paper in ["Ahuesado", "Roneo", "Pluma"] { tab.click("Compare {paper}") }
+  tab.click("Compare (3)")
+  expect tab.texts(css("h3")) == ["Ahuesado", "Roneo", "Pluma"]
+  expect tab.texts(css(".cost")) == ["CLP 0", "CLP 0", "CLP 127,600"]
+  expect tab.texts(css(".verdict"))
+    == ["The cheapest of these", "The cheapest of these", "CLP 127,600 more"]
 }
 
 test "an empty comparison says how to fill it" {

@@ -1,6 +1,6 @@
 // The open paper: its folds, its sums and its order.
 import test_tabs { css, open_tab }
-import ./helpers { Link, open_link }
+import ./helpers { Link, open_link, purchase }
 
 with test_tabs
 
@@ -39,6 +39,34 @@ test "the details draw each section, blank page, piece and pack" {
   // The last pack gives 117 of its 125 sheets.
   expect tab.count(css(".pack")) == 7
   expect tab.attribute(css(".pack:last-child i"), "style") == "width: 93%;"
+}
+
+test "one copy, page, section, sheet or pack is in the singular, and no blank page is none" {
+  tab = open_tab("/")
+  tab.type("Pages", "1")
+  tab.type("Copies", "1")
+  expect tab.texts(css("main h2")) == ["1 copy of 1 page, 135 × 205 mm"]
+  tab.click("Ahuesado")
+  expect tab.is_visible("1 section holds 4 pages, with 3 left blank at the end.")
+  expect tab.texts(css("dialog section:has(.total) > p"))[0]
+    == "For 1 sheet, buy 1 pack of 250 at CLP 38,500. That leaves 249 sheets over."
+  tab.click("Close")
+
+  tab.type("Pages", "4")
+  tab.click("Ahuesado")
+  expect tab.is_visible("1 section holds 4 pages, with none left blank.")
+}
+
+test "up to 60 packs are drawn, and above that none is" {
+  (copies, sheets, cost, packs, drawn) = each(
+    ("389", "2,996", "CLP 1,314,000", "60 packs of 50", 60),
+    ("390", "3,003", "CLP 1,335,900", "61 packs of 50", 0),
+  )
+  tab = open_tab("/")
+  tab.type("Copies", copies)
+  expect purchase(tab, "trapo") == [sheets, cost, packs]
+  tab.click("Trapo")
+  expect tab.texts(css(".total strong")) == [cost] and tab.count(css(".pack")) == drawn
 }
 
 test "the details close by their button or by Escape" {

@@ -28,6 +28,18 @@ test "opacity and spine narrow the papers together, until they are cleared" {
   expect (tab.value("Thinnest spine"), tab.value("Thickest spine")) == ("0", "130")
 }
 
+test "the filters aren't in the address, and go at a reload" {
+  tab = open_tab("/")
+  address = tab.address()
+  tab.click("Gray")
+  tab.type("Thickest spine", "53")
+  expect settings(tab) == ["Gray", "any", "at most 5.3 mm", ""]
+  expect tab.texts(css("h3")) == ["Roneo", "Neblina"] and tab.address() == address
+
+  tab.reload()
+  expect settings(tab) == ["", "any", "any", ""] and tab.count(css("h3")) == 21
+}
+
 test "a longer book keeps the limit that was set, and gains no other" {
   tab = open_tab("/")
   tab.type("Thinnest spine", "50")

@@ -40,6 +40,9 @@ pub fn open_link(link: Link, language: Str? = none) -> BrowserTab {
 
 pub const partners_link = Link { pages: 64, press: "digital", sections: "equal" }
 
+pub const damaged_plan = "135.205.64"
+pub const damage_warning = "That link is damaged, so this isn't the book that it was made for."
+
 // Few papers can make a book this tall, so the page is quick to draw.
 pub const tall_book = Link { width: 400, height: 500, pages: 8 }
 

@@ -1,8 +1,8 @@
 // What the browser keeps for a visit with no link, whichever tab or link each change is made in.
 import test_tabs { BrowserTab, css, open_tab }
 import ./helpers {
-  Link, choose_fold, give, open_copied_link, open_link, other_browser, partners_link, purchase,
-  same_browser, tall_book, with_200, with_200_for_250_copies, with_none,
+  Link, choose_fold, damage_warning, damaged_plan, give, open_copied_link, open_link, other_browser,
+  partners_link, purchase, same_browser, tall_book, with_200, with_200_for_250_copies, with_none,
 }
 import ./rules/catalog { Stock }
 import ./rules/link { read_plan }
@@ -53,7 +53,7 @@ fn make_change(tab: BrowserTab, change: Change) {
 fn take_look(tab: BrowserTab, look: Look) {
   match look {
     :sound_link => tab.visit(partners_link.address())
-    :damaged_link => tab.visit("/?plan=135.205.64")
+    :damaged_link => tab.visit("/?plan={damaged_plan}")
     :reload => tab.reload()
     :browse => for control in ["Gray", "Table", "Roneo", "Close"] { tab.click(control) }
     :other_language => tab.click("Español")
@@ -75,6 +75,22 @@ test "a new visit has the plan that was changed last, whatever has been looked a
     expect (look, visit.address()) == (look, changed)
     visit.close()
   }
+}
+
+test "a damaged link gives way to the kept plan, and says so" {
+  tab = open_tab("/")
+  tab.type("Copies", "250")
+  give(tab, "Ahuesado", "200")
+  tab.visit("/?plan={damaged_plan}")
+  expect tab.is_visible(damage_warning) and tab.value("Copies") == "250"
+  expect purchase(tab, "ahuesado") == with_200_for_250_copies
+}
+
+test "a damaged kept plan gives way to the first book, with no warning" {
+  open_tab("/").store(:local, "plan", damaged_plan)
+  visit = open_tab("/")
+  expect visit.value("Copies") == "300" and purchase(visit, "ahuesado") == with_none
+  expect not visit.is_visible(damage_warning) and visit.count(css(".corrections, .on-hand")) == 0
 }
 
 // Each paper has one count, which only an entry for that paper changes.
@@ -189,6 +205,41 @@ test "the start of a refused entry is never kept, however the paper is left" {
 
   if each(true, false) { tab.press("escape") } else { tab.reload() }
   expect purchase(tab, "ahuesado") == with_200 and purchase(open_tab("/"), "ahuesado") == with_200
+}
+
+fn slip_after_leaving(tab: BrowserTab, field: Str, entry: Str) {
+  tab.type(field, entry)
+  tab.press("tab")
+  tab.focus(field)
+  tab.press("end")
+  tab.press("x")
+  expect tab.value(field) == "{entry}x"
+}
+
+test "leaving a field ends its edit, so a later slip there goes back to the number that was left" {
+  tab = open_tab("/")
+  slip_after_leaving(tab, "Copies", "250")
+  tab.click("Ahuesado")
+  slip_after_leaving(tab, "Sheets on hand", "200")
+  expect tab.texts(css("dialog .corrections strong")) == ["Correct Copies and Sheets on hand."]
+  tab.click("Close")
+
+  for shown in [tab, open_tab("/")] {
+    expect shown.is_visible("250 copies of 82 pages, 135 × 205 mm")
+    expect purchase(shown, "ahuesado") == with_200_for_250_copies
+  }
+}
+
+test "other changes are kept while an entry stays refused, and that entry isn't" {
+  tab = open_tab("/")
+  tab.type("Copies", "1.000")
+  tab.click("Compare Pluma")
+  give(tab, "Ahuesado", "200")
+  expect tab.value("Copies") == "1.000" and tab.is_disabled("Copy link")
+
+  visit = open_tab("/")
+  expect visit.value("Copies") == "300" and visit.count(css(".corrections")) == 0
+  expect visit.is_checked("Compare Pluma") and purchase(visit, "ahuesado") == with_200
 }
 
 // A browser that keeps 250 copies and 200 sheets of Ahuesado, and is now on someone's link.

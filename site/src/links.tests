@@ -1,6 +1,8 @@
 // Links that are copied, reloaded or damaged. history.tests has those that Back and Forward reach.
 import test_tabs { css, open_tab }
-import ./helpers { choose_fold, open_copied_link, open_link, other_browser, partners_link }
+import ./helpers {
+  choose_fold, damage_warning, open_copied_link, open_link, other_browser, partners_link,
+}
 
 with test_tabs
 
@@ -26,7 +28,6 @@ test "a reload keeps the plan even when the storage is full" {
 }
 
 test "a damaged link is reported, and a sound one isn't" {
-  warning = "That link is damaged, so this isn't the book that it was made for."
-  expect open_tab("/?plan=135.205.9999").is_visible(warning)
-  expect not open_link(partners_link).is_visible(warning)
+  expect open_tab("/?plan=135.205.9999").is_visible(damage_warning)
+  expect not open_link(partners_link).is_visible(damage_warning)
 }
