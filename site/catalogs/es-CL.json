@@ -6,6 +6,13 @@
   "site/src/app.Say.damaged_link: That link is damaged, so this isn't the book that it was made for.": "Ese enlace está dañado, así que este no es el libro que traía.",
   "site/src/app.Say.more: Filters and workshop": "Filtros y taller",
   "site/src/app.Say.small_print: The merchants, papers and prices are made up. Costs are in Chilean pesos with IVA, for the inside paper only, and spines are measured without a cover.": "Los proveedores, los papeles y los precios son inventados. Los costos están en pesos chilenos con IVA y cubren solo el papel interior. El lomo se mide sin tapas.",
+  "site/src/numbers.JobNumber.width: Page width": "Ancho de página",
+  "site/src/numbers.JobNumber.height: Page height": "Alto de página",
+  "site/src/numbers.JobNumber.pages: Pages": "Páginas",
+  "site/src/numbers.JobNumber.copies: Copies": "Ejemplares",
+  "site/src/numbers.JobNumber.spoilage: Spoilage": "Merma",
+  "site/src/numbers.JobNumber.trim: Page trim": "Refile",
+  "site/src/numbers.JobNumber.sheet_margin: Sheet trim": "Escuadre",
   "site/src/views/book_picture.Say.open_book: The book on {paper}, lying open": "El libro en {paper}, abierto",
   "site/src/views/book_picture.Say.spine: spine": "de lomo",
   "site/src/views/card.Say.sections: Sections": "Cuadernillos",
@@ -70,18 +77,10 @@
   "site/src/views/fold_chooser.Say.too_thick_to_staple: Too thick to staple": "Demasiado grueso para corchetear",
   "site/src/views/fold_chooser.Say.pieces: {pages}-page pieces": "Piezas de {pages} páginas",
   "site/src/views/job_form.Say.book: The book": "El libro",
-  "site/src/views/job_form.Say.width: Page width": "Ancho de página",
-  "site/src/views/job_form.Say.height: Page height": "Alto de página",
-  "site/src/views/job_form.Say.pages: Pages": "Páginas",
-  "site/src/views/job_form.Say.copies: Copies": "Ejemplares",
   "site/src/views/job_form.Say.equal_sections: Keep all sections equal": "Todos los cuadernillos iguales",
   "site/src/views/job_form.Say.workshop: The workshop": "El taller",
-  "site/src/views/job_form.Say.spoilage: Spoilage": "Merma",
-  "site/src/views/job_form.Say.trim: Page trim": "Refile",
-  "site/src/views/job_form.Say.sheet_margin: Sheet trim": "Escuadre",
   "site/src/views/job_form.Say.trim_hint: Each page is trimmed at its head, foot and fore edge, and each sheet on all four sides.": "Cada página se refila en la cabeza, el pie y el frente. Cada pliego se escuadra por sus cuatro lados.",
   "site/src/views/job_form.Say.press: Press": "Prensa",
-  "site/src/views/job_form.Say.range: Use a whole number from {least} to {most}.": "Usa un número entero de {least} a {most}, sin puntos.",
   "site/src/views/job_form.Say.binding: Binding": "Encuadernación",
   "site/src/views/ledger.Say.spine: Spine": "Lomo",
   "site/src/views/ledger.Say.sections: Sections": "Cuadernillos",
@@ -148,7 +147,8 @@
   "site/src/views/workings.Say.topping_up: For {sheets, plural, one {# sheet} other {# sheets}}, with {on_hand, number} on hand, buy {packs, plural, one {# pack} other {# packs}} of {size} at {price}. That leaves {spare, plural, =0 {no sheet} one {# sheet} other {# sheets}} over.": "Para {sheets, plural, one {# pliego} other {# pliegos}}, con {on_hand, plural, one {# guardado} other {# guardados}}, compra {packs, plural, one {# paquete} other {# paquetes}} de {size} a {price}. {spare, plural, =0 {No sobra ningún pliego} one {Sobra # pliego} other {Sobran # pliegos}}.",
   "site/src/views/workings.Say.covered: For {sheets, plural, one {# sheet} other {# sheets}}, with {on_hand, number} on hand, there's nothing to buy. That leaves {spare, plural, =0 {no sheet} one {# sheet} other {# sheets}} over.": "Para {sheets, plural, one {# pliego} other {# pliegos}}, con {on_hand, plural, one {# guardado} other {# guardados}}, no hay nada que comprar. {spare, plural, =0 {No sobra ningún pliego} one {Sobra # pliego} other {Sobran # pliegos}}.",
   "site/src/views/workings.Say.stretch_on_hand: With these folds, the sheets would cover {copies, number} copies.": "Con estos plegados, los pliegos alcanzarían para {copies, number} ejemplares.",
-  "site/src/views/on_hand_field.Say.label: Sheets on hand": "Pliegos guardados",
+  "site/src/views/number_field.Say.on_hand: Sheets on hand": "Pliegos guardados",
+  "site/src/views/number_field.Say.range: Use a whole number from {least} to {most}.": "Usa un número entero de {least} a {most}, sin puntos.",
   "site/src/views/piece_pages.Say.title: The pages on each piece": "Las páginas de cada pieza",
   "site/src/views/piece_pages.Say.order: From the outside in. Blank pages are numbered too.": "De afuera hacia adentro. Las páginas en blanco también se numeran.",
   "site/src/views/piece_pages.Say.section: Section {number}": "Cuadernillo {number}",

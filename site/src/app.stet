@@ -1,5 +1,4 @@
 // A paper catalog that shows each stock as the book that it would make.
-import editing { Draft }
 import icons { Icon }
 import locale
 import messages
@@ -14,7 +13,7 @@ import ./views/copy_button { CopyButton }
 import ./views/corrections { Corrections }
 import ./views/details { Details }
 import ./views/filters { Filters }
-import ./views/job_form { BookFields, WorkshopFields, apply_entries, labels_to_correct }
+import ./views/job_form { BookFields, WorkshopFields, apply_entries, drafts_of, labels_to_correct }
 import ./views/on_hand_field { Count }
 import ./views/results { Results }
 import ./views/words
@@ -35,14 +34,14 @@ Say is translated
 
 var came_by_damaged_link = saving.is_link_damaged()
 var plan = saving.load()
-var entries = Draft.of(@plan.job)
+var drafts = drafts_of(@plan.job)
 var filter = Filter {}
 var opened: Stock? = none
 
 // The job as the last finished edit left it, since "1.000" reads as 1 while it's being typed.
 var last_good_job = @plan.job
 
-live to_correct = labels_to_correct(@entries)
+live to_correct = labels_to_correct(@drafts)
 live books = shelf.books_for(@plan.job, @plan.folds, @plan.on_hand)
 live spine_scale = shelf.spine_scale(@books)
 
@@ -60,7 +59,7 @@ task save_plan {
 }
 
 fn follow_entries(is_accepted: Bool) {
-  apply_entries(edit @plan.job, @entries, @last_good_job)
+  apply_entries(edit @plan.job, @drafts, @last_good_job)
   saving.save_entry(@plan, is_accepted)
 }
 
@@ -84,11 +83,11 @@ view Page() {
       </div>
     </header>
     <aside on.change={@last_good_job = @plan.job}>
-      <BookFields entries={edit @entries} job={edit @plan.job} on.entry={follow_entries(value)}/>
+      <BookFields drafts={edit @drafts} job={edit @plan.job} on.entry={follow_entries(value)}/>
       <FoldedOnPhones>
         <Filters filter={edit @filter} spine_scale={@spine_scale}/>
         <WorkshopFields
-          entries={edit @entries}
+          drafts={edit @drafts}
           job={edit @plan.job}
           on.entry={follow_entries(value)}
         />
@@ -134,18 +133,18 @@ view Page() {
 // Each language has its own document. A host of plain files finds it by name, and Stet's by `lang`.
 view LanguageLink() {
   // If the page is already at that document's address, it stays open, and so would a refused entry.
-  fn reset_entries() { @entries = Draft.of(@plan.job) }
+  fn reset_drafts() { @drafts = drafts_of(@plan.job) }
 
   if locale.language() == "en" {
     <a
       lang="es"
       href="./index.es-CL.html?lang=es-CL&plan={write_plan(@plan)}"
-      on.click={reset_entries()}
+      on.click={reset_drafts()}
     >
       "Español"
     </a>
   } else {
-    <a lang="en" href="./index.html?lang=en&plan={write_plan(@plan)}" on.click={reset_entries()}>
+    <a lang="en" href="./index.html?lang=en&plan={write_plan(@plan)}" on.click={reset_drafts()}>
       "English"
     </a>
   }

@@ -11,7 +11,8 @@ import ./copy_button { CopyButton }
 import ./corrections { Corrections }
 import ./fold_chooser { FoldChooser }
 import ./fold_mark { FoldMark }
-import ./on_hand_field { Count, OnHandField, label_to_correct }
+import ./number_field { label_to_correct }
+import ./on_hand_field { Count, OnHandField }
 import ./piece_pages { PiecePages }
 import ./words
 import ./workings { CutWorkings, PackWorkings, SectionWorkings, WasteWorkings }
@@ -39,10 +40,10 @@ pub view Details(
   on.close,
 ) {
   // A refused entry is only here, so it goes when the paper is closed.
-  var entry = Draft.of(book.quote.paper.on_hand)
+  var draft = Draft.of(Int(book.quote.paper.on_hand))
 
   (stock, quote, paper) = (book.stock, book.quote, book.quote.paper)
-  wrong_entries = to_correct + label_to_correct(@entry)
+  wrong_entries = to_correct + label_to_correct(:on_hand(stock), @draft)
   is_outdated = not wrong_entries.is_empty()
 
   <dialog.Dialog class="details" aria-label={stock.title} on.close={on.close()}>
@@ -54,7 +55,12 @@ pub view Details(
           <span>{words.sheet_name(paper.sheet)}</span>
         </p>
       </div>
-      <OnHandField entry={edit @entry} sheets={paper.on_hand} on.count={on.count(value)}/>
+      <OnHandField
+        stock={stock}
+        draft={edit @draft}
+        sheets={paper.on_hand}
+        on.count={on.count(value)}
+      />
       <div class="actions">
         <div class="row">
           <button disabled={is_outdated} on.click={Window.print()}>
