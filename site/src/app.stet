@@ -5,6 +5,7 @@ import messages
 import router
 import site
 import widgets/toasts
+import ./entering
 import ./rules/catalog { Stock }
 import ./rules/link { write_plan }
 import ./rules/shelf { Filter }
@@ -13,8 +14,7 @@ import ./views/copy_button { CopyButton }
 import ./views/corrections { Corrections }
 import ./views/details { Details }
 import ./views/filters { Filters }
-import ./views/job_form { BookFields, WorkshopFields, apply_entries, drafts_of, labels_to_correct }
-import ./views/on_hand_field { Count }
+import ./views/job_form { BookFields, WorkshopFields, drafts_of, labels_to_correct }
 import ./views/results { Results }
 import ./views/words
 
@@ -38,9 +38,6 @@ var drafts = drafts_of(@plan.job)
 var filter = Filter {}
 var opened: Stock? = none
 
-// The job as the last finished edit left it, since "1.000" reads as 1 while it's being typed.
-var last_good_job = @plan.job
-
 live to_correct = labels_to_correct(@drafts)
 live books = shelf.books_for(@plan.job, @plan.folds, @plan.on_hand)
 live spine_scale = shelf.spine_scale(@books)
@@ -58,16 +55,6 @@ task save_plan {
   saving.save(@plan)
 }
 
-fn follow_entries(is_accepted: Bool) {
-  apply_entries(edit @plan.job, @drafts, @last_good_job)
-  saving.save_entry(@plan, is_accepted)
-}
-
-fn follow_count(stock: Stock, count: Count) {
-  @plan.set_on_hand(stock, count.sheets)
-  saving.save_entry(@plan, count.is_accepted, counted: stock)
-}
-
 view Page() {
   <div class="desk">
     <header>
@@ -82,14 +69,18 @@ view Page() {
         />
       </div>
     </header>
-    <aside on.change={@last_good_job = @plan.job}>
-      <BookFields drafts={edit @drafts} job={edit @plan.job} on.entry={follow_entries(value)}/>
+    <aside>
+      <BookFields
+        drafts={edit @drafts}
+        job={edit @plan.job}
+        on.entry={entering.follow(edit @plan, value)}
+      />
       <FoldedOnPhones>
         <Filters filter={edit @filter} spine_scale={@spine_scale}/>
         <WorkshopFields
           drafts={edit @drafts}
           job={edit @plan.job}
-          on.entry={follow_entries(value)}
+          on.entry={entering.follow(edit @plan, value)}
         />
       </FoldedOnPhones>
     </aside>
@@ -122,7 +113,7 @@ view Page() {
         has_choice={@plan.folds.has(book.stock)}
         on.choose={@plan.choose_fold(book.stock, value)}
         on.follow={@plan.follow_best_buy(book.stock)}
-        on.count={follow_count(book.stock, value)}
+        on.entry={entering.follow(edit @plan, value)}
         on.close={@opened = none}
       />
     }

@@ -3,6 +3,7 @@ import editing { Draft }
 import messages
 import ./rules/catalog { Stock }
 import ./rules/job { Job }
+import ./rules/plan { Plan }
 
 pub type Group = book | workshop
 
@@ -57,6 +58,24 @@ pub fn JobNumber.set(self, edit job: Job, number: Int) {
 }
 
 pub type Field = job(JobNumber) | on_hand(Stock)
+
+pub fn Field.get(self, plan: Plan) -> Int {
+  match self {
+    :job(number) => number.get(plan.job)
+    :on_hand(stock) => plan.on_hand.get(stock) else 0
+  }
+}
+
+pub fn Field.set(self, edit plan: Plan, value: Int) {
+  match self {
+    :job(number) => number.set(edit plan.job, value)
+    :on_hand(stock) => plan.set_on_hand(stock, value)
+  }
+}
+
+pub fn Field.counted_paper(self) -> Stock? {
+  if self is :on_hand(stock) { stock } else { none }
+}
 
 pub fn Field.unit(self) -> Str {
   if self is :job(number) { number.unit } else { "" }

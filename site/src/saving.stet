@@ -2,8 +2,7 @@
 // browser also keeps a plan for a visit that doesn't come by such a link, by the rules in keeping.
 import browser { window }
 import router
-import ./rules/catalog { Stock }
-import ./rules/keeping { Edit }
+import ./rules/keeping
 import ./rules/link { read_plan, write_plan }
 import ./rules/plan { Plan }
 
@@ -11,16 +10,15 @@ var origin = window.origin
 
 // This tab's plan as it was last saved, by which a change is told from a look.
 var last_saved: Plan? = none
-var unfinished: Edit? = none
 
 pub fn link_to(plan: Plan) -> Text { "{@origin}{router.url.cut('?').0}?plan={write_plan(plan)}" }
 
 fn plan_in_address() -> Plan? { read_plan(try router.query("plan")) }
 
-fn kept_plan() -> Plan? { read_plan(try Storage.get(:local, "plan")) }
+pub fn kept_plan() -> Plan? { read_plan(try Storage.get(:local, "plan")) }
 
 // This is false if the storage is full. The address still has the plan.
-fn keep(plan: Plan?) -> Bool { Storage.set(:local, "plan", plan.map(write_plan)) }
+pub fn keep(plan: Plan?) -> Bool { Storage.set(:local, "plan", plan.map(write_plan)) }
 
 pub fn is_link_damaged() -> Bool {
   router.query("plan") is not none and plan_in_address() is none
@@ -36,22 +34,8 @@ pub fn save(plan: Plan) {
     _ = keep(keeping.after_change(kept_plan(), plan, none))
   }
 
-  @last_saved = plan
+  mark_as_saved(plan)
 }
 
-// This follows each key that's typed in a field, which is the Sheets on hand of `counted` or one of
-// the job's. An entry is kept even if this tab already had that number, since the browser may not.
-pub fn save_entry(plan: Plan, is_accepted: Bool, counted: Stock? = none) {
-  before = if @unfinished is some(typed) { typed.taken_back(kept_plan()) } else { kept_plan() }
-  if is_accepted {
-    typed = Edit(before, plan, counted)
-    if keep(typed.after) { @unfinished = typed }
-  } else if @unfinished is not none {
-    if keep(before) { @unfinished = none }
-  }
-
-  @last_saved = plan
-}
-
-// From now on, a refusal won't take back what has been typed so far.
-pub fn finish_edit() { @unfinished = none }
+// The browser needs nothing more of this plan, so saving it will change only the address.
+pub fn mark_as_saved(plan: Plan) { @last_saved = plan }

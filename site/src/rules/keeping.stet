@@ -21,20 +21,20 @@ pub fn after_change(kept: Plan?, plan: Plan, counted: Stock?) -> Plan {
 }
 
 // An entry that's still being typed. It's kept at once, but its next key may get it refused.
-pub type Edit { counted: Stock?, before: Plan?, pub readonly after: Plan }
+pub type KeptEntry { counted: Stock?, before: Plan?, pub readonly after: Plan }
   claim every stock: Stock {
     stock == @counted or @after.on_hand.get(stock) == @before?.on_hand.get(stock)
   }
 
-pub fn Edit.new(kept: Plan?, plan: Plan, counted: Stock?) -> Edit {
+pub fn KeptEntry.new(kept: Plan?, plan: Plan, counted: Stock?) -> KeptEntry {
   claim result.counted == counted and identical(result.before, kept)
   claim identical(result.after, after_change(kept, plan, counted))
 
-  Edit { counted, before: kept, after: after_change(kept, plan, counted) }
+  KeptEntry { counted, before: kept, after: after_change(kept, plan, counted) }
 }
 
 // What the browser should keep in place of `kept`, as if the edit had never begun.
-pub fn Edit.taken_back(self, kept: Plan?) -> Plan? {
+pub fn KeptEntry.taken_back(self, kept: Plan?) -> Plan? {
   claim if kept == @after { identical(result, @before) }
 
   // Whatever another tab has changed meanwhile stands.
@@ -63,6 +63,6 @@ pub fn Edit.taken_back(self, kept: Plan?) -> Plan? {
 }
 
 pub proof fn a_refused_entry_changes_nothing(kept: Plan?, plan: Plan, counted: Stock?) {
-  spec typed = Edit(kept, plan, counted)
+  spec typed = KeptEntry(kept, plan, counted)
   claim identical(typed.taken_back(typed.after), kept)
 }

@@ -16,6 +16,7 @@
 .heading h2 { margin: 0; font-size: 2rem; line-height: 1.1 }
 .heading p { margin: 0.2rem 0 0 }
 .heading span { white-space: nowrap }
+.on-hand-field { position: relative; width: 10rem }
 .close { position: absolute; top: 0; right: 0 }
 
 .sides { display: grid; grid-template-columns: minmax(0, 5fr) minmax(0, 9fr); gap: 1.25rem 2rem }
@@ -29,5 +30,6 @@ figcaption { display: grid; margin-top: 0.4rem; color: inherit; font-size: 0.85r
 }
 
 @media print {
-  .actions, .close { display: none }
+  /* The printed sheet has the sheets on hand in its sums. */
+  .actions, .close, .on-hand-field { display: none }
 }

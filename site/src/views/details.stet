@@ -3,6 +3,7 @@ import editing { Draft }
 import icons { Icon }
 import messages
 import widgets/dialog
+import ../entering { Entry }
 import ../rules/layout { Fold }
 import ../rules/measures
 import ../rules/shelf { Book }
@@ -11,8 +12,7 @@ import ./copy_button { CopyButton }
 import ./corrections { Corrections }
 import ./fold_chooser { FoldChooser }
 import ./fold_mark { FoldMark }
-import ./number_field { label_to_correct }
-import ./on_hand_field { Count, OnHandField }
+import ./number_field { NumberField, label_to_correct }
 import ./piece_pages { PiecePages }
 import ./words
 import ./workings { CutWorkings, PackWorkings, SectionWorkings, WasteWorkings }
@@ -36,7 +36,7 @@ pub view Details(
   has_choice: Bool,
   on.choose: Fold,
   on.follow,
-  on.count: Count,
+  on.entry: Entry,
   on.close,
 ) {
   // A refused entry is only here, so it goes when the paper is closed.
@@ -55,12 +55,9 @@ pub view Details(
           <span>{words.sheet_name(paper.sheet)}</span>
         </p>
       </div>
-      <OnHandField
-        stock={stock}
-        draft={edit @draft}
-        sheets={paper.on_hand}
-        on.count={on.count(value)}
-      />
+      <div class="on-hand-field">
+        <NumberField field={:on_hand(stock)} draft={edit @draft} on.entry={on.entry(value)}/>
+      </div>
       <div class="actions">
         <div class="row">
           <button disabled={is_outdated} on.click={Window.print()}>

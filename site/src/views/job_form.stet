@@ -2,7 +2,8 @@
 // numbers are tied to drafts, so that any other entry stays in its field until it's corrected.
 import editing { Draft }
 import messages
-import ../numbers { Field, Group, JobNumber }
+import ../entering { Entry }
+import ../numbers { Group, JobNumber }
 import ../rules/binding { Binding }
 import ../rules/job { Job, Press }
 import ./number_field { NumberField, label_to_correct }
@@ -26,20 +27,12 @@ pub fn drafts_of(job: Job) -> Drafts {
   Map.of(JobNumber.all, number => (number, Draft.of(number.get(job))))
 }
 
-// An entry that's refused or empty gives way to the last good job's number.
-pub fn apply_entries(edit job: Job, drafts: Drafts, last_good: Job) {
-  for number, draft in drafts {
-    number.set(edit job, Field.job(number).accept(draft) else number.get(last_good))
-  }
-}
-
 // The labels of the entries that are refused or empty. With none, the job is the one in the fields.
 pub fn labels_to_correct(drafts: Drafts) -> List<Text> {
   JobNumber.all.flat_map(number => label_to_correct(:job(number), drafts[number]))
 }
 
-// After each key, `on.entry` says whether that field's entry is accepted.
-pub view BookFields(edit drafts: Drafts, edit job: Job, on.entry: Bool) {
+pub view BookFields(edit drafts: Drafts, edit job: Job, on.entry: Entry) {
   <section>
     <h2 class="eyebrow">{say(:book)}</h2>
     <NumberFields group={:book} drafts={edit @drafts} on.entry={on.entry(value)}/>
@@ -58,7 +51,7 @@ pub view BookFields(edit drafts: Drafts, edit job: Job, on.entry: Bool) {
   </section>
 }
 
-pub view WorkshopFields(edit drafts: Drafts, edit job: Job, on.entry: Bool) {
+pub view WorkshopFields(edit drafts: Drafts, edit job: Job, on.entry: Entry) {
   <section>
     <h2 class="eyebrow">{say(:workshop)}</h2>
     <NumberFields group={:workshop} drafts={edit @drafts} on.entry={on.entry(value)}/>
@@ -74,14 +67,10 @@ pub view WorkshopFields(edit drafts: Drafts, edit job: Job, on.entry: Bool) {
   </section>
 }
 
-view NumberFields(group: Group, edit drafts: Drafts, on.entry: Bool) {
+view NumberFields(group: Group, edit drafts: Drafts, on.entry: Entry) {
   <div class="fields" class.three={group == :workshop}>
     for number in JobNumber.all.filter(number => number.group == group) {
-      <NumberField
-        field={:job(number)}
-        draft={edit @drafts[number]}
-        on.entry={on.entry(value is not none)}
-      />
+      <NumberField field={:job(number)} draft={edit @drafts[number]} on.entry={on.entry(value)}/>
     }
   </div>
 }

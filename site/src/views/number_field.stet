@@ -1,8 +1,8 @@
 // The field for any number that's typed. An entry that's refused stays in it until it's corrected.
 import editing { Draft }
 import messages
+import ../entering { EditedLabel, Entry }
 import ../numbers { Field }
-import ../saving
 
 table Say                      | text: Literal? {
   on_hand                      | `Sheets on hand`
@@ -20,17 +20,10 @@ pub fn label_to_correct(field: Field, draft: Draft<Int>) -> List<Text> {
   if field.accept(draft) is none { [label_of(field)] } else { [] }
 }
 
-// After each key, `on.entry` has the number, or none if it's refused.
-pub view NumberField(field: Field, edit draft: Draft<Int>, on.entry: Int?) {
+pub view NumberField(field: Field, edit draft: Draft<Int>, on.entry: Entry) {
   (least, most) = field.range()
 
-  // There's no change event for an edit that ends on the text it began with.
-  <label
-    class="field"
-    on.change={saving.finish_edit()}
-    on.keydown.enter={saving.finish_edit()}
-    on.focusin={saving.finish_edit()}
-  >
+  <EditedLabel class="field">
     {label_of(field)}
     <span class="input">
       <input
@@ -39,11 +32,11 @@ pub view NumberField(field: Field, edit draft: Draft<Int>, on.entry: Int?) {
         required={field.is_required()}
         aria-invalid={field.accept(@draft) is none}
         value={edit @draft}
-        on.input={on.entry(field.accept(@draft))}
+        on.input={on.entry(Entry { field, number: field.accept(@draft) })}
       />
       if not field.unit().is_empty() { <span class="muted">{field.unit()}</span> }
     </span>
     // The style sheet shows this while the entry is refused.
     <small class="danger">{say(:range(least, most))}</small>
-  </label>
+  </EditedLabel>
 }
