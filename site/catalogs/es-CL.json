@@ -126,7 +126,7 @@
   "site/src/views/workings.Say.blanks: {sections, plural, one {# section holds} other {# sections hold}} {pages} pages, {blanks, plural, =0 {with none left blank} other {with # left blank at the end}}.": "{sections, plural, one {# cuadernillo lleva} other {# cuadernillos llevan}} {pages} páginas, {blanks, plural, =0 {ninguna en blanco} other {con # en blanco al final}}.",
   "site/src/views/workings.Say.waste: The waste: {percent}%": "La pérdida: {percent}%",
   "site/src/views/workings.Say.packs: The packs": "Los paquetes",
-  "site/src/views/workings.Say.cut: {sections} × {printed, number} = {pieces, plural, one {# piece} other {# pieces}}. At {per_sheet} to a sheet, that is {sheets, plural, one {# sheet} other {# sheets}}.": "{sections} × {printed, number} = {pieces, plural, one {# pieza} other {# piezas}}. A {per_sheet} por pliego, eso da {sheets, plural, one {# pliego} other {# pliegos}}.",
+  "site/src/views/workings.Say.cut: {per_book} × {printed, number} = {pieces, plural, one {# piece} other {# pieces}}. At {per_sheet} to a sheet, that is {sheets, plural, one {# sheet} other {# sheets}}.": "{per_book} × {printed, number} = {pieces, plural, one {# pieza} other {# piezas}}. A {per_sheet} por pliego, eso da {sheets, plural, one {# pliego} other {# pliegos}}.",
   "site/src/views/workings.Say.cutting: The cutting": "El corte",
   "site/src/views/workings.Say.printed: Print {printed, number} of each section: {copies, number} for the run and {spoiled, number} for spoilage.": "Imprime {printed, number} de cada cuadernillo: {copies, number} para el tiraje y {spoiled, number} de merma.",
   "site/src/views/workings.Say.piece: {pages} pages, on a piece of {width} × {height} mm": "{pages} páginas, en una pieza de {width} × {height} mm",

@@ -8,7 +8,7 @@ import widgets/toasts
 import ./entering
 import ./rules/catalog { Stock }
 import ./rules/link { write_plan }
-import ./rules/shelf { Filter }
+import ./rules/listing { Filter }
 import ./saving
 import ./views/copy_button { CopyButton }
 import ./views/corrections { Corrections }
@@ -39,8 +39,8 @@ var filter = Filter {}
 var opened: Stock? = none
 
 live to_correct = labels_to_correct(@drafts)
-live books = shelf.books_for(@plan.job, @plan.folds, @plan.on_hand)
-live spine_scale = shelf.spine_scale(@books)
+live books = listing.books_for(@plan.job, @plan.folds, @plan.on_hand)
+live spine_scale = listing.spine_scale(@books)
 
 task warn_of_damaged_link {
   if @came_by_damaged_link {

@@ -177,17 +177,17 @@ test "the open paper and its printed sheet give both trims and the press" {
   }
 }
 
-test "folds are to be slit just when there's no page trim and a section has more than four pages" {
+test "folds are to be slit just when there's no page trim and a piece has more than four pages" {
   set_time_limit(120s)
   tab = open_tab("/")
-  for (trim, paper, sections, is_closed) in [
+  for (trim, paper, pieces, is_closed) in [
     ("0", "Alerce", "5 × 16 + 4", true),
     ("0", "Alpaca", "21 × 4", false),
     ("1", "Alerce", "5 × 16 + 4", false),
     ("1", "Alpaca", "21 × 4", false),
   ] {
     tab.type("Page trim", trim)
-    expect tab.has_text(css(".paper-card", showing: paper), sections)
+    expect tab.has_text(css(".paper-card", showing: paper), pieces)
     tab.click(paper)
     for is_printing in [true, false] {
       tab.set_printing(is_printing)
@@ -198,7 +198,7 @@ test "folds are to be slit just when there's no page trim and a section has more
   }
 }
 
-test "with no page trim, every fold but the smallest is to be slit, even in a book of one section" {
+test "with no page trim, every fold but the smallest is to be slit, even in a book of one piece" {
   tab = open_link(Link { width: 110, height: 170, pages: each(3, 82), trim: 0 })
   tab.click("Ahuesado")
   for pages in [4, 8, 12, 16, 24, 32] {

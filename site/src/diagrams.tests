@@ -5,7 +5,7 @@ import ./rules/catalog { Stock }
 import ./rules/cutting { Line, Rect }
 import ./rules/job { Job }
 import ./rules/layout { Fold, Layout }
-import ./rules/shelf
+import ./rules/listing
 
 with test_tabs
 
@@ -109,7 +109,7 @@ test "every card draws just the shapes that are proved to fit" {
   tab.click("Cutting")
   job = Job { width: 148, height: 210, pages: 41, copies: 50, trim: 3, sheet_margin: 12 }
   for stock in Stock.all {
-    book = shelf.book_on(stock, job, none) else panic("every paper can make this book")
+    book = listing.book_on(stock, job, none) else panic("every paper can make this book")
     (figure, cuts) = ("[data-stock={stock.name}] figure", book.quote.cuts())
     expect tab.texts(css("{figure} b"))
       == cuts.map(cut => "{cut.sheets} sheets cut for {cut.layout.fold.pages} pages")
@@ -127,7 +127,7 @@ test "so does an open paper, with each fold and either grain" {
   job = Job { width: 110, height: 170, pages: 41, copies: 50, trim: 4, sheet_margin: 7 }
   for fold in Fold.all {
     tab.click(css("[data-pages='{fold.pages}']"))
-    book = shelf.book_on(stock, job, fold) else panic("every fold can make this book")
+    book = listing.book_on(stock, job, fold) else panic("every fold can make this book")
     expect tab.count(css(".cuts figure")) == book.quote.cuts().size
     for position, cut in book.quote.cuts() {
       expect_drawn(tab, ".cuts figure:nth-child({position + 1})", cut.layout)
@@ -155,7 +155,7 @@ fn encloses(outer: Rect, inner: Rect) -> Bool {
 test "on screen and in print, the whole sheet shows to scale, with its arrow along the spines" {
   set_time_limit(120s)
   stock = each(Stock.ahuesado, Stock.ascensor)
-  book = shelf.book_on(stock, Job {}, none) else panic("every paper can make this book")
+  book = listing.book_on(stock, Job {}, none) else panic("every paper can make this book")
   tab = open_tab("/")
   tab.click("Cutting")
   expect_shown(tab, "[data-stock={stock.name}]", book.quote.main.layout)

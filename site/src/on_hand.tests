@@ -107,7 +107,7 @@ test "when the sheets on hand cover the run, there's nothing to order, but the s
 }
 
 test "each fold is priced with the sheets on hand, and has an order just if it needs a pack" {
-  // Folios take 693 sheets, sections of 16 take 858, and those of 32 take 990.
+  // Folios take 693 sheets, pieces of 16 take 858, and those of 32 take 990.
   tab = open_link(Link { on_hand: "ahuesado.700" })
   tab.click("Ahuesado")
   expect tab.texts(css(":is([data-pages='4'], [data-pages='16'], [data-pages='32']) .price"))

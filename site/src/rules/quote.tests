@@ -1,14 +1,14 @@
 import ./paper { SheetsOnHand }
 import ./samples { sample_quote }
 
-test "a smaller last section is cut from sheets of its own" {
-  // 330 copies of five sections at two to a sheet, and of one section at ten to a sheet.
+test "a smaller last piece is cut from sheets of its own" {
+  // 330 copies of five pieces at two to a sheet, and of one piece at ten to a sheet.
   found = sample_quote(Job {}, :octavo, :folio)
   expect found.cuts().map(cut => (cut.pieces, cut.sheets)) == [(1650, 825), (330, 33)]
   expect (found.sheets, found.packs, found.spare_sheets(), found.cost()) == (858, 9, 42, 180_000)
 }
 
-test "sections with the same fold share their sheets" {
+test "pieces with the same fold share their sheets" {
   found = sample_quote(Job { pages: 32, copies: 1, spoilage: 0 }, :quarto, :quarto)
   expect (found.sheets, found.packs, found.cuts().size) == (1, 1, 1)
 }

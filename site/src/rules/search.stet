@@ -95,7 +95,7 @@ spec fn may_pair(job: Job, paper: Paper, main: Fold, last: Fold) -> Bool {
     and (last == main or (may_shrink and last.pages < main.pages))
 }
 
-// This is none only if no fold works on the paper.
+// The best buy. It's none if every fold is refused, whether it can't be made or can't be bound.
 pub fn recommend(job: Job, paper: Paper) -> Quote? {
   claim never panics
   claim (result is none) == every fold in Fold.all { not is_usable(job, paper, fold) }

@@ -8,25 +8,25 @@ fn sizes(outcome: Outcome) -> List<Int> {
   if outcome is :offered(quote) { quote.pieces.sizes() } else { [] }
 }
 
-test "the last section shrinks to fit, unless the sections have to be equal" {
+test "the last piece shrinks to fit, unless the sections have to be equal" {
   expect sizes(try_fold(Job { pages: 38 }, sample_paper(), :octavo)) == [16, 16, 8]
   equal = Job { pages: 38, has_equal_sections: true }
   expect sizes(try_fold(equal, sample_paper(), :octavo)) == [16, 16, 16]
 }
 
-test "the last section stays whole if a smaller one would open another pack" {
+test "the last piece stays whole if a smaller one would open another pack" {
   proof_copy = Job { pages: 20, copies: 1, spoilage: 0 }
   expect sizes(try_fold(proof_copy, sample_paper(pack_size: 1), :octavo)) == [16, 16]
 }
 
-test "the cheapest fold is recommended, and at the same price the one with fewest sections" {
-  // Folios take 693 sheets, and sections of 32 take 990.
+test "the cheapest fold is recommended, and at the same price the one with fewest pieces" {
+  // Folios take 693 sheets, and pieces of 32 take 990.
   expect recommend(Job {}, sample_paper(pack_size: 100))?.pieces.main == Fold.folio
   expect recommend(Job {}, sample_paper(pack_size: 1000))?.pieces.sizes() == [32, 32, 24]
 }
 
 test "the best buy goes by the packs that are left to buy" {
-  // Bond Puerto comes in 500s. Folios take 693 sheets, and sections of 32 take 990.
+  // Bond Puerto comes in 500s. Folios take 693 sheets, and pieces of 32 take 990.
   (on_hand, sheets, packs) = each((192, 990, 2), (193, 693, 1), (693, 693, 0), (990, 990, 0))
   best = recommend(Job {}, Stock.bond_puerto.paper.with_on_hand(SheetsOnHand(on_hand)))
   expect best?.sheets == sheets and best?.packs == packs
@@ -36,7 +36,7 @@ test "nothing is recommended for a page that is too large for the sheet" {
   expect recommend(Job { width: 400, height: 300 }, sample_paper()) is none
 }
 
-test "at the same price and number of sections, fewer blank pages beat fewer sheets" {
+test "at the same price and number of pieces, fewer blank pages beat fewer sheets" {
   (job, paper) = (Job { width: 110, height: 170, pages: 41, copies: 50 }, Stock.ahuesado.paper)
   expect way_with(job, paper, :duodecimo) == Way {
     pieces: [24, 24],
@@ -63,7 +63,7 @@ test "with as many blank pages too, the fold that takes fewer sheets wins" {
   expect best?.pieces.sizes() == [32, 16] and best?.sheets == 83
 }
 
-test "a book of one section keeps the fold that was asked for" {
+test "a book of one piece keeps the fold that was asked for" {
   expect sizes(try_fold(Job { pages: 3 }, sample_paper(), :octavo)) == [16]
 }
 
@@ -107,8 +107,8 @@ test "so are those of a usual run, as the sheets on hand grow to cover every fol
 }
 
 // Most folds of a short run take one pack, so the ties decide. A single copy, on paper sold by the
-// sheet, is where a smaller last section can cost more.
-test "so are those of a short run, at every length up to three large sections" {
+// sheet, is where a smaller last piece can cost more.
+test "so are those of a short run, at every length up to three large pieces" {
   (width, height) = each((110, 170), (135, 205), (148, 210))
   for pages in 1..=96 {
     job = Job { width, height, pages, copies: 50 }

@@ -2,7 +2,7 @@
 import messages
 import ../rules/measures
 import ../rules/quote { Quote }
-import ../rules/shelf { Book }
+import ../rules/listing { Book }
 import ./words
 
 table Say                | text: Literal? {

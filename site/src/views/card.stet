@@ -2,7 +2,7 @@
 import locale
 import messages
 import ../rules/measures
-import ../rules/shelf { Book }
+import ../rules/listing { Book }
 import ./fold_mark { FoldMark }
 import ./words
 

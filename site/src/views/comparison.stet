@@ -1,7 +1,7 @@
 // The shortlisted papers side by side. The filters don't apply here.
 import messages
 import ../rules/catalog { Stock }
-import ../rules/shelf { Book }
+import ../rules/listing { Book }
 import ./book_picture { BookPicture }
 import ./card { Card }
 import ./diagram { Legend, SheetPicture }

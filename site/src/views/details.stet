@@ -6,7 +6,7 @@ import widgets/dialog
 import ../entering { Entry }
 import ../rules/layout { Fold }
 import ../rules/measures
-import ../rules/shelf { Book }
+import ../rules/listing { Book }
 import ./book_picture { BookPicture }
 import ./copy_button { CopyButton }
 import ./corrections { Corrections }

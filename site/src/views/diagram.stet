@@ -26,8 +26,7 @@ const border = 60
 expect Stock.all.map(stock => stock.paper.sheet.width).max() == largest.0
 expect Stock.all.map(stock => stock.paper.sheet.height).max() == largest.1
 
-// A quote's main cut, and any for its last section. Each has a scale that's the same for every
-// paper.
+// A quote's main cut, and any for its smaller piece. Each has one scale for every paper.
 pub view SheetPicture(quote: Quote) {
   <div class="picture cloth shade-{quote.paper.shade.name}">
     <strong>{words.sheet_name(quote.paper.sheet)}</strong>

@@ -3,7 +3,7 @@ import messages
 import widgets/range_slider { Range, Slider }
 import ../rules/catalog { Stock }
 import ../rules/paper { Shade }
-import ../rules/shelf { Filter, Order }
+import ../rules/listing { Filter, Order }
 import ./words
 
 table Say                          | text: Literal? {

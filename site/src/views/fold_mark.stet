@@ -1,6 +1,6 @@
 // A book without this mark is taken for its paper's best buy, so it goes wherever a book is priced.
 import messages
-import ../rules/shelf { Book }
+import ../rules/listing { Book }
 
 table Say   | text: Literal? {
   your_fold | `Your fold`
@@ -9,5 +9,5 @@ table Say   | text: Literal? {
 Say is translated
 
 pub view FoldMark(book: Book) {
-  if book.has_chosen_fold { <span class="chosen">{say(:your_fold)}</span> }
+  if book.differs_from_best_buy { <span class="chosen">{say(:your_fold)}</span> }
 }

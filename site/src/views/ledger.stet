@@ -5,7 +5,7 @@ import messages
 import extra/data_table { column }
 import ../rules/catalog { Stock }
 import ../rules/measures
-import ../rules/shelf { Book }
+import ../rules/listing { Book }
 import ./fold_mark { FoldMark }
 import ./words
 

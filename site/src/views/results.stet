@@ -6,7 +6,7 @@ import ../rules/binding { Binding }
 import ../rules/catalog { Stock }
 import ../rules/job { Job }
 import ../rules/search
-import ../rules/shelf { Book, Filter, Order }
+import ../rules/listing { Book, Filter, Order }
 import ./book_picture { BookPicture }
 import ./card { Card }
 import ./comparison { Comparison }
@@ -53,9 +53,9 @@ pub view Results(
 ) {
   var tab = Tab.books
   var order = Order.cheapest
-  live shown = shelf.browse(books, @filter, @order)
-  live compared = shelf.browse(books, Filter {}, @order).filter(book => shortlist.has(book.stock))
-  live spine_scale = shelf.spine_scale(books)
+  live shown = listing.browse(books, @filter, @order)
+  live compared = listing.browse(books, Filter {}, @order).filter(book => shortlist.has(book.stock))
+  live spine_scale = listing.spine_scale(books)
   live too_thick = Stock.all.filter(stock => search.is_left_out_as_too_thick(job, stock.paper))
 
   <div class="toolbar">
@@ -97,7 +97,7 @@ pub view Results(
       </div>
     } else if @tab == :ledger {
       // The table has its own order, and leaves rows that tie as they're given.
-      <Ledger books={shelf.browse(books, @filter, :cheapest)} on.open={on.open(value)}/>
+      <Ledger books={listing.browse(books, @filter, :cheapest)} on.open={on.open(value)}/>
     } else {
       if @tab == :diagrams { <Legend/> }
       <ul class="cards">

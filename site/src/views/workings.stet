@@ -20,7 +20,7 @@ table Say                                    | text: Literal? {
   press(press: Text)                         | `Press: {press}.`
   slit                                       | `The folds stay closed, and must be slit by hand.`
   piece(pages: Int, width: Int, height: Int) | `{pages} pages, on a piece of {width} × {height} mm`
-  cut(sections: Int, printed: Int, pieces: Int, per_sheet: Int, sheets: Int) | `{sections} × {printed, number} = {pieces, plural, one {# piece} other {# pieces}}. At {per_sheet} to a sheet, that is {sheets, plural, one {# sheet} other {# sheets}}.`
+  cut(per_book: Int, printed: Int, pieces: Int, per_sheet: Int, sheets: Int) | `{per_book} × {printed, number} = {pieces, plural, one {# piece} other {# pieces}}. At {per_sheet} to a sheet, that is {sheets, plural, one {# sheet} other {# sheets}}.`
   waste(percent: Int)                        | `The waste: {percent}%`
   in_books(percent: Int)                     | `{percent}% in books`
   spoiled(percent: Int)                      | `{percent}% spoilage`

@@ -7,7 +7,8 @@ import ./paper { Paper, Shade, SheetsOnHand }
 import ./quote { Quote, the_same_folds_need_no_more_packs }
 import ./search
 
-pub data Book { key stock: Stock, quote: Quote, has_chosen_fold: Bool }
+// Only a chosen fold makes a book differ from the best buy, but a choice may be the best buy too.
+pub data Book { key stock: Stock, quote: Quote, differs_from_best_buy: Bool }
 
 // A fold that someone chose is used while it works for the job, and otherwise the recommended one.
 pub fn book_on(stock: Stock, job: Job, chosen: Fold?, on_hand: SheetsOnHand = 0) -> Book? {
@@ -18,28 +19,30 @@ pub fn book_on(stock: Stock, job: Job, chosen: Fold?, on_hand: SheetsOnHand = 0)
 
   claim (result is none) == every fold in Fold.all { not search.is_usable(job, stock.paper, fold) }
   claim if result is some(book) { follows_choice(book, chosen) }
-  claim if result is some(book) and book.has_chosen_fold { not search.is_best_buy(book.quote) }
+  claim if result is some(book) and book.differs_from_best_buy {
+    not search.is_best_buy(book.quote)
+  }
 
   proof search.sheets_on_hand_change_no_refusal(job, stock.paper, on_hand)
   paper = stock.paper.with_on_hand(on_hand)
   recommended = try search.recommend(job, paper)
   if chosen is some(fold) and search.try_fold(job, paper, fold) is :offered(quote) {
-    return Book { stock, quote, has_chosen_fold: fold != recommended.pieces.main }
+    return Book { stock, quote, differs_from_best_buy: fold != recommended.pieces.main }
   }
 
-  Book { stock, quote: recommended, has_chosen_fold: false }
+  Book { stock, quote: recommended, differs_from_best_buy: false }
 }
 
-// A book is the best that its chosen fold allows, and is the best buy unless it's marked as chosen.
+// A book is the best that its chosen fold allows, and is the best buy unless it says otherwise.
 spec fn follows_choice(book: Book, chosen: Fold?) -> Bool {
   quote = book.quote
   is_as_chosen = if chosen is some(fold) and search.is_usable(quote.job, quote.paper, fold) {
     quote.pieces.main == fold and search.is_best_for_its_fold(quote)
   } else {
-    not book.has_chosen_fold
+    not book.differs_from_best_buy
   }
 
-  is_as_chosen and (book.has_chosen_fold or search.is_best_buy(quote))
+  is_as_chosen and (book.differs_from_best_buy or search.is_best_buy(quote))
 }
 
 pub fn books_for(

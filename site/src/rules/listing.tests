@@ -22,12 +22,13 @@ test "books that tie are ordered by cost" {
 test "a chosen fold gives way when the job rules it out" {
   expect book_on(:ahuesado, Job {}, :octavo)?.quote.pieces.main == Fold.octavo
   small_press = book_on(:ahuesado, Job { press: :digital }, :octavo)
-  expect small_press?.quote.pieces.main == Fold.folio and small_press?.has_chosen_fold == false
+  expect small_press?.quote.pieces.main == Fold.folio
+    and small_press?.differs_from_best_buy == false
 }
 
 test "a chosen fold isn't marked while it is the best buy anyway" {
-  expect book_on(:ahuesado, Job {}, :sextodecimo)?.has_chosen_fold == true
-  expect book_on(:ahuesado, Job { copies: 50 }, :sextodecimo)?.has_chosen_fold == false
+  expect book_on(:ahuesado, Job {}, :sextodecimo)?.differs_from_best_buy == true
+  expect book_on(:ahuesado, Job { copies: 50 }, :sextodecimo)?.differs_from_best_buy == false
 }
 
 test "a paper with none on hand has the same book, whatever there is of the others" (
@@ -40,6 +41,6 @@ test "a paper with none on hand has the same book, whatever there is of the othe
 }
 
 test "a chosen fold is marked once the sheets on hand make another the best buy" {
-  expect book_on(:bond_puerto, Job {}, :sextodecimo, on_hand: 192)?.has_chosen_fold == false
-  expect book_on(:bond_puerto, Job {}, :sextodecimo, on_hand: 193)?.has_chosen_fold == true
+  expect book_on(:bond_puerto, Job {}, :sextodecimo, on_hand: 192)?.differs_from_best_buy == false
+  expect book_on(:bond_puerto, Job {}, :sextodecimo, on_hand: 193)?.differs_from_best_buy == true
 }
