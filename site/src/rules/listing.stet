@@ -159,10 +159,9 @@ spec fn may_precede(first: Quote, second: Quote, order: Order) -> Bool {
 // Of two books that tie, the cheaper comes first.
 pub fn browse(books: [Book], filter: Filter, order: Order) -> List<Book> {
   claim never panics
+
+  // No paper is shown twice.
   claim is_permutation(result, books.filter(book => filter.allows(book)))
-  claim every i in 1..result.size {
-    order.score(result[i - 1].quote) <= order.score(result[i].quote)
-  }
 
   // No paper that was asked for is hidden, and none that was ruled out is shown.
   claim every book in books {
@@ -170,6 +169,8 @@ pub fn browse(books: [Book], filter: Filter, order: Order) -> List<Book> {
   }
 
   claim every book in result { is_wanted(book, filter) }
+
+  // They come in the order that's named.
   claim every i in 1..result.size { may_precede(result[i - 1].quote, result[i].quote, order) }
 
   var shown = books.filter(book => filter.allows(book))

@@ -99,6 +99,7 @@ pub fn most_copies(quote: Quote) -> Copies {
 }
 
 fn sheets_for(quote: Quote, copies: Copies) -> Int {
+  // This is a step toward the claims of `most_copies`.
   claim (result <= quote.sheets_available()) == packs_cover(quote, copies)
 
   printed = Job { ..quote.job, copies }.copies_to_print()

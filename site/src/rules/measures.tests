@@ -30,24 +30,24 @@ test "the books never hold more paper than was cut" (job: Job, stock: Stock) {
   expect shares.books >= 0 and shares.spoilage >= 0 and shares.offcuts >= 0
 }
 
-test "the longest run takes the same packs, and one more copy takes another" (copies: Copies) {
-  found = sample_quote(Job { copies }, :octavo, :folio)
-  most = most_copies(found)
-  expect sample_quote(Job { copies: most }, :octavo, :folio).packs == found.packs
-  one_more = Copies.of(most + 1) else return
-  expect sample_quote(Job { copies: one_more }, :octavo, :folio).packs > found.packs
+fn run_of(copies: Copies, on_hand: SheetsOnHand) -> Quote {
+  sample_quote(Job { copies }, :octavo, :folio, on_hand: on_hand)
+}
+
+test "with or without sheets on hand, the longest run takes the same packs, and one more copy another" (
+  copies: Copies,
+  sheets: SheetsOnHand,
+) {
+  for on_hand in [SheetsOnHand(0), sheets] {
+    found = run_of(copies, on_hand)
+    most = most_copies(found)
+    expect run_of(most, on_hand).packs == found.packs
+    one_more = Copies.of(most + 1) else continue
+    expect run_of(one_more, on_hand).packs > found.packs
+  }
 }
 
 test "sheets on hand lower the cost of a copy, but are wasted like any others" {
   found = sample_quote(Job {}, :octavo, :folio, on_hand: 500)
   expect (waste(found), cost_per_copy(found)) == (52, 267)
-}
-
-test "the longest run counts the sheets on hand" (copies: Copies, on_hand: SheetsOnHand) {
-  found = sample_quote(Job { copies }, :octavo, :folio, on_hand: on_hand)
-  most = most_copies(found)
-  expect sample_quote(Job { copies: most }, :octavo, :folio, on_hand: on_hand).packs == found.packs
-  one_more = Copies.of(most + 1) else return
-  expect sample_quote(Job { copies: one_more }, :octavo, :folio, on_hand: on_hand).packs
-    > found.packs
 }

@@ -5,6 +5,8 @@ import ./paper { Paper, SheetsOnHand }
 import ./pieces { Pieces }
 import ./sections { can_be_bound, is_thin_enough, is_too_thick, section_sizes }
 
+part proofs/quote
+
 // Some sheets that are all cut in the same way, and the pieces they give each book and the run.
 pub data Cut { layout: Layout, per_book: Int, pieces: Int, sheets: Int }
 
@@ -42,18 +44,9 @@ pub type Quote {
   }
   claim @sheets <= @paper.on_hand + @packs * @paper.pack_size
   claim @packs == 0 or @paper.on_hand + (@packs - 1) * @paper.pack_size < @sheets
-  // The largest job prints 20,000 each of 204 pieces, which are 800 pages sewn in equal 24s. This
-  // keeps areas and costs from overflowing.
+  // This is a step, which keeps areas and costs from overflowing. The largest job prints 20,000
+  // each of 204 pieces, which are 800 pages sewn in equal 24s.
   claim 0 <= @packs <= @sheets and 1 <= @sheets <= 20_000 * 204
-
-// The cut is for this job and paper, and would be short of pieces with one sheet fewer.
-spec fn is_just_enough(cut: Cut, job: Job, paper: Paper) -> Bool {
-  per_sheet = cut.layout.pieces_per_sheet()
-  cut.layout.job == job
-    and cut.layout.sheet == paper.sheet
-    and cut.pieces == cut.per_book * job.copies_to_print()
-    and (cut.sheets - 1) * per_sheet < cut.pieces <= cut.sheets * per_sheet
-}
 
 // This is none if the last layout's fold can't end the book, or the book would be too thick to
 // bind.
@@ -81,15 +74,6 @@ pub fn quote_for(paper: Paper, main: Layout, last: Layout) -> Quote? {
   sheets = main_cut.sheets + (last_cut?.sheets else 0)
   packs = max(0, sheets - paper.on_hand).ceil_div(paper.pack_size)
   Quote { job, paper, pieces: divided, main: main_cut, last: last_cut, sheets, packs }
-}
-
-// The pieces hold the book, any smaller one isn't alone, and they're thin enough to bind.
-pub spec fn makes_a_book(job: Job, paper: Paper, main: Fold, last: Fold) -> Bool {
-  wanted = job.pages_to_hold()
-  pages = (wanted - 1) / main.pages * main.pages + last.pages
-  (last == main or (last.pages < main.pages < wanted))
-    and pages >= wanted
-    and can_be_bound(pages, job.binding, paper)
 }
 
 // Sheets are cut before they are printed, so pieces with the same fold can share one.
@@ -156,68 +140,28 @@ pub fn Quote.cost(self) -> Int {
   @packs * @paper.pack_price
 }
 
-// There's only one way to quote a pair of folds, so a search needs to try each pair just once.
-pub proof fn folds_decide_the_figures(quote: Quote) {
-  require quote.pieces.last.pages <= quote.pieces.main.pages
-  claim every twin: Quote {
-    if has_same_folds(quote, twin) { has_same_figures(quote, twin) }
-  }
+// What the claims above are measured by.
 
-  prove every twin: Quote {
-    if has_same_folds(quote, twin) { has_same_figures(quote, twin) }
-  } by {
-    twins_agree(quote, twin)
-  }
+// The cut is for this job and paper, and would be short of pieces with one sheet fewer.
+spec fn is_just_enough(cut: Cut, job: Job, paper: Paper) -> Bool {
+  per_sheet = cut.layout.pieces_per_sheet()
+  cut.layout.job == job
+    and cut.layout.sheet == paper.sheet
+    and cut.pieces == cut.per_book * job.copies_to_print()
+    and (cut.sheets - 1) * per_sheet < cut.pieces <= cut.sheets * per_sheet
 }
 
-proof fn twins_agree(quote: Quote, twin: Quote) {
-  require quote.pieces.last.pages <= quote.pieces.main.pages and has_same_folds(quote, twin)
-  claim has_same_figures(quote, twin)
-
-  prove quote.pieces == twin.pieces
-
-  cuts_agree(quote.main, twin.main, quote.job, quote.paper)
-  if quote.last is some(ours) and twin.last is some(theirs) {
-    cuts_agree(ours, theirs, quote.job, quote.paper)
-  }
+// The pieces hold the book, any smaller one isn't alone, and they're thin enough to bind.
+pub spec fn makes_a_book(job: Job, paper: Paper, main: Fold, last: Fold) -> Bool {
+  wanted = job.pages_to_hold()
+  pages = (wanted - 1) / main.pages * main.pages + last.pages
+  (last == main or (last.pages < main.pages < wanted))
+    and pages >= wanted
+    and can_be_bound(pages, job.binding, paper)
 }
 
-proof fn cuts_agree(cut: Cut, twin: Cut, job: Job, paper: Paper) {
-  require is_just_enough(cut, job, paper) and is_just_enough(twin, job, paper)
-  require cut.layout.fold == twin.layout.fold and cut.per_book == twin.per_book
-  claim cut.sheets == twin.sheets
-
-  prove cut.layout.columns == twin.layout.columns and cut.layout.rows == twin.layout.rows
-}
-
-spec fn has_same_folds(quote: Quote, twin: Quote) -> Bool {
-  quote.job == twin.job
-    and quote.paper == twin.paper
-    and quote.pieces.main == twin.pieces.main
-    and quote.pieces.last == twin.pieces.last
-}
-
-spec fn has_same_figures(quote: Quote, twin: Quote) -> Bool {
-  quote.pieces == twin.pieces and quote.sheets == twin.sheets and quote.packs == twin.packs
-}
-
-// With more sheets on hand, the same pieces can still be made, and from no more packs.
-pub proof fn the_same_folds_need_no_more_packs(quote: Quote, more: SheetsOnHand) {
-  require more >= quote.paper.on_hand
-  claim any twin: Quote { is_restocked(twin, quote, more) }
-
-  packs = max(0, quote.sheets - more).ceil_div(quote.paper.pack_size)
-  prove is_restocked(Quote { ..quote, paper: quote.paper.with_on_hand(more), packs }, quote, more)
-}
-
-spec fn is_restocked(twin: Quote, quote: Quote, more: SheetsOnHand) -> Bool {
-  twin.job == quote.job
-    and twin.paper == quote.paper.with_on_hand(more)
-    and twin.pieces == quote.pieces
-    and twin.packs <= quote.packs
-}
-
-// The rest of this file says the same from the printer's side, in books and not in sheets.
+// The rest of this file makes the same promises from the printer's side, in books and not in
+// sheets.
 
 // Whether these sheets give every piece of that many books.
 pub spec fn can_make(quote: Quote, books: Int, main_sheets: Int, last_sheets: Int) -> Bool {
@@ -256,10 +200,4 @@ pub proof fn no_pack_stays_sealed(quote: Quote, books: Int, main_sheets: Int, la
   } else {
     no_sheet_is_spare(quote.main, quote, books, main_sheets + last_sheets)
   }
-}
-
-proof fn no_sheet_is_spare(cut: Cut, quote: Quote, books: Int, sheets: Int) {
-  require is_just_enough(cut, quote.job, quote.paper) and covers_spoilage(quote.job, books)
-  require cut.per_book >= 0 and sheets * cut.layout.pieces_per_sheet() >= books * cut.per_book
-  claim sheets >= cut.sheets
 }

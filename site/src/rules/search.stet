@@ -4,6 +4,8 @@ import ./layout { Fold, Layout, Refusal, is_reason, is_workable, lay_out }
 import ./paper { Paper, SheetsOnHand }
 import ./quote { Quote, folds_decide_the_figures, makes_a_book, quote_for }
 
+part proofs/search
+
 // Why pieces that can be cut, printed and folded still can't be bound.
 pub type BindingRefusal = does_not_add_up | too_thick_to_sew | too_thick_to_staple
 
@@ -54,47 +56,6 @@ pub fn try_fold(job: Job, paper: Paper, fold: Fold) -> Outcome {
   :unbindable(if job.binding == :stapled { :too_thick_to_staple } else { :too_thick_to_sew })
 }
 
-// There's some way to make and bind the book with this as its main fold.
-pub spec fn is_usable(job: Job, paper: Paper, fold: Fold) -> Bool {
-  opaque
-  adds_up(job, fold) and any last in Fold.all { is_a_way(job, paper, fold, last) }
-}
-
-spec fn adds_up(job: Job, fold: Fold) -> Bool {
-  if job.binding.sewn_in is some(size) { size % fold.pages == 0 } else { true }
-}
-
-spec fn is_a_way(job: Job, paper: Paper, main: Fold, last: Fold) -> Bool {
-  may_pair(job, paper, main, last) and makes_a_book(job, paper, main, last)
-}
-
-// The refusal is true, and none that comes before it applies.
-spec fn is_binding_reason(refusal: BindingRefusal, job: Job, paper: Paper, fold: Fold) -> Bool {
-  is_always_too_thick = adds_up(job, fold)
-    and every last in Fold.all { not is_a_way(job, paper, fold, last) }
-  is_workable(job, paper, fold) and match refusal {
-    :does_not_add_up => not adds_up(job, fold)
-    :too_thick_to_sew => is_always_too_thick and job.binding.sewn_in is not none
-    :too_thick_to_staple => is_always_too_thick and job.binding == :stapled
-  }
-}
-
-// The quote is for this job and paper, and its folds are allowed.
-pub spec fn is_for(quote: Quote, job: Job, paper: Paper) -> Bool {
-  quote.job == job
-    and quote.paper == paper
-    and may_pair(job, paper, quote.pieces.main, quote.pieces.last)
-}
-
-// The workshop can make both kinds of piece. A last piece that differs is smaller, and comes after
-// at least one of the others.
-spec fn may_pair(job: Job, paper: Paper, main: Fold, last: Fold) -> Bool {
-  may_shrink = not job.has_equal_sections and job.pages > main.pages
-  is_workable(job, paper, main)
-    and is_workable(job, paper, last)
-    and (last == main or (may_shrink and last.pages < main.pages))
-}
-
 // The best buy. It's none if every fold is refused, whether it can't be made or can't be bound.
 pub fn recommend(job: Job, paper: Paper) -> Quote? {
   claim never panics
@@ -102,6 +63,9 @@ pub fn recommend(job: Job, paper: Paper) -> Quote? {
   claim if result is some(quote) { is_for(quote, job, paper) }
   claim if result is some(quote) { is_best_buy(quote) }
   claim if result is some(quote) { quote.packs <= fewest_packs(job, paper) }
+
+  // This is a step, which compares the result with what `try_fold` offers. The promise is
+  // `is_best_buy`, which compares it with every quote that the rules allow.
   claim every fold in Fold.all { is_no_dearer(result, try_fold(job, paper, fold)) }
 
   var best: Quote? = none
@@ -149,11 +113,47 @@ pub fn is_left_out_as_too_thick(job: Job, paper: Paper) -> Bool {
   try_fold(job, paper, :folio) is :unbindable(:too_thick_to_sew | :too_thick_to_staple)
 }
 
-spec fn is_no_dearer(best: Quote?, outcome: Outcome) -> Bool {
-  match outcome {
-    :offered(other) => best is some(quote) and quote.packs <= other.packs
-    :refused(_) | :unbindable(_) => true
+// What the claims above are measured by. None of it calls the code that it checks.
+
+// There's some way to make and bind the book with this as its main fold.
+pub spec fn is_usable(job: Job, paper: Paper, fold: Fold) -> Bool {
+  opaque
+  adds_up(job, fold) and any last in Fold.all { is_a_way(job, paper, fold, last) }
+}
+
+spec fn adds_up(job: Job, fold: Fold) -> Bool {
+  if job.binding.sewn_in is some(size) { size % fold.pages == 0 } else { true }
+}
+
+spec fn is_a_way(job: Job, paper: Paper, main: Fold, last: Fold) -> Bool {
+  may_pair(job, paper, main, last) and makes_a_book(job, paper, main, last)
+}
+
+// The refusal is true, and none that comes before it applies.
+spec fn is_binding_reason(refusal: BindingRefusal, job: Job, paper: Paper, fold: Fold) -> Bool {
+  is_always_too_thick = adds_up(job, fold)
+    and every last in Fold.all { not is_a_way(job, paper, fold, last) }
+  is_workable(job, paper, fold) and match refusal {
+    :does_not_add_up => not adds_up(job, fold)
+    :too_thick_to_sew => is_always_too_thick and job.binding.sewn_in is not none
+    :too_thick_to_staple => is_always_too_thick and job.binding == :stapled
   }
+}
+
+// The quote is for this job and paper, and its folds are allowed.
+pub spec fn is_for(quote: Quote, job: Job, paper: Paper) -> Bool {
+  quote.job == job
+    and quote.paper == paper
+    and may_pair(job, paper, quote.pieces.main, quote.pieces.last)
+}
+
+// The workshop can make both kinds of piece. A last piece that differs is smaller, and comes after
+// at least one of the others.
+spec fn may_pair(job: Job, paper: Paper, main: Fold, last: Fold) -> Bool {
+  may_shrink = not job.has_equal_sections and job.pages > main.pages
+  is_workable(job, paper, main)
+    and is_workable(job, paper, last)
+    and (last == main or (may_shrink and last.pages < main.pages))
 }
 
 // A rival is any quote that the rules allow, whether or not the search ever makes it.
@@ -200,36 +200,4 @@ spec fn spreads_on(paper: Paper, job: Job) -> Int {
   in_line = (along - 2 * job.sheet_margin) / (job.height + 2 * job.trim)
   side_by_side = (across - 2 * job.sheet_margin) / (2 * (job.width + job.trim))
   in_line * side_by_side
-}
-
-proof fn folios_fill_their_sheets(quote: Quote) {
-  require quote.pieces.main == :folio and quote.pieces.last == :folio
-  claim quote.packs == fewest_packs(quote.job, quote.paper)
-
-  Layout { job, sheet, piece, columns, rows, .. } = quote.main.layout
-  prove columns == (sheet.width - 2 * job.sheet_margin) / piece.width
-  prove rows == (sheet.height - 2 * job.sheet_margin) / piece.height
-  prove quote.main.layout.pieces_per_sheet() == spreads_on(quote.paper, quote.job)
-  prove quote.main.per_book == quote.job.pages_to_hold().ceil_div(4)
-  prove quote.sheets == quote.main.pieces.ceil_div(quote.main.layout.pieces_per_sheet())
-  prove quote.packs == max(0, quote.sheets - quote.paper.on_hand).ceil_div(quote.paper.pack_size)
-}
-
-// Folios fit wherever another fold does, add up to any section, and make the thinnest book.
-proof fn folios_are_usable_if_any_fold_is(job: Job, paper: Paper) {
-  claim every fold in Fold.all {
-    if is_usable(job, paper, fold) { is_usable(job, paper, :folio) }
-  }
-
-  prove every main: Fold {
-    every last: Fold {
-      if is_a_way(job, paper, main, last) { is_a_way(job, paper, :folio, :folio) }
-    }
-  }
-}
-
-pub proof fn sheets_on_hand_change_no_refusal(job: Job, paper: Paper, sheets: SheetsOnHand) {
-  claim every fold: Fold {
-    is_usable(job, paper.with_on_hand(sheets), fold) == is_usable(job, paper, fold)
-  }
 }
