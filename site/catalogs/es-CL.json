@@ -62,6 +62,8 @@
   "site/src/views/filters.Say.thinnest: Thinnest first": "Más delgado primero",
   "site/src/views/filters.Say.thickest: Thickest first": "Más grueso primero",
   "site/src/views/filters.Say.most_opaque: Most opaque first": "Más opaco primero",
+  "site/src/views/filters.Say.none_match: No paper passes all of your filters.": "Ningún papel cumple todos tus filtros.",
+  "site/src/views/filters.Say.show_all: Show every paper": "Mostrar todos los papeles",
   "site/src/views/fold_chooser.Say.blanks: {count, plural, one {# blank page} other {# blank pages}}": "{count, plural, one {# página en blanco} other {# páginas en blanco}}",
   "site/src/views/fold_chooser.Say.sheets: {count, plural, one {# sheet} other {# sheets}}": "{count, plural, one {# pliego} other {# pliegos}}",
   "site/src/views/fold_chooser.Say.folds: Folds tried": "Plegados probados",
@@ -91,19 +93,17 @@
   "site/src/views/ledger.Say.paper: Paper": "Papel",
   "site/src/views/ledger.Say.papers: Papers": "Papeles",
   "site/src/views/ledger.Say.cost: Cost": "Costo",
-  "site/src/views/results.Say.views: Views": "Vistas",
-  "site/src/views/results.Say.books: Books": "Libros",
-  "site/src/views/results.Say.diagrams: Cutting": "Cortes",
-  "site/src/views/results.Say.ledger: Table": "Tabla",
-  "site/src/views/results.Say.comparison: Compare ({count})": "Comparar ({count})",
-  "site/src/views/results.Say.count: {shown} of {total} papers": "{shown} de {total} papeles",
-  "site/src/views/results.Say.none_fit: No paper can make this book with the grain along its spine. Try a smaller page, less trim or a larger press.": "Ningún papel sirve para este libro con la fibra a lo largo del lomo. Prueba con una página más chica, menos refile o una prensa más grande.",
-  "site/src/views/results.Say.none_match: No paper passes all of your filters.": "Ningún papel cumple todos tus filtros.",
-  "site/src/views/results.Say.show_all: Show every paper": "Mostrar todos los papeles",
-  "site/src/views/results.Say.unusable: No fold of this page fits with the grain on {papers}.": "Ningún plegado de esta página cabe a favor de la fibra en {papers}.",
-  "site/src/views/results.Say.none_bind: No paper can make this book with this binding. Try another binding.": "Ningún papel sirve para este libro con esta encuadernación. Prueba con otra encuadernación.",
-  "site/src/views/results.Say.too_thick_to_sew: Too thick to sew: {papers}.": "Queda demasiado grueso para coser en {papers}.",
-  "site/src/views/results.Say.too_thick_to_staple: Too thick to staple: {papers}.": "Queda demasiado grueso para corchetear en {papers}.",
+  "site/src/views/toolbar.Say.views: Views": "Vistas",
+  "site/src/views/toolbar.Say.books: Books": "Libros",
+  "site/src/views/toolbar.Say.diagrams: Cutting": "Cortes",
+  "site/src/views/toolbar.Say.ledger: Table": "Tabla",
+  "site/src/views/toolbar.Say.comparison: Compare ({count})": "Comparar ({count})",
+  "site/src/views/toolbar.Say.count: {shown} of {total} papers": "{shown} de {total} papeles",
+  "site/src/views/left_out.Say.none_fit: No paper can make this book with the grain along its spine. Try a smaller page, less trim or a larger press.": "Ningún papel sirve para este libro con la fibra a lo largo del lomo. Prueba con una página más chica, menos refile o una prensa más grande.",
+  "site/src/views/left_out.Say.unfit: No fold of this page fits with the grain on {papers}.": "Ningún plegado de esta página cabe a favor de la fibra en {papers}.",
+  "site/src/views/left_out.Say.none_bind: No paper can make this book with this binding. Try another binding.": "Ningún papel sirve para este libro con esta encuadernación. Prueba con otra encuadernación.",
+  "site/src/views/left_out.Say.too_thick_to_sew: Too thick to sew: {papers}.": "Queda demasiado grueso para coser en {papers}.",
+  "site/src/views/left_out.Say.too_thick_to_staple: Too thick to staple: {papers}.": "Queda demasiado grueso para corchetear en {papers}.",
   "site/src/views/words.Say.white: White": "Blanco",
   "site/src/views/words.Say.natural: Natural": "Natural",
   "site/src/views/words.Say.ivory: Ivory": "Marfil",

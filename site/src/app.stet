@@ -40,6 +40,7 @@ var opened: Stock? = none
 
 live to_correct = labels_to_correct(@drafts)
 live books = listing.books_for(@plan.job, @plan.folds, @plan.on_hand)
+live left_out = listing.left_out(@plan.job)
 live spine_scale = listing.spine_scale(@books)
 
 task warn_of_damaged_link {
@@ -95,8 +96,9 @@ view Page() {
         }
       </hgroup>
       <Results
-        job={@plan.job}
         books={@books}
+        left_out={@left_out}
+        spine_scale={@spine_scale}
         filter={edit @filter}
         shortlist={@plan.shortlist}
         on.open={@opened = value}

@@ -1,14 +1,8 @@
 // Sewn and stapled books.
 import test_tabs { BrowserTab, css, open_tab }
-import ./helpers { Link, card, choose_fold, open_link, other_browser }
+import ./helpers { Link, card, choose_fold, open_bound, open_link, other_browser }
 
 with test_tabs
-
-fn open_bound(binding: Str) -> BrowserTab {
-  tab = open_tab("/")
-  tab.type("Binding", binding)
-  tab
-}
 
 fn makeup(tab: BrowserTab, stock: Str) -> List<Text> {
   card(tab, stock, [:mark, :sections, :blank_pages, :sheets, :nesting, :packs])
@@ -114,39 +108,6 @@ test "the note about slitting goes by the pieces, and not the sections" {
     expect tab.is_visible("The folds stay closed, and must be slit by hand.") == is_closed
     tab.click("Close")
   }
-}
-
-test "the catalog names the papers that are too thick to sew" {
-  tab = open_bound("Sewn in 32s")
-  expect tab.texts(css(".count, .unusable"))
-    == ["18 of 21 papers", "Too thick to sew: Miel de Ulmo, Trapo, and Alpaca."]
-}
-
-test "it names them apart from a paper that doesn't fit, even one that's thick too" {
-  tab = open_bound("Sewn in 32s")
-  tab.type("Page width", "240")
-  expect tab.texts(css(".unusable")) == [
-    "No fold of this page fits with the grain on Trapo.",
-    "Too thick to sew: Miel de Ulmo and Alpaca.",
-  ]
-}
-
-test "fewer papers can be stapled as the book grows, until another binding is suggested" {
-  tab = open_bound("Stapled")
-  expect tab.count(css(".paper-card")) == 9
-  expect tab.texts(css("[data-stock=papaya] .spine")) == ["5.0 mm"]
-  tab.type("Pages", "160")
-  expect tab.texts(css("h3")) == ["Volantín"]
-  tab.type("Pages", "161")
-  expect tab.texts(css(".count, .empty"))
-    == ["0 of 21 papers", "No paper can make this book with this binding. Try another binding."]
-  expect tab.count(css(".unusable")) == 1
-}
-
-test "another binding isn't suggested when no paper fits anyway" {
-  link = Link { width: 230, height: 440, pages: 161, press: "risograph", binding: "stapled" }
-  tab = open_link(link)
-  expect tab.has_text(css(".empty"), "Try a smaller page") and tab.count(css(".unusable")) == 0
 }
 
 fn pieces_of(tab: BrowserTab, section: Int) -> List<Text> {

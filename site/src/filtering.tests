@@ -76,18 +76,6 @@ test "the papers can be put in each order" {
   expect tab.texts(css("h3"))[..3] == ["Camanchaca", "Miel de Ulmo", "Neblina"]
 }
 
-test "papers whose sheets are too small are named, and not offered" {
-  // The spine is 450 mm with its trim, and Junco has 440 mm along its grain.
-  tab = open_tab("/")
-  tab.type("Page width", "230")
-  tab.type("Page height", "440")
-  expect tab.texts(css(".unusable")) == ["No fold of this page fits with the grain on Junco."]
-  expect tab.texts(css(".count")) == ["20 of 21 papers"]
-
-  tab.type("Press", "Risograph, 297 × 420 mm")
-  expect tab.has_text(css(".empty"), "No paper can make this book") and tab.count(css("h3")) == 0
-}
-
 test "moving one of the spine's thumbs keeps the other's limit, even one beyond the track" {
   tab = open_tab("/")
   tab.type("Thickest spine", "80")

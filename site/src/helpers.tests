@@ -38,6 +38,12 @@ pub fn open_link(link: Link, language: Str? = none) -> BrowserTab {
   open_tab(link.address(language: language))
 }
 
+pub fn open_bound(binding: Str) -> BrowserTab {
+  tab = open_tab("/")
+  tab.type("Binding", binding)
+  tab
+}
+
 pub const partners_link = Link { pages: 64, press: "digital", sections: "equal" }
 
 pub const damaged_plan = "135.205.64"

@@ -5,7 +5,7 @@ import ./layout { Fold }
 import ./measures
 import ./paper { Paper, Shade, SheetsOnHand }
 import ./quote { Quote, the_same_folds_need_no_more_packs }
-import ./search
+import ./search { Omission }
 
 // Only a chosen fold makes a book differ from the best buy, but a choice may be the best buy too.
 pub data Book { key stock: Stock, quote: Quote, differs_from_best_buy: Bool }
@@ -70,6 +70,17 @@ pub fn books_for(
   Stock.all.filter_map(
     stock => book_on(stock, job, folds.get(stock), on_hand: on_hand.get(stock) else 0)
   )
+}
+
+// The papers that `books_for` leaves out, in the catalog's order, each with its reason.
+pub fn left_out(job: Job) -> List<(Stock, Omission)> {
+  claim never panics
+  claim every (stock, omission) in result { search.why_left_out(job, stock.paper) == omission }
+  claim every stock in Stock.all {
+    if search.why_left_out(job, stock.paper) is some(omission) { result.has((stock, omission)) }
+  }
+
+  Stock.all.filter_map(stock => (stock, try search.why_left_out(job, stock.paper)))
 }
 
 // Whether or not a fold is chosen, finding more sheets never raises the cost or loses the paper.

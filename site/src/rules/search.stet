@@ -11,6 +11,10 @@ pub type BindingRefusal = does_not_add_up | too_thick_to_sew | too_thick_to_stap
 
 pub type Outcome = offered(Quote) | refused(Refusal) | unbindable(BindingRefusal)
 
+// A paper is unfit if it can't be folded for the book. It's too thick if it can, but no way of
+// making the book can be bound.
+pub type Omission = unfit | too_thick_to_sew | too_thick_to_staple
+
 // A lower rank is better. Money comes first, and then the work of folding and sewing.
 fn rank(quote: Quote) -> (Int, Int, Int, Int) {
   (quote.packs, quote.pieces.count(), quote.pieces.blank_pages, quote.sheets)
@@ -103,14 +107,23 @@ pub fn recommend(job: Job, paper: Paper) -> Quote? {
   best
 }
 
-// The paper can be folded for this book, but no way of making it can be bound.
-pub fn is_left_out_as_too_thick(job: Job, paper: Paper) -> Bool {
+// Why a paper can't make the book at all, or none if it can. It's enough to try folios.
+pub fn why_left_out(job: Job, paper: Paper) -> Omission? {
+  spec can_be_folded = any fold in Fold.all { is_workable(job, paper, fold) }
   claim never panics
-  claim result
-    == (recommend(job, paper) is none and any fold in Fold.all { is_workable(job, paper, fold) })
+  claim (result is none) == (recommend(job, paper) is not none)
+  claim (result is some(:unfit)) == not can_be_folded
+  claim if result is some(:too_thick_to_sew) { job.binding.sewn_in is not none }
+  claim if result is some(:too_thick_to_staple) { job.binding == :stapled }
 
   proof folios_are_usable_if_any_fold_is(job, paper)
-  try_fold(job, paper, :folio) is :unbindable(:too_thick_to_sew | :too_thick_to_staple)
+  match try_fold(job, paper, :folio) {
+    :offered(_) => none
+    :refused(_) => :unfit
+    :unbindable(:too_thick_to_sew) => :too_thick_to_sew
+    :unbindable(:too_thick_to_staple) => :too_thick_to_staple
+    :unbindable(:does_not_add_up) => panic("folios add up to any section")
+  }
 }
 
 // What the claims above are measured by. None of it calls the code that it checks.

@@ -1,8 +1,8 @@
 // The finished book: lying open, and closed and seen from its foot.
 import messages
+import ../rules/listing { Book }
 import ../rules/measures
 import ../rules/quote { Quote }
-import ../rules/listing { Book }
 import ./words
 
 table Say                | text: Literal? {

@@ -1,8 +1,8 @@
 // One paper in the catalog, with whichever pictures are wanted above or below its figures.
 import locale
 import messages
-import ../rules/measures
 import ../rules/listing { Book }
+import ../rules/measures
 import ./fold_mark { FoldMark }
 import ./words
 

@@ -5,8 +5,8 @@ import messages
 import widgets/dialog
 import ../entering { Entry }
 import ../rules/layout { Fold }
-import ../rules/measures
 import ../rules/listing { Book }
+import ../rules/measures
 import ./book_picture { BookPicture }
 import ./copy_button { CopyButton }
 import ./corrections { Corrections }

@@ -2,13 +2,15 @@
 import messages
 import widgets/range_slider { Range, Slider }
 import ../rules/catalog { Stock }
-import ../rules/paper { Shade }
 import ../rules/listing { Filter, Order }
+import ../rules/paper { Shade }
 import ./words
 
 table Say                          | text: Literal? {
   paper                            | `The paper`
   clear                            | `Clear filters`
+  none_match                       | `No paper passes all of your filters.`
+  show_all                         | `Show every paper`
   shade                            | `Shade`
   opacity                          | `Opacity`
   spine                            | `Spine thickness`
@@ -124,6 +126,13 @@ fn describe_limits(thinnest: Int?, thickest: Int?) -> Text {
     (none, some(most)) => say(:at_most(most))
     (none, none) => say(:unlimited)
   }
+}
+
+pub view NoMatch(edit filter: Filter) {
+  <div class="empty">
+    <p>{say(:none_match)}</p>
+    <button on.click={@filter = Filter {}}>{say(:show_all)}</button>
+  </div>
 }
 
 pub view OrderSelect(edit order: Order) {

@@ -4,8 +4,8 @@ import locale
 import messages
 import extra/data_table { column }
 import ../rules/catalog { Stock }
-import ../rules/measures
 import ../rules/listing { Book }
+import ../rules/measures
 import ./fold_mark { FoldMark }
 import ./words
 

@@ -1,0 +1,1 @@
+.unusable { margin: 0 }
