@@ -18,6 +18,8 @@ var unfinished: Edit? = none
 
 pub fn follow(edit plan: Plan, entry: Entry) {
   Entry { field, number } = entry
+
+  // Undo can change a field without moving the focus, so an edit may still be another field's.
   Edit { last_good, kept, .. } = if @unfinished is some(begun) and begun.field == field {
     begun
   } else {

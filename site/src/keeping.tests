@@ -1,8 +1,9 @@
 // What the browser keeps for a visit with no link, whichever tab or link each change is made in.
 import test_tabs { BrowserTab, css, open_tab }
 import ./helpers {
-  Link, choose_fold, damage_warning, damaged_plan, give, open_copied_link, open_link, other_browser,
-  partners_link, purchase, same_browser, tall_book, with_200, with_200_for_250_copies, with_none,
+  Link, card, choose_fold, damage_warning, damaged_plan, give, open_copied_link, open_link,
+  other_browser, partners_link, purchase, same_browser, tall_book, with_200,
+  with_200_for_250_copies, with_none,
 }
 import ./rules/catalog { Stock }
 import ./rules/link { read_plan }
@@ -292,6 +293,22 @@ test "a refusal doesn't take back an earlier entry, even one that left the field
 
   tab.type("Sheets on hand", "2.5")
   expect purchase(open_tab("/"), "ahuesado") == with_200
+}
+
+// Chromium's Undo can change one of the job's fields without giving it the focus.
+test "Undo in another field doesn't take back a count whose paper was closed by Escape" {
+  set_time_limit(120s)
+  tab = open_tab("/")
+
+  // Asking for a size moves this test to Chromium.
+  _ = tab.bounding_box("Copies")
+  tab.type("Copies", "300x")
+  tab.click("Ahuesado")
+  tab.type("Sheets on hand", "200")
+  tab.press("escape")
+  tab.press("ctrl+z")
+  expect tab.value("Copies") != "300x"
+  expect card(open_tab("/"), "ahuesado", [:on_hand]) == ["200 on hand"]
 }
 
 test "a refusal doesn't take back what another tab has changed since the edit began" {
